@@ -1,0 +1,113 @@
+// Reads a rig file, which has one statement on each line. README.md describes it.
+import ./rig { Beam, Bridle, Kind, Point, Rig, Site, Tolerance, max_amount, max_reach }
+
+// `line` is none if the mistake is in the file as a whole.
+pub data Mistake { line: Int?, message: Text }
+
+type BadLine { message: Text }
+
+table Statement | form: Str {
+  tolerance     | "tolerance MM"
+  stock         | "stock NAME length MM count N rating KG"
+  beam          | "beam NAME at X Y Z"
+  bridle        | "bridle NAME at X Y Z load KG from BEAM BEAM [BEAM]"
+}
+
+// What the lines so far have said.
+type Draft {
+  tolerance: Tolerance? = none,
+  stock: Map<Text, Kind> = Map(),
+  beams: Map<Text, Beam> = Map(),
+  bridles: Map<Text, Bridle> = Map(),
+}
+
+pub fn parse(bytes: [u8]) -> Rig {
+  text = bytes.utf8() else fail Mistake { line: none, message: "the file isn't UTF-8 text" }
+  var draft = Draft {}
+  for index, line in text.lines() {
+    (statement, _) = line.cut('#')
+    draft.add(statement.words().list()) catch e {
+      fail Mistake { line: index + 1, message: e.message }
+    }
+  }
+
+  tolerance = draft.tolerance else fail missing(:tolerance)
+  if draft.bridles.is_empty() { fail missing(:bridle) }
+  Rig { tolerance, stock: draft.stock.values(), bridles: draft.bridles.values() }
+}
+
+fn missing(statement: Statement) -> Mistake {
+  Mistake { line: none, message: "the file needs a line like: {statement.form}" }
+}
+
+fn Draft.add(edit self, words: [Str]) {
+  match words {
+    [] => {}
+    ["tolerance", millimeters] => {
+      if @tolerance is not none { fail BadLine { message: "the tolerance is given twice" } }
+      @tolerance = number("the tolerance", millimeters, 0, max_amount)
+    }
+    ["stock", name, "length", length, "count", count, "rating", rating] => {
+      check_name(:stock, name, is_taken: @stock.has(name))
+      @stock[name] = Kind {
+        name,
+        length: number("a length", length, 1, max_amount),
+        count: number("a count", count, 0, max_amount),
+        rating: number("a rating", rating, 1, max_amount),
+      }
+    }
+    ["beam", name, "at", x, y, z] => {
+      check_name(:beam, name, is_taken: @beams.has(name))
+      @beams[name] = Beam { name, at: site(x, y, z) }
+    }
+    ["bridle", name, "at", x, y, z, "load", load, "from", ..] => {
+      check_name(:bridle, name, is_taken: @bridles.has(name))
+      @bridles[name] = Bridle {
+        name,
+        apex: site(x, y, z),
+        load: number("a load", load, 1, max_amount),
+        beams: @find_beams(words[9..]),
+      }
+    }
+    [first, ..] => {
+      statement = Statement.from_name(first)
+        else fail BadLine { message: "a line begins with tolerance, stock, beam or bridle" }
+      fail BadLine { message: "expected: {statement.form}" }
+    }
+  }
+}
+
+fn Draft.find_beams(self, names: [Str]) -> rig.Beams {
+  var beams = List<Beam>()
+  for name in names {
+    beam = @beams.get(name) else fail BadLine { message: "no line above defines beam {name}" }
+    if beams.has(beam) { fail BadLine { message: "two legs go to beam {name}" } }
+    beams.push(beam)
+  }
+
+  if not (2 <= beams.size <= 3) { fail BadLine { message: "a bridle has two or three legs" } }
+  beams
+}
+
+fn check_name(statement: Statement, name: Str, is_taken: Bool) {
+  if name.char_list().any(char => char.is_unsafe_to_print()) {
+    fail BadLine { message: "a name can't have a control character" }
+  }
+
+  if is_taken {
+    fail BadLine { message: "{statement.name} {name} is defined twice" }
+  }
+}
+
+fn site(x: Str, y: Str, z: Str) -> Site {
+  Point { x: coordinate(x), y: coordinate(y), z: coordinate(z) }
+}
+
+fn coordinate(word: Str) -> Int { number("a coordinate", word, -max_reach, max_reach) }
+
+fn number(what: Str, word: Str, low: Int, high: Int) -> Int {
+  claim if succeeds { low <= result <= high }
+
+  if word.to_int() is some(value) and low <= value <= high { return value }
+  fail BadLine { message: "{what} is a whole number from {low} to {high}, not {word}" }
+}

@@ -1,0 +1,81 @@
+const sample = """
+  # A comment
+  tolerance 25
+
+  stock steel length 3000 count 4 rating 2000  # and another
+  beam A at 0 0 20000
+  beam B at 6000 -5 20000
+  bridle M1 at 3000 0 16000 load 1000 from B A
+  """
+
+test "reads each kind of line, with either line ending" {
+  a = Beam { name: "A", at: Point { x: 0, y: 0, z: 20000 } }
+  b = Beam { name: "B", at: Point { x: 6000, y: -5, z: 20000 } }
+  apex = Point { x: 3000, y: 0, z: 16000 }
+  expect parse(sample.replace("\n", each("\n", "\r\n"))) == Rig {
+    tolerance: 25,
+    stock: [Kind { name: "steel", length: 3000, count: 4, rating: 2000 }],
+    bridles: [Bridle { name: "M1", apex, load: 1000, beams: [b, a] }],
+  }
+}
+
+// Returns what's wrong with the sample once `line` is added to it.
+fn complaint(line: Str) -> Text {
+  _ = parse("{sample}\n{line}") catch e {
+    expect e.line == 8
+    return e.message
+  }
+
+  "nothing"
+}
+
+test "refuses a line in the wrong form" {
+  expect complaint("truss T") == "a line begins with tolerance, stock, beam or bridle"
+  expect complaint("beam C at 1 2") == "expected: beam NAME at X Y Z"
+  expect complaint("stock s count 1 length 1 rating 1")
+    == "expected: stock NAME length MM count N rating KG"
+  expect complaint("beam C\u{1b} at 1 2 3") == "a name can't have a control character"
+}
+
+test "refuses a number that isn't whole or is out of range" {
+  expect complaint("beam C at -500000 500000 0") == "nothing"
+  expect complaint("beam C at 0 500001 0")
+    == "a coordinate is a whole number from -500000 to 500000, not 500001"
+  expect complaint("stock s length 1.5 count 1 rating 1")
+    == "a length is a whole number from 1 to 1000000, not 1.5"
+  expect complaint("stock s length 1 count -1 rating 1")
+    == "a count is a whole number from 0 to 1000000, not -1"
+  expect complaint("stock s length 1 count 0 rating 0")
+    == "a rating is a whole number from 1 to 1000000, not 0"
+  expect complaint("bridle M2 at 0 0 0 load 0 from A B")
+    == "a load is a whole number from 1 to 1000000, not 0"
+}
+
+test "refuses anything that's defined twice" {
+  expect complaint("tolerance 25") == "the tolerance is given twice"
+  expect complaint("stock steel length 1 count 1 rating 1") == "stock steel is defined twice"
+  expect complaint("beam A at 1 2 3") == "beam A is defined twice"
+  expect complaint("bridle M1 at 0 0 0 load 1 from A B") == "bridle M1 is defined twice"
+}
+
+test "a bridle needs two or three different beam points" {
+  expect complaint("bridle M2 at 0 0 0 load 1 from A") == "a bridle has two or three legs"
+  expect complaint("bridle M2 at 0 0 0 load 1 from A A") == "two legs go to beam A"
+  expect complaint("bridle M2 at 0 0 0 load 1 from A C") == "no line above defines beam C"
+  expect parse(
+    "{sample}\nbeam C at 1 1 1\nbeam D at 2 2 2\nbridle M at 0 0 0 load 1 from A B C D"
+  ) fails Mistake { line: 10, message: "a bridle has two or three legs" }
+}
+
+test "a file needs a tolerance and a bridle, in UTF-8" {
+  expect parse("") fails Mistake { line: none, message: "the file needs a line like: tolerance MM" }
+  expect parse("tolerance 0") fails Mistake { line: none, .. }
+  expect parse([0xff]) fails Mistake { line: none, message: "the file isn't UTF-8 text" }
+}
+
+test "a damaged file is read or refused, with no panic" (position: u16, new_byte: u8?) {
+  var input = copy sample.bytes
+  index = Int(position) % input.size
+  if new_byte is some(byte) { input[index] = byte } else { input.truncate(index) }
+  _ = parse(input) catch _ {}
+}
