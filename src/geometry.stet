@@ -1,0 +1,99 @@
+// Lengths and angles between whole-millimeter points. Whatever decides a refusal is worked out in
+// integers, so that rounding can't let a bridle through.
+import vectors { Vec3, vec3 }
+import extra/space
+import ./rig { Beam, Point }
+
+// Beam points that are this close to a line, in millimeters, may be on it but for their rounding.
+const rounding_width = 2
+
+pub fn vector(point: Point) -> Vec3<F64> { vec3(F64(point.x), F64(point.y), F64(point.z)) }
+
+pub spec fn squared_distance(a: Point, b: Point) -> Int {
+  (a.x - b.x) * (a.x - b.x) + (a.y - b.y) * (a.y - b.y) + (a.z - b.z) * (a.z - b.z)
+}
+
+// Returns the square of the distance.
+fn square(a: Point, b: Point) -> Size {
+  claim result == squared_distance(a, b)
+
+  (x, y, z) = (a.x - b.x, a.y - b.y, a.z - b.z)
+  x * x + y * y + z * z
+}
+
+// Whether `length` is within half a millimeter of the distance from `a` to `b`.
+pub spec fn is_distance(length: Int, a: Point, b: Point) -> Bool {
+  length >= 0
+    and (length == 0 or (2 * length - 1) * (2 * length - 1) <= 4 * squared_distance(a, b))
+    and 4 * squared_distance(a, b) <= (2 * length + 1) * (2 * length + 1)
+}
+
+// Returns the distance to the nearest millimeter.
+pub fn distance(a: Point, b: Point) -> Int {
+  claim is_distance(result, a, b)
+
+  squared = square(a, b)
+  root = squared.isqrt()
+  if squared > root * root + root { root + 1 } else { root }
+}
+
+// Whether two legs spread past 120 degrees, given the squares of their lengths p and q and of the
+// span r between their beam points. By the law of cosines, that's when r² - p² - q² > pq.
+pub spec fn opens_past_120(p_squared: Int, q_squared: Int, r_squared: Int) -> Bool {
+  excess = r_squared - p_squared - q_squared
+  excess > 0 and excess * excess > p_squared * q_squared
+}
+
+fn is_triangle_too_wide(p_squared: Size, q_squared: Size, r_squared: Size) -> Bool {
+  claim result == opens_past_120(p_squared, q_squared, r_squared)
+
+  excess = i128(r_squared - p_squared - q_squared)
+  excess > 0 and excess * excess > i128(p_squared) * q_squared
+}
+
+pub spec fn is_over_120(apex: Point, beams: [Beam]) -> Bool {
+  any a in beams {
+    any b in beams {
+      opens_past_120(
+        squared_distance(apex, a.at),
+        squared_distance(apex, b.at),
+        squared_distance(a.at, b.at),
+      )
+    }
+  }
+}
+
+// Whether any two of the legs from `apex` spread past 120 degrees.
+pub fn is_too_wide(apex: Point, beams: [Beam]) -> Bool {
+  claim result == is_over_120(apex, beams)
+
+  beams.any(
+    a => beams.any(
+      b => is_triangle_too_wide(square(apex, a.at), square(apex, b.at), square(a.at, b.at))
+    )
+  )
+}
+
+// Returns the widest angle between two legs, in degrees. It's for showing, and decides nothing.
+pub fn spread(apex: Vec3<F64>, beams: [Beam]) -> F64 {
+  var widest = 0.0
+  for index, a in beams {
+    for b in beams[..index] {
+      widest = max(widest, space.angle_between(vector(a.at) - apex, vector(b.at) - apex))
+    }
+  }
+
+  widest.to_degrees()
+}
+
+// Whether, seen from above, two beam points are in one spot or three are in one line. Only the
+// stretch of the steel then decides how the legs share the load.
+pub fn is_in_line(beams: rig.Beams) -> Bool {
+  corners = beams.map(beam => Point { ..beam.at, z: 0 })
+  (a, b) = (corners[0], corners[1])
+  c = corners.get(2) else return square(a, b) <= rounding_width * rounding_width
+
+  twice_area = i128((b.x - a.x) * (c.y - a.y) - (b.y - a.y) * (c.x - a.x))
+  longest_squared = max(square(a, b), max(square(b, c), square(c, a)))
+  twice_area * twice_area <= rounding_width * rounding_width * longest_squared
+}
