@@ -1,5 +1,5 @@
-// Short ways for tests to write points and beams.
-import ./rig { Beam, Point }
+// Short ways for tests to write points, beams and stock.
+import ./rig { Beam, Kind, Point }
 
 pub fn point(x: Int, y: Int, z: Int) -> Point { Point { x, y, z } }
 
@@ -9,4 +9,9 @@ pub fn beams_at(points: [(Int, Int, Int)]) -> List<Beam> {
     (x, y, z) = points[index]
     Beam { name: ["A", "B", "C"][index], at: point(x, y, z) }
   })
+}
+
+// Returns stock from each kind's length, count and rating.
+pub fn stock_of(kinds: [(Int, Int, Int)]) -> List<Kind> {
+  kinds.map(((length, count, rating)) => Kind { name: "s{length}", length, count, rating })
 }

@@ -1,0 +1,103 @@
+// The ways to make up one leg from stock. Taking the longest piece that fits can miss a length that
+// shorter pieces would make, so this solves it as a bounded knapsack problem.
+import ./rig { Kind }
+
+// A makeup's cost is this for each piece, and 1 for each millimeter that it's off. It's more than
+// three legs can be off together, so fewer pieces always win.
+pub const piece_cost = 3 * rig.max_amount + 1
+
+const impossible = 1 << 60
+
+// A leg should be `length` long, and may be from `shortest` to `longest`. Every piece has to be
+// rated for `tension`.
+pub data Need { length: Int, shortest: Int, longest: Int, tension: Int }
+
+// A leg in progress, which is `length` long so far. It may still take the kinds from `row` on.
+pub data Partial { row: Int = 0, length: Int = 0 }
+
+pub type Move = finish | add(kind: Int, count: Int, next: Partial)
+
+// `least_cost` is that of the move and the cheapest way to finish the leg after it.
+pub data Choice { move: Move, cost: Int, least_cost: Int }
+
+// `kind` is a position in the stock.
+data Row { kind: Int, length: Int }
+
+// `costs[row][length]` is the least that it costs to finish that Partial.
+pub type Table { rows: List<Row>, costs: List<List<Int>> }
+
+// `left` says how many pieces of each kind are free.
+pub fn Table.new(stock: [Kind], left: [Int], need: Need) -> Table {
+  var rows = List<Row>()
+  for at, kind in stock {
+    if left[at] > 0 and kind.length <= need.longest and kind.rating >= need.tension {
+      rows.push(Row { kind: at, length: kind.length })
+    }
+  }
+
+  // Ties go to earlier rows, which saves the stronger pieces for legs that need them.
+  rows.sort_by(row => (-row.length, stock[row.kind].rating))
+
+  var costs: List<List<Int>> = [
+    List.filled_by(need.longest + 1, length => {
+      if length >= need.shortest { (length - need.length).abs() } else { impossible }
+    }),
+  ]
+  for row in reverse rows {
+    costs.push(with_pieces(costs[costs.size - 1], row.length, left[row.kind]))
+  }
+
+  costs.reverse()
+  Table { rows, costs }
+}
+
+// Returns what the costs become once up to `count` more pieces may be used. Any number of them is
+// a sum of batches of 1, 2, 4 and so on, so each batch needs just one pass.
+fn with_pieces(take costs: List<Int>, piece_length: Int, count: Int) -> List<Int> {
+  var left = min(count, costs.size / piece_length), batch = 1
+  while left > 0 {
+    batch = min(batch, left)
+    for length in 0..costs.size - batch * piece_length {
+      costs[length] = min(costs[length], costs[length + batch * piece_length] + batch * piece_cost)
+    }
+
+    left -= batch
+    batch *= 2
+  }
+
+  costs
+}
+
+// Returns the cost of the best makeup, or none if the leg can't be made.
+pub fn Table.least_cost(self) -> Int? {
+  if @costs[0][0] < impossible { @costs[0][0] } else { none }
+}
+
+// Returns the moves after which the leg can be finished, best first, and counts those that it looks
+// at in `steps`. If other legs have taken pieces from `left` since the table was made, a choice may
+// cost more than it says, or lead nowhere.
+pub fn Table.choices(self, partial: Partial, left: [Int], edit steps: Int) -> List<Choice> {
+  var choices = List<Choice>()
+  finished = @costs[@rows.size]
+  if finished[partial.length] < impossible {
+    cost = finished[partial.length]
+    choices.push(Choice { move: :finish, cost, least_cost: cost })
+  }
+
+  for at in partial.row..@rows.size {
+    row = @rows[at]
+    most = min(left[row.kind], (finished.size - 1 - partial.length) / row.length)
+    steps += 1 + most
+    for count in reverse 1..most + 1 {
+      next = Partial { row: at + 1, length: partial.length + count * row.length }
+      rest = @costs[next.row][next.length]
+      if rest < impossible {
+        cost = count * piece_cost
+        choices.push(Choice { move: :add(row.kind, count, next), cost, least_cost: cost + rest })
+      }
+    }
+  }
+
+  choices.sort_by_int(choice => choice.least_cost)
+  choices
+}
