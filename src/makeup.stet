@@ -12,6 +12,8 @@ const impossible = 1 << 60
 // rated for `tension`.
 pub data Need { length: Int, shortest: Int, longest: Int, tension: Int }
 
+pub fn Need.allows(self, kind: Kind) -> Bool { kind.length <= @longest and kind.rating >= @tension }
+
 // A leg in progress, which is `length` long so far. It may still take the kinds from `row` on.
 pub data Partial { row: Int = 0, length: Int = 0 }
 
@@ -30,9 +32,7 @@ pub type Table { rows: List<Row>, costs: List<List<Int>> }
 pub fn Table.new(stock: [Kind], left: [Int], need: Need) -> Table {
   var rows = List<Row>()
   for at, kind in stock {
-    if left[at] > 0 and kind.length <= need.longest and kind.rating >= need.tension {
-      rows.push(Row { kind: at, length: kind.length })
-    }
+    if left[at] > 0 and need.allows(kind) { rows.push(Row { kind: at, length: kind.length }) }
   }
 
   // Ties go to earlier rows, which saves the stronger pieces for legs that need them.

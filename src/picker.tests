@@ -1,0 +1,82 @@
+import random
+import ./fixtures { stock_of }
+
+fn all_of(stock: [Kind]) -> List<Int> { stock.map(kind => Int(kind.count)) }
+
+fn exactly(lengths: [Int]) -> List<Need> {
+  lengths.map(length => Need { length, shortest: length, longest: length, tension: 1 })
+}
+
+test "one leg gives up its best pieces if another can't do without them" {
+  stock = stock_of([(500, 1, 1), (2500, 1, 1), (1000, 3, 1), (700, 1, 1)])
+  expect pick(stock, all_of(stock), exactly([3000, 1200])) == [[0, 0, 3, 0], [1, 0, 0, 1]]
+}
+
+test "says why it found nothing" {
+  stock = stock_of([(1000, 9, 1), (300, 1, 1)])
+  expect pick(stock, [9, 1], exactly([1000, 1500])) fails Shortage.no_makeup(1)
+  expect pick(stock, [9, 1], exactly([5000, 5000])) fails Shortage.too_few
+  expect pick(stock, [9, 1], exactly([1300, 2300])) fails Shortage.too_few
+  expect pick(stock, [9, 1], exactly([1300, 2300]), max_steps: 3) fails Shortage.gave_up
+}
+
+// Returns the number of pieces and the millimeters off, or none if the counts break a rule.
+fn score(stock: [Kind], needs: [Need], counts: Counts) -> (Int, Int)? {
+  var pieces = 0, off = 0
+  for leg, need in needs {
+    var length = 0
+    for at, kind in stock {
+      if counts[leg][at] > 0 and kind.rating < need.tension { return none }
+      if counts.sum(taken => taken[at]) > kind.count { return none }
+      length += counts[leg][at] * kind.length
+      pieces += counts[leg][at]
+    }
+
+    if length < need.shortest or length > need.longest { return none }
+    off += (length - need.length).abs()
+  }
+
+  (pieces, off)
+}
+
+// Tries every way to give each single piece to a leg, or to none.
+fn best_score(stock: [Kind], needs: [Need]) -> (Int, Int)? {
+  var pieces = List<Int>(), scores = List<(Int, Int)>()
+  for at, kind in stock { pieces.grow_by(kind.count, at) }
+  places = needs.size + 1
+  for way in 0..places.pow(pieces.size) {
+    var counts = List.filled(places, List.filled(stock.size, 0))
+    for index, kind in pieces { counts[way / places.pow(index) % places][kind] += 1 }
+    if score(stock, needs, counts[..needs.size]) is some(found) { scores.push(found) }
+  }
+
+  scores.min()
+}
+
+test "agrees with trying every way to share out the pieces" {
+  var rng = random.new(2), solved = 0
+  for _ in 0..300 {
+    stock = stock_of(
+      List.filled_by(3, at => (1 + rng.below(6), rng.below(2) + 1 + at / 2, 1 + rng.below(4)))
+    )
+    needs = List.filled_by(2 + rng.below(2), _ => {
+      length = 3 + rng.below(6)
+      Need {
+        length,
+        shortest: length - rng.below(3),
+        longest: length + rng.below(3),
+        tension: rng.below(3),
+      }
+    })
+
+    counts = pick(stock, all_of(stock), needs) catch shortage {
+      expect shortage != :gave_up and best_score(stock, needs) is none
+      continue
+    }
+
+    expect score(stock, needs, counts) is some(found) and best_score(stock, needs) == found
+    solved += 1
+  }
+
+  expect 75 < solved < 275
+}
