@@ -57,6 +57,10 @@ fn on_one_leg(legs: [Leg], taut: Int) -> Rest {
 // bottom. Returns none if they don't meet, or if one of them would have to push.
 fn on_two_legs(legs: [Leg], first: Int, second: Int) -> Rest? {
   (a, b) = (legs[first], legs[second])
+
+  // Measured from the far anchor, a much shorter leg would be lost in the rounding.
+  if a.length > b.length { return on_two_legs(legs, second, first) }
+
   span = b.anchor - a.anchor
   along = (1.0 + (a.length * a.length - b.length * b.length) / span.length_squared()) / 2.0
   radius_squared = a.length * a.length - along * along * span.length_squared()

@@ -67,6 +67,12 @@ fn expect_balance(legs: [Leg], rest: Rest) {
   expect pull.z > 0.0 and pull.xy().length() < 1e-6 * tensions
 }
 
+test "a very short leg meets a very long one" {
+  anchors = [vec3(-1.0, 0.0, 379_071.0), vec3(10.0, 0.0, 1.0)]
+  legs = anchors.map(anchor => Leg { anchor, length: anchor.length() })
+  expect_rest(legs, vec3(0.0, 0.0, 0.0), [10.0 / 11.0, 1.0 / 11.0])
+}
+
 test "legs of any shape and size come to rest in balance" {
   var rng = random.new(1)
   (width, depth) = (each(100.0, 10_000.0, 1e6), each(100.0, 10_000.0, 1e6))

@@ -1,0 +1,47 @@
+// Checks a bridle as it's drawn, with legs of exactly the right length, and says what each needs.
+import ./forces
+import ./geometry { is_distance, is_over_120, vector }
+import ./hang
+import ./makeup { Need }
+import ./refusal { Refusal }
+import ./rig { Bridle, Tolerance }
+
+pub fn needs(bridle: Bridle, tolerance: Tolerance) -> List<Need> {
+  claim if is_over_120(bridle.apex, bridle.beams) { fails }
+  claim if succeeds {
+    result.size == bridle.beams.size
+      and every leg, need in result { is_distance(need.length, bridle.apex, bridle.beams[leg].at) }
+  }
+
+  (apex, beams) = (bridle.apex, bridle.beams)
+  if beams.find_where(beam => beam.at.z <= apex.z) is some(leg) { fail Refusal.not_below(leg) }
+  if geometry.is_too_wide(apex, beams) {
+    fail Refusal.too_wide(geometry.spread(vector(apex), beams))
+  }
+
+  if geometry.is_in_line(beams) { fail Refusal.in_line }
+
+  legs = beams.map(beam => hang.Leg {
+    anchor: vector(beam.at),
+    length: (vector(beam.at) - vector(apex)).length(),
+  })
+
+  rest = hang.settle(legs) else panic("the legs meet at the wanted apex")
+
+  // An apex that isn't between its beam points swings until it is. A millimeter is always allowed,
+  // since the line between two of them may pass through no whole-millimeter point.
+  if (rest.apex - vector(apex)).length().round() > F64(max(tolerance, 1)) {
+    fail Refusal.swings(geometry.nearest_point(rest.apex))
+  }
+
+  pulls = forces.in_legs(legs, rest, bridle.load)
+  List.filled_by(beams.size, leg => {
+    length = geometry.distance(apex, beams[leg].at)
+    Need {
+      length,
+      shortest: max(length - tolerance, 1),
+      longest: length + tolerance,
+      tension: pulls[leg].tension,
+    }
+  })
+}

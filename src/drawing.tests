@@ -1,0 +1,66 @@
+import random
+import ./fixtures { bridle_to, point }
+
+test "gives each leg's length, tolerance and tension" {
+  expect needs(bridle_to([(-3000, 0, 4000), (8000, 0, 6000)]), 25) == [
+    Need { length: 5000, shortest: 4975, longest: 5025, tension: 800 },
+    Need { length: 10_000, shortest: 9975, longest: 10_025, tension: 600 },
+  ]
+}
+
+test "a leg needs a piece, however wide the tolerance is" {
+  expect needs(bridle_to([(-3, 0, 4), (3, 0, 4)]), 25)[0].shortest == 1
+}
+
+test "refuses a spread past 120 degrees" {
+  expect needs(bridle_to([(-1732, 0, 1000), (1732, 0, 1000)]), 0).size == 2
+  expect needs(bridle_to([(-1733, 0, 1000), (1732, 0, 1000)]), 0) fails Refusal.too_wide(_)
+}
+
+test "refuses an apex that isn't below every beam point" {
+  expect needs(bridle_to([(-100, 0, 4000), (3000, 0, each(0, -1))]), 25) fails Refusal.not_below(1)
+}
+
+test "refuses three legs to one straight beam" {
+  expect needs(
+    bridle_to([(-3000, 0, 4000), (500, 0, 4000), (3000, 0, 4000)]),
+    25,
+  ) fails Refusal.in_line
+}
+
+test "refuses an apex that a leg would have to push" {
+  expect needs(bridle_to([(3000, 0, 4000), (6000, 0, 4000)]), 25) fails Refusal.swings(
+    point(3000, 0, -1000)
+  )
+  expect needs(
+    bridle_to([(-2000, 3000, 4000), (2000, 3000, 4000), (0, 6000, 4000)]),
+    25,
+  ) fails Refusal.swings(point(0, 3000, -1000))
+}
+
+test "a two-leg apex may be beside its beam points by the tolerance, or by a millimeter" {
+  expect needs(bridle_to([(-3000, 25, 4000), (3000, 25, 4000)]), 25).size == 2
+  expect needs(bridle_to([(-3000, 26, 4000), (3000, 26, 4000)]), 25) fails Refusal.swings(
+    point(0, 26, 0)
+  )
+  expect needs(bridle_to([(-3000, 0, 4000), (3000, 1, 4000)]), 0).size == 2
+}
+
+// Returns a distance of any order of magnitude.
+fn any_distance(edit rng: random.Rng) -> Int { 1 + rng.below([3, 30, 3000, 500_000][rng.below(4)]) }
+
+test "the most lopsided drawings are solved or refused, with no panic" {
+  var rng = random.new(3), solved = 0
+  for _ in 0..30_000 {
+    points = List.filled_by(2 + rng.below(2), _ => {
+      (x, y, z) = (any_distance(edit rng), any_distance(edit rng), any_distance(edit rng))
+      (x * (rng.below(3) - 1), y * (rng.below(3) - 1), z)
+    })
+
+    found = needs(bridle_to(points), 25) catch _ { continue }
+    expect found.sum(need => need.tension) >= 1000
+    solved += 1
+  }
+
+  expect solved > 3000
+}
