@@ -83,6 +83,30 @@ pub fn is_too_wide(apex: Point, beams: [Beam]) -> Bool {
   )
 }
 
+pub spec fn lengths_are_over_120(lengths: [Int], beams: [Beam]) -> Bool {
+  lengths.size == beams.size and any second, q in lengths {
+    any first, p in lengths {
+      opens_past_120(p * p, q * q, squared_distance(beams[first].at, beams[second].at))
+    }
+  }
+}
+
+// Whether any two legs of these lengths would spread past 120 degrees when taut.
+pub fn are_lengths_too_wide(lengths: [Int], beams: [Beam]) -> Bool {
+  require lengths.size == beams.size
+  claim result == lengths_are_over_120(lengths, beams)
+
+  for second, q in lengths {
+    for first, p in lengths {
+      if is_triangle_too_wide(p * p, q * q, square(beams[first].at, beams[second].at)) {
+        return true
+      }
+    }
+  }
+
+  false
+}
+
 // Returns the widest angle between two legs, in degrees. It's for showing, and decides nothing.
 pub fn spread(apex: Vec3<F64>, beams: [Beam]) -> F64 {
   var widest = 0.0

@@ -17,6 +17,12 @@ test "exactly 120 degrees is allowed, and a millimeter more isn't" {
   expect is_too_wide(origin, beams_at([(100_000, 100_000, 0), (-100_000, 0, 99_999)]))
 }
 
+test "legs of 3 and 5 across a span of 7 are at exactly 120 degrees" {
+  beams = beams_at([(0, 0, 0), (7000, 0, 0)])
+  expect not are_lengths_too_wide([3000, 5000], beams)
+  expect are_lengths_too_wide([3000, 4999], beams)
+}
+
 test "the spread of three legs is that of the widest pair" {
   left = (-2000, 0, 1000)
   right = (2000, 0, 1000)

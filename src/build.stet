@@ -1,0 +1,79 @@
+// Checks a bridle as it's built. Its pieces are a little off the needed lengths, which moves the
+// apex, and changes the spread and the tensions.
+import ./forces { Force, hold_up }
+import ./geometry { is_over_120, lengths_are_over_120, vector }
+import ./hang
+import ./refusal { Fault }
+import ./rig { Bridle, Kind, Point }
+
+// `counts` says how many pieces of each kind the leg takes, `length` is their total, and `rating`
+// is that of the weakest.
+pub data Leg { needed: Int, counts: List<Int>, length: Int, rating: Int }
+
+// `apex` is where it really hangs. The legs and the forces are in the order of the bridle's beams.
+pub data Built { apex: Point, spread: F64, legs: List<Leg>, forces: List<Force> }
+
+// Whether the leg's length is that of its pieces, and none of them is weaker than its rating.
+pub spec fn is_made_of(leg: Leg, stock: [Kind]) -> Bool {
+  leg.counts.size == stock.size
+    and leg.length == range_list(0, stock.size).sum(at => leg.counts[at] * stock[at].length)
+    and every at, count in leg.counts {
+      count == 0 or (count > 0 and stock[at].rating >= leg.rating)
+    }
+}
+
+pub fn Leg.new(stock: [Kind], take counts: List<Int>, needed: Int) -> Leg {
+  require counts.size == stock.size and counts.all(count => count >= 0)
+  claim is_made_of(result, stock) and result.needed == needed
+
+  var length = 0, rating = rig.max_amount
+  for at, kind in stock {
+    invariant length == range_list(0, at).sum(done => counts[done] * stock[done].length)
+    invariant every done in 0..at { counts[done] == 0 or stock[done].rating >= rating }
+
+    length += counts[at] * kind.length
+    if counts[at] > 0 { rating = min(rating, kind.rating) }
+  }
+
+  Leg { needed, counts, length, rating }
+}
+
+pub spec fn is_safe(built: Built, bridle: Bridle) -> Bool {
+  built.legs.size == bridle.beams.size
+    and built.forces.size == bridle.beams.size
+    and not is_over_120(built.apex, bridle.beams)
+    and not lengths_are_over_120(built.legs.map(leg => leg.length), bridle.beams)
+    and hold_up(built.forces, bridle.load)
+    and every at, leg in built.legs { built.forces[at].tension <= leg.rating }
+}
+
+// Hangs the load on these legs, and fails with a Fault if that isn't safe.
+pub fn hang_up(bridle: Bridle, legs: [Leg]) -> Built {
+  require legs.size == bridle.beams.size
+  claim if succeeds { is_safe(result, bridle) and result.legs == legs }
+
+  beams = bridle.beams
+  steel = List.filled_by(legs.size, at => hang.Leg {
+    anchor: vector(beams[at].at),
+    length: F64(legs[at].length),
+  })
+
+  rest = hang.settle(steel) else fail Fault.too_short
+  apex = geometry.nearest_point(rest.apex)
+  spread = geometry.spread(rest.apex, beams)
+
+  // The lengths give the true angles. The rounded apex is what a reader of the sheet would check.
+  if geometry.are_lengths_too_wide(legs.map(leg => leg.length), beams)
+      or geometry.is_too_wide(apex, beams) {
+    fail Fault.too_wide(spread)
+  }
+
+  if beams.any(beam => beam.at.z <= apex.z) { fail Fault.too_short }
+
+  pulls = forces.in_legs(steel, rest, bridle.load)
+  for at, force in pulls {
+    if force.tension > legs[at].rating { fail Fault.over_rating(at, force.tension) }
+  }
+
+  Built { apex, spread, legs: copy legs, forces: pulls }
+}

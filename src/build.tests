@@ -1,0 +1,37 @@
+import ./fixtures { bridle_to, point, stock_of }
+
+fn legs_of(lengths: [Int], rating: Int = 9000) -> List<Leg> {
+  lengths.map(length => Leg { needed: length, counts: [1], length, rating })
+}
+
+test "a leg is as long as all its pieces, and as strong as the weakest" {
+  stock = stock_of([(3000, 9, 2000), (500, 9, 100), (700, 9, 1500)])
+  expect Leg(stock, [2, 0, 1], 6690)
+    == Leg { needed: 6690, counts: [2, 0, 1], length: 6700, rating: 1500 }
+}
+
+test "the apex and the tensions are those of the pieces, and not of the drawing" {
+  built = hang_up(bridle_to([(-2000, 0, 3000), (3000, 0, 3000)]), legs_of([3000, 4000]))
+  expect built.apex == point(-200, 0, 600) and built.spread.to_fixed(1) == "90.0"
+  expect built.forces == [Force { tension: 800, upward: 640 }, Force { tension: 600, upward: 360 }]
+}
+
+test "a leg may carry its rating, and no more" {
+  bridle = bridle_to([(-3000, 0, 4000), (3000, 0, 4000)])
+  expect hang_up(bridle, legs_of([5000, 5000], rating: 625)).forces[0].tension == 625
+  expect hang_up(bridle, legs_of([5000, 5000], rating: 624)) fails Fault.over_rating(0, 625)
+}
+
+test "short pieces can spread a bridle past 120 degrees" {
+  bridle = bridle_to([(-1732, 0, 1000), (1732, 0, 1000)])
+  expect hang_up(bridle, legs_of([2000, 2000])).apex == point(0, 0, 0)
+  expect hang_up(bridle, legs_of([2000, 1999])) fails Fault.too_wide(_)
+}
+
+test "short pieces may not meet, or not below the beams" {
+  expect hang_up(bridle_to([(-30, 0, 40), (30, 0, 40)]), legs_of([25, 25])) fails Fault.too_short
+  expect hang_up(
+    bridle_to([(-3000, 0, 1), (100, 0, 4000)]),
+    legs_of([3000, 3990]),
+  ) fails Fault.too_short
+}
