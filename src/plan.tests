@@ -1,0 +1,56 @@
+import ./fixtures { bridle_to, point, stock_of }
+
+// Its legs are 5000 mm long, and carry 625 kg.
+fn even_bridle() -> Bridle { bridle_to([(-3000, 0, 4000), (3000, 0, 4000)]) }
+
+fn plan_with(bridle: Bridle, kinds: [(Int, Int, Int)]) -> Built {
+  stock = stock_of(kinds)
+  left = stock.map(kind => Int(kind.count))
+  plan_bridle(bridle, Supply { stock, left, tolerance: 50 })
+}
+
+fn counts_with(bridle: Bridle, kinds: [(Int, Int, Int)]) -> Counts {
+  plan_with(bridle, kinds).legs.map(leg => leg.counts)
+}
+
+test "plans a bridle from the pieces that are rated for it" {
+  expect counts_with(even_bridle(), [(5000, 2, 624), (3000, 2, 625), (1000, 9, 625)])
+    == [[0, 1, 2], [0, 1, 2]]
+}
+
+test "tells a missing length from a weak one, and from too few pieces" {
+  expect plan_with(even_bridle(), []) fails Refusal.no_makeup(0, 5000)
+  expect plan_with(even_bridle(), [(4949, 2, 1000)]) fails Refusal.no_makeup(0, 5000)
+  expect plan_with(even_bridle(), [(5000, 2, 624)]) fails Refusal.over_rating(0, 625)
+  expect plan_with(even_bridle(), [(5000, 1, 1000)]) fails Refusal.too_few_pieces
+}
+
+test "a leg that's overloaded only as built gets stronger or longer pieces, or is refused" {
+  short = (4950, 2, 625)
+  expect plan_with(even_bridle(), [short]) fails Refusal.as_built(:over_rating(0, 629))
+  expect counts_with(even_bridle(), [short, (2475, 4, 700)]) == [[0, 2], [0, 2]]
+  expect counts_with(even_bridle(), [short, (2510, 4, 625)]) == [[0, 2], [0, 2]]
+}
+
+test "a bridle that's too wide only as built gets longer pieces, or is refused" {
+  bridle = bridle_to([(-1732, 0, 1000), (1732, 0, 1000)])
+  expect plan_with(bridle, [(1990, 2, 2000)]) fails Refusal.as_built(:too_wide(_))
+  expect counts_with(bridle, [(1990, 2, 2000), (1010, 4, 2000)]) == [[0, 2], [0, 2]]
+}
+
+test "a bridle that's drawn too wide is refused, even if long pieces would narrow it" {
+  bridle = bridle_to([(-1740, 0, 1000), (1740, 0, 1000)])
+  expect plan_with(bridle, [(2050, 2, 2000)]) fails Refusal.too_wide(_)
+}
+
+test "three legs that are nearly flat are refused for their tension" {
+  bridle = bridle_to([(5000, 0, 100), (-2500, 4330, 100), (-2500, -4330, 100)])
+  expect plan_with(bridle, [(5001, 3, 5000)]) fails Refusal.over_rating(0, 16_670)
+}
+
+test "a long piece can leave a lightly loaded leg slack" {
+  bridle = bridle_to([(-3000, -10, 4000), (3000, -10, 4000), (0, 3000, 4000)])
+  built = plan_with(bridle, [(5000, 2, 700), (5040, 1, 100)])
+  expect built.apex == point(0, -10, 0)
+  expect built.forces.map(force => force.tension) == [625, 625, 0]
+}
