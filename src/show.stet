@@ -1,0 +1,68 @@
+// Plans all the bridles of a show, in order, from one stock.
+import ./build { Built, Leg }
+import ./geometry { is_over_120 }
+import ./plan { Supply, is_sound }
+import ./refusal { Refusal }
+import ./rig { Rig }
+
+pub type Outcome = hung(Built) | refused(Refusal)
+
+// There's an outcome for each bridle. `left` says how many of each kind of stock weren't used.
+pub data Show { outcomes: List<Outcome>, left: List<Int> }
+
+spec fn used_by_legs(legs: [Leg], kind: Int) -> Int { legs.sum(leg => leg.counts.get(kind) else 0) }
+
+spec fn used_by(outcomes: [Outcome], kind: Int) -> Int {
+  outcomes.sum(outcome => if outcome is :hung(built) { used_by_legs(built.legs, kind) } else { 0 })
+}
+
+pub fn plan_show(rig: Rig) -> Show {
+  claim result.outcomes.size == rig.bridles.size and result.left.size == rig.stock.size
+  claim every at, outcome in result.outcomes {
+    if outcome is :hung(built) { is_sound(built, rig.bridles[at], rig.stock, rig.tolerance) }
+  }
+
+  claim every at, bridle in rig.bridles {
+    if is_over_120(bridle.apex, bridle.beams) { result.outcomes[at] is :refused(_) }
+  }
+
+  // No piece is used twice, and a refused bridle takes none.
+  claim every at, kind in rig.stock {
+    used_by(result.outcomes, at) <= kind.count
+      and result.left[at] == kind.count - used_by(result.outcomes, at)
+  }
+
+  var outcomes = List<Outcome>(), left = rig.stock.map(kind => Int(kind.count))
+  for bridle in rig.bridles {
+    invariant left.size == rig.stock.size
+    invariant every at, kind in rig.stock {
+      left[at] >= 0 and left[at] == kind.count - used_by(outcomes, at)
+    }
+
+    supply = Supply { stock: rig.stock, left, tolerance: rig.tolerance }
+    built = plan.plan_bridle(bridle, supply) catch refusal {
+      outcomes.push(:refused(refusal))
+      continue
+    }
+
+    left = left_after(built.legs, left)
+    outcomes.push(:hung(built))
+  }
+
+  Show { outcomes, left }
+}
+
+// The picker's search isn't proved, so this checks that the pieces it chose were there to take.
+fn left_after(legs: [Leg], left: [Int]) -> List<Int> {
+  claim result.size == left.size
+  claim every at, count in result { count >= 0 and count == left[at] - used_by_legs(legs, at) }
+
+  var after = List<Int>()
+  for at, count in left {
+    used = legs.sum(leg => leg.counts[at])
+    if used > count { panic("a bridle took more pieces than were left") }
+    after.push(count - used)
+  }
+
+  after
+}
