@@ -1,0 +1,35 @@
+import ./fixtures { bridle_to, stock_of }
+
+fn sheet_for(bridles: [Bridle]) -> Text {
+  stock = stock_of([(1000, 9, 1500), (9000, 1, 2000), (3010, 2, 2000)])
+  rig = Rig { tolerance: 25, stock, bridles: copy bridles }
+  cut_sheet(rig, show.plan_show(rig))
+}
+
+test "shows each leg, and the stock that's used" {
+  expect sheet_for([bridle_to([(-3000, 0, 4000), (3000, 0, 4000)])]) == """
+    Bridle M: 1000 kg, spread 73.6 degrees
+    Apex wanted at 0 0 0, hangs at 0 0 -12, 12 mm away
+    Beam  Needed mm  Built mm  Tension kg  Upward kg  Rating kg  Pieces
+    A          5000      5010         625        500       1500  1 x s3010 + 2 x s1000
+    B          5000      5010         625        500       1500  1 x s3010 + 2 x s1000
+
+    Pull from stock
+    Piece  Length mm  Used  Left
+    s1000       1000     4     5
+    s3010       3010     2     0
+
+    """
+}
+
+test "marks a slack leg" {
+  expect sheet_for([bridle_to([(0, 0, 4000), (3000, 0, 4000)])]).lines()[4]
+    == "B          5000      5010   (slack) 0          0       1500  1 x s3010 + 2 x s1000"
+}
+
+test "a bridle over 120 degrees leaves no trace on the sheet" {
+  wide = bridle_to([(-1740, 0, 1000), (1740, 0, 1000)])
+  sound = bridle_to([(-3000, 0, 4000), (3000, 0, 4000)])
+  expect sheet_for([wide]) == ""
+  expect sheet_for([wide, sound, wide]) == sheet_for([sound])
+}
