@@ -1,5 +1,5 @@
 // Why a bridle can't be hung. A `leg` is a position in the bridle's beams.
-import ./rig { Point }
+import ./rig { Beam, Point }
 
 pub type Refusal =
   | not_below(leg: Int)
@@ -14,3 +14,31 @@ pub type Refusal =
 
 // What can go wrong with a sound drawing, because the pieces aren't exactly the needed lengths.
 pub type Fault = too_short | too_wide(degrees: F64) | over_rating(leg: Int, tension: Int)
+
+pub fn Refusal.message(self, beams: [Beam]) -> Text {
+  match self {
+    :not_below(leg) => "its apex isn't below beam {beams[leg].name}"
+    :too_wide(degrees) => spread_message(degrees)
+    :in_line => "seen from above, its beam points are in one {if beams.size == 2 { "spot" } else { "line" }}, so the legs' tensions can't be known"
+    :swings(to) => "its apex isn't between its beam points, and would swing to {to}"
+    :no_makeup(leg, length) =>
+      "the stock that's left can't make the {length} mm leg to {beams[leg].name}"
+    :over_rating(leg, tension) => rating_message(beams[leg], tension)
+    :too_few_pieces => "too few pieces of the right length and rating are left for all its legs"
+    :gave_up => "its legs compete for the stock that's left, and the search for pieces gave up"
+    :as_built(fault) => "built from the stock that's left, " + match fault {
+      :too_short => "its legs are too short to meet below the beams"
+      :too_wide(degrees) => spread_message(degrees)
+      :over_rating(leg, tension) => rating_message(beams[leg], tension)
+    }
+  }
+}
+
+fn spread_message(degrees: F64) -> Text {
+  if degrees < 120.05 { return "its legs spread just past 120 degrees" }
+  "its legs spread {degrees.to_fixed(1)} degrees, past the limit of 120"
+}
+
+fn rating_message(beam: Beam, tension: Int) -> Text {
+  "its leg to {beam.name} would carry {tension} kg, over the rating of the pieces left for it"
+}
