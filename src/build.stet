@@ -6,6 +6,9 @@ import ./hang
 import ./refusal { Fault }
 import ./rig { Bridle, Kind, Point }
 
+// Float rounding may add this many degrees to a measured spread of exactly 120.
+const spread_error = 1e-9
+
 // `counts` says how many pieces of each kind the leg takes, `length` is their total, and `rating`
 // is that of the weakest.
 pub data Leg { needed: Int, counts: List<Int>, length: Int, rating: Int }
@@ -62,8 +65,10 @@ pub fn hang_up(bridle: Bridle, legs: [Leg]) -> Built {
   apex = geometry.nearest_point(rest.apex)
   spread = geometry.spread(rest.apex, beams)
 
-  // The lengths give the true angles. The rounded apex is what a reader of the sheet would check.
+  // The lengths give the exact angles of taut legs, but a slack leg's has to be measured. The
+  // rounded apex is what a reader of the sheet would check.
   if geometry.are_lengths_too_wide(legs.map(leg => leg.length), beams)
+      or spread > 120.0 + spread_error
       or geometry.is_too_wide(apex, beams) {
     fail Fault.too_wide(spread)
   }

@@ -28,6 +28,16 @@ test "short pieces can spread a bridle past 120 degrees" {
   expect hang_up(bridle, legs_of([2000, 1999])) fails Fault.too_wide(_)
 }
 
+test "rounding the apex doesn't hide a slack leg that's past 120 degrees" {
+  bridle = bridle_to([(-12, 6, 2), (9, -19, 18), (4, -3, 15)])
+  expect hang_up(bridle, legs_of([15, 34, 15])) fails Fault.too_wide(_)
+}
+
+test "legs that are built at exactly 120 degrees are allowed" {
+  bridle = bridle_to([(-700, 0, 1000), (0, 0, 1000)])
+  expect hang_up(bridle, legs_of([300, 500])).spread.to_fixed(6) == "120.000000"
+}
+
 test "short pieces may not meet, or not below the beams" {
   expect hang_up(bridle_to([(-30, 0, 40), (30, 0, 40)]), legs_of([25, 25])) fails Fault.too_short
   expect hang_up(

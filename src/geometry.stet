@@ -1,5 +1,5 @@
-// Lengths and angles between whole-millimeter points. Whatever decides a refusal is worked out in
-// integers, so that rounding can't let a bridle through.
+// Lengths and angles between whole-millimeter points. The yes-or-no tests are worked out in
+// integers, so that float rounding can't let a bridle through.
 import vectors { Vec3, vec3 }
 import extra/space
 import ./rig { Beam, Coordinate, Point }
@@ -107,7 +107,7 @@ pub fn are_lengths_too_wide(lengths: [Int], beams: [Beam]) -> Bool {
   false
 }
 
-// Returns the widest angle between two legs, in degrees. It's for showing, and decides nothing.
+// Returns the widest angle between two legs, in degrees.
 pub fn spread(apex: Vec3<F64>, beams: [Beam]) -> F64 {
   var widest = 0.0
   for index, a in beams {

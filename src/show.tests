@@ -95,3 +95,21 @@ test "every bridle of a random show is in balance, within its ratings and made f
 
   expect hung > 30
 }
+
+// At this size, the tolerance and the rounding are as large as the legs.
+test "tiny bridles don't panic, or show a spread past 120 degrees" {
+  var rng = random.new(5), hung = 0
+  for _ in 0..30_000 {
+    points = List.filled_by(
+      2 + rng.below(2),
+      _ => (rng.below(41) - 20, rng.below(41) - 20, 1 + rng.below(20)),
+    )
+    stock = stock_of(List.filled_by(3, _ => (1 + rng.below(40), rng.below(4), 1 + rng.below(3000))))
+    show = plan_show(Rig { tolerance: rng.below(40), stock, bridles: [bridle_to(points)] })
+    :hung(built) = show.outcomes[0] else continue
+    expect built.spread < 120.0 + 1e-9
+    hung += 1
+  }
+
+  expect hung > 3000
+}
