@@ -32,7 +32,6 @@ pub fn Leg.new(stock: [Kind], take counts: List<Int>, needed: Int) -> Leg {
   var length = 0, rating = rig.max_amount
   for at, kind in stock {
     invariant length == range_list(0, at).sum(done => counts[done] * stock[done].length)
-    invariant every done in 0..at { counts[done] == 0 or stock[done].rating >= rating }
 
     length += counts[at] * kind.length
     if counts[at] > 0 { rating = min(rating, kind.rating) }

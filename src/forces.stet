@@ -24,7 +24,6 @@ pub fn in_legs(legs: [Leg], rest: Rest, load: Weight) -> List<Force> {
   var forces = List<Force>(), exact_held = 0.0, held = 0
   for at, leg in legs {
     invariant forces.size == at and hold_up(forces, held) and 0 <= held <= load
-    invariant if at == legs.size { held == load }
 
     // Rounding the running total, and not each pull, keeps the pulls adding up to the load.
     exact_held += lifts[at] * scale

@@ -34,9 +34,9 @@ pub fn plan_show(rig: Rig) -> Show {
 
   var outcomes = List<Outcome>(), left = rig.stock.map(kind => Int(kind.count))
   for bridle in rig.bridles {
-    invariant left.size == rig.stock.size
+    // Each piece is either still free or in a bridle that's been hung.
     invariant every at, kind in rig.stock {
-      left[at] >= 0 and left[at] == kind.count - used_by(outcomes, at)
+      at < left.size and left[at] >= 0 and left[at] == kind.count - used_by(outcomes, at)
     }
 
     supply = Supply { stock: rig.stock, left, tolerance: rig.tolerance }
