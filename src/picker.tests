@@ -80,3 +80,43 @@ test "agrees with trying every way to share out the pieces" {
 
   expect 75 < solved < 275
 }
+
+// The first leg's best pieces are 9 + 1, and they leave the second leg only its worst.
+test "a search that runs out of steps uses the best pieces that it has found" {
+  stock = stock_of([(9, 1, 1), (5, 2, 1), (2, 9, 1), (1, 1, 1)])
+  needs = exactly([10, 9])
+  var answers = List<Counts>()
+  for max_steps in 0..100 {
+    answers.push(pick(stock, all_of(stock), needs, max_steps) catch :gave_up { continue })
+  }
+
+  answers.dedup()
+  expect answers == [[[1, 0, 0, 1], [0, 1, 2, 0]], [[0, 2, 0, 0], [1, 0, 0, 0]]]
+}
+
+test "wherever the steps run out, the pieces keep the rules, and more steps are never worse" {
+  var rng = random.new(6), cut_short = 0
+  for _ in 0..200 {
+    stock = stock_of(List.filled_by(6, _ => (1 + rng.below(12), 1 + rng.below(3), 1)))
+    needs = List.filled_by(2 + rng.below(2), _ => {
+      length = 8 + rng.below(12)
+      Need { length, shortest: length - rng.below(2), longest: length + rng.below(2), tension: 1 }
+    })
+
+    best = score(stock, needs, pick(stock, all_of(stock), needs) catch _ { continue })
+    var so_far: (Int, Int)? = none
+    for max_steps in 0..400 by 10 {
+      counts = pick(stock, all_of(stock), needs, max_steps) catch shortage {
+        expect shortage == :gave_up and so_far is none
+        continue
+      }
+
+      found = score(stock, needs, counts) else panic("the pieces break a rule")
+      if so_far is some(earlier) { expect found <= earlier }
+      if found != best { cut_short += 1 }
+      so_far = found
+    }
+  }
+
+  expect cut_short > 50
+}
