@@ -75,7 +75,6 @@ fn Search.extend(
   later_legs = least_costs[leg + 1..].sum()
   choices = tables[leg].choices(partial, @left, edit @steps)
   for choice in choices {
-    if @steps > @max_steps { return }
     if @best is some(best) and spent + choice.least_cost + later_legs >= best.cost { return }
 
     match choice.move {
@@ -88,5 +87,8 @@ fn Search.extend(
         @counts[leg][kind] = 0
       }
     }
+
+    // The best choice is always tried, so only legs that compete can be cut short.
+    if @steps > @max_steps { return }
   }
 }

@@ -120,3 +120,8 @@ test "wherever the steps run out, the pieces keep the rules, and more steps are 
 
   expect cut_short > 50
 }
+
+test "legs that don't compete get their best pieces, however few steps are allowed" {
+  stock = stock_of([(9, 2, 1), (5, 4, 1), (2, 9, 1), (1, 2, 1)])
+  expect pick(stock, all_of(stock), exactly([10, 9]), max_steps: 0) == [[1, 0, 0, 1], [1, 0, 0, 0]]
+}
