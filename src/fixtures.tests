@@ -1,4 +1,5 @@
 // Short ways for tests to write the parts of a rig.
+import random
 import ./rig { Beam, Bridle, Kind, Point }
 
 pub fn point(x: Int, y: Int, z: Int) -> Point { Point { x, y, z } }
@@ -19,4 +20,18 @@ pub fn stock_of(kinds: [(Int, Int, Int)]) -> List<Kind> {
 // Returns a bridle whose apex is wanted at the origin.
 pub fn bridle_to(points: [(Int, Int, Int)], load: Int = 1000) -> Bridle {
   Bridle { name: "M", apex: point(0, 0, 0), load, beams: beams_at(points) }
+}
+
+// Returns a bridle of an arena's size. Some are too wide, or can't hang where they're wanted.
+pub fn random_bridle(edit rng: random.Rng) -> Bridle {
+  (x, y, drop) = (rng.below(5000), rng.below(5000), 1000 + rng.below(8000))
+  var points: List<(Int, Int, Int)> = [(x, y, drop + rng.below(2000))]
+  if rng.below(2) == 0 {
+    points.push((-x / 2, -y / 2, drop))
+  } else {
+    points.push((-rng.below(5000), rng.below(2000), drop))
+    points.push((rng.below(2000), -rng.below(5000), drop + rng.below(2000)))
+  }
+
+  bridle_to(points, load: 1 + rng.below(2500))
 }

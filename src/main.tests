@@ -1,5 +1,9 @@
 // These tests run the real main on a simulated machine.
+import random
 import server/scenarios { CommandResult, run_command, start_command }
+import ./fixtures { point, random_bridle }
+import ./printed
+import ./rig { Beam, Bridle, Kind, Rig }
 
 const roof = """
   tolerance 25
@@ -104,5 +108,66 @@ test "output that's lost exits with 3" with scenarios {
     process = start_command("show.rig")
     process.close_output()
     expect process.wait_for_exit(1m) == 3
+  })
+}
+
+// Every name is different, and the stock is in no order, with two kinds of one length.
+fn random_rig(edit rng: random.Rng) -> Rig {
+  var lengths: List<Int> = [6096, 3048, 1524, 762, 610, 610, 95, 33]
+  rng.shuffle(edit lengths)
+  stock = List.filled_by(lengths.size, at => Kind {
+    name: ["steel-{at}", "鋼索{at}", "{at}"][at % 3],
+    length: lengths[at],
+    count: rng.below([20, 200][rng.below(2)]),
+    rating: 1000 + rng.below(2000),
+  })
+
+  bridles = List.filled_by(25, at => {
+    bridle = random_bridle(edit rng)
+    beams = bridle.beams.map(beam => Beam { ..beam, name: "{beam.name}{at}" })
+
+    // An apex that's close under its beams is usually too wide.
+    apex = point(rng.below(5), -rng.below(5), if at % 5 == 0 { beams[1].at.z - 500 } else { -7 })
+    Bridle { name: "M{at}", apex, load: bridle.load, beams }
+  })
+
+  Rig { tolerance: [10, 50, 400][rng.below(3)], stock, bridles }
+}
+
+fn rig_text(rig: Rig) -> Text {
+  var text = "tolerance {rig.tolerance}\n"
+  for kind in rig.stock {
+    text.add("stock {kind.name} length {kind.length} count {kind.count} rating {kind.rating}\n")
+  }
+
+  for bridle in rig.bridles {
+    for beam in bridle.beams { text.add("beam {beam.name} at {beam.at}\n") }
+    from = bridle.beams.map(beam => beam.name).join(" ")
+    text.add("bridle {bridle.name} at {bridle.apex} load {bridle.load} from {from}\n")
+  }
+
+  text
+}
+
+test "a rigger who builds from the printed sheet keeps every rule" with scenarios {
+  with_tool(() => {
+    var rng = random.new(7), hung = 0, too_wide = 0
+    for _ in 0..30 {
+      rig = random_rig(edit rng)
+      run = run_command("", input: rig_text(rig))
+      page = printed.read(run.stdout)
+      printed.expect_to_keep_rules(page, rig)
+      printed.expect_to_match_plan(page, rig)
+
+      // Each bridle is either on the sheet or refused by name, and never both.
+      refused = rig.bridles.filter(bridle => not page.sections.any(it => it.name == bridle.name))
+      expect run.stderr.lines().map(line => "{line.words().get(1) else ""}")
+        == refused.map(bridle => bridle.name)
+      expect run.exit_code == if refused.is_empty() { 0 } else { 1 }
+      hung += page.sections.size
+      too_wide += refused.count(bridle => printed.degrees(bridle.apex, bridle.beams) > 120.0)
+    }
+
+    expect hung > 250 and too_wide > 30
   })
 }

@@ -1,5 +1,5 @@
 import random
-import ./fixtures { bridle_to, stock_of }
+import ./fixtures { bridle_to, random_bridle, stock_of }
 import ./rig { Bridle, Kind, Point }
 
 test "bridles are served in order, and one that's refused takes nothing" {
@@ -57,19 +57,6 @@ fn offset(from: Point, to: Point) -> List<F64> {
 }
 
 fn size_of(parts: [F64]) -> F64 { parts.sum(part => part * part).sqrt() }
-
-fn random_bridle(edit rng: random.Rng) -> Bridle {
-  (x, y, drop) = (rng.below(5000), rng.below(5000), 1000 + rng.below(8000))
-  var points: List<(Int, Int, Int)> = [(x, y, drop + rng.below(2000))]
-  if rng.below(2) == 0 {
-    points.push((-x / 2, -y / 2, drop))
-  } else {
-    points.push((-rng.below(5000), rng.below(2000), drop))
-    points.push((rng.below(2000), -rng.below(5000), drop + rng.below(2000)))
-  }
-
-  bridle_to(points, load: 1 + rng.below(2500))
-}
 
 test "every bridle of a random show is in balance, within its ratings and made from the stock" {
   var rng = random.new(4), hung = 0

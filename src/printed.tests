@@ -1,0 +1,157 @@
+// Reads a cut sheet back from its text, as a rigger would, and judges what it says.
+import ./rig { Beam, Bridle, Kind, Point, Rig }
+import ./show
+
+data Pieces { count: Int, name: Text }
+
+data LegLine {
+  beam: Text,
+  needed: Int,
+  length: Int,
+  tension: Int,
+  upward: Int,
+  rating: Int,
+  pieces: List<Pieces>,
+}
+
+pub data Section {
+  name: Text,
+  load: Int,
+  spread: F64,
+  wanted: Point,
+  hangs: Point,
+  away: Int,
+  legs: List<LegLine>,
+}
+
+data PullLine { name: Text, length: Int, used: Int, left: Int }
+
+pub data Page { sections: List<Section>, pulls: List<PullLine> }
+
+// Panics if the text has anything that doesn't belong on a sheet.
+pub fn read(text: Str) -> Page {
+  if text.is_empty() { return Page { sections: [], pulls: [] } }
+
+  blocks = text.split_text("\n\n").list()
+  pull_list = blocks[blocks.size - 1].lines()
+  expect pull_list[0] == "Pull from stock"
+  Page {
+    sections: blocks[..blocks.size - 1].map(block => read_section(block.lines())),
+    pulls: pull_list[2..].map(line => read_pull(line)),
+  }
+}
+
+fn read_section(lines: [Str]) -> Section {
+  ["Bridle", name, load, "kg,", "spread", spread, "degrees"] =
+    lines[0].words().list() else panic("not a heading: {lines[0]}")
+  ["Apex", "wanted", "at", x, y, z, "hangs", "at", to_x, to_y, to_z, away, "mm", "away"] =
+    lines[1].words().list() else panic("not an apex: {lines[1]}")
+  Section {
+    name: name.trim_suffix(":"),
+    load: number(load),
+    spread: spread.to_float() else panic("not an angle: {spread}"),
+    wanted: Point { x: number(x), y: number(y), z: number(z) },
+    hangs: Point { x: number(to_x), y: number(to_y), z: number(to_z) },
+    away: number(away),
+    legs: lines[3..].map(line => read_leg(line)),
+  }
+}
+
+fn read_leg(line: Str) -> LegLine {
+  words = line.words().filter(word => word != "(slack)")
+  expect line.contains("(slack)") == (words[3] == "0")
+  var pieces = List<Pieces>()
+  for term in words[6..].split_where(word => word == "+") {
+    [count, "x", name] = term else panic("not a list of pieces: {line}")
+    pieces.push(Pieces { count: number(count), name })
+  }
+
+  LegLine {
+    beam: words[0],
+    needed: number(words[1]),
+    length: number(words[2]),
+    tension: number(words[3]),
+    upward: number(words[4]),
+    rating: number(words[5]),
+    pieces,
+  }
+}
+
+fn read_pull(line: Str) -> PullLine {
+  [name, length, used, left] = line.words().list() else panic("not a kind of stock: {line}")
+  PullLine { name, length: number(length), used: number(used), left: number(left) }
+}
+
+fn number(word: Str) -> Int {
+  word.trim_suffix(",").to_int() else panic("not a number: {word}")
+}
+
+// This uses only the page and the rig, and none of the program's own code.
+pub fn expect_to_keep_rules(page: Page, rig: Rig) {
+  var used = Map<Text, Int>()
+  for section in page.sections {
+    bridle = rig.bridles.first_where(it => it.name == section.name) else panic("no such bridle")
+    expect section.load == bridle.load and section.wanted == bridle.apex
+    expect section.legs.map(leg => leg.beam) == bridle.beams.map(beam => beam.name)
+    expect section.legs.sum(leg => leg.upward) == bridle.load
+    expect F64(section.away) == distance(section.wanted, section.hangs).round()
+    expect (section.spread - degrees(section.hangs, bridle.beams)).abs() < 0.2
+    expect max(degrees(section.wanted, bridle.beams), degrees(section.hangs, bridle.beams)) <= 120.0
+
+    for at, leg in section.legs {
+      expect F64(leg.needed) == distance(bridle.apex, bridle.beams[at].at).round()
+      expect_good_pieces(leg, rig)
+      for pieces in leg.pieces { used.get_or_insert(pieces.name, 0) += pieces.count }
+    }
+  }
+
+  expect page.pulls.all(pull => pull.left >= 0)
+  expect page.pulls == rig.stock.filter_map(kind => {
+    count = try used.get(kind.name)
+    PullLine { name: kind.name, length: kind.length, used: count, left: kind.count - count }
+  })
+}
+
+fn expect_good_pieces(leg: LegLine, rig: Rig) {
+  var length = 0, ratings = List<Int>()
+  for pieces in leg.pieces {
+    kind = rig.stock.first_where(it => it.name == pieces.name) else panic("no such kind")
+    expect pieces.count > 0
+    length += pieces.count * kind.length
+    ratings.push(kind.rating)
+  }
+
+  expect length == leg.length and (length - leg.needed).abs() <= rig.tolerance
+  expect ratings.min() == leg.rating and 0 <= leg.tension <= leg.rating
+}
+
+// The page has the plan's bridles in order, each with the plan's apex and forces.
+pub fn expect_to_match_plan(page: Page, rig: Rig) {
+  var sections = page.sections[..]
+  for at, outcome in show.plan_show(rig).outcomes {
+    :hung(built) = outcome else continue
+    expect sections[0].name == rig.bridles[at].name and sections[0].hangs == built.apex
+    expect sections[0].legs.map(leg => (leg.tension, leg.upward))
+      == built.forces.map(force => (force.tension, force.upward))
+    sections = sections[1..]
+  }
+
+  expect sections.is_empty()
+}
+
+fn distance(a: Point, b: Point) -> F64 {
+  F64((a.x - b.x).pow(2) + (a.y - b.y).pow(2) + (a.z - b.z).pow(2)).sqrt()
+}
+
+// Returns the widest angle between two legs, by the law of cosines.
+pub fn degrees(apex: Point, beams: [Beam]) -> F64 {
+  var widest = 0.0
+  for index, a in beams {
+    for b in beams[..index] {
+      (p, q, r) = (distance(apex, a.at), distance(apex, b.at), distance(a.at, b.at))
+      widest = max(widest, ((p * p + q * q - r * r) / (2.0 * p * q)).acos().to_degrees())
+    }
+  }
+
+  widest
+}
