@@ -3,6 +3,7 @@
 import ./forces { Force, hold_up }
 import ./geometry { is_over_120, lengths_are_over_120, vector }
 import ./hang
+import ./makeup { is_rated, length_of }
 import ./refusal { Fault }
 import ./rig { Bridle, Kind, Point }
 
@@ -18,20 +19,17 @@ pub data Built { apex: Point, spread: F64, legs: List<Leg>, forces: List<Force> 
 
 // Whether the leg's length is that of its pieces, and none of them is weaker than its rating.
 pub spec fn is_made_of(leg: Leg, stock: [Kind]) -> Bool {
-  leg.counts.size == stock.size
-    and leg.length == range_list(0, stock.size).sum(at => leg.counts[at] * stock[at].length)
-    and every at, count in leg.counts {
-      count == 0 or (count > 0 and stock[at].rating >= leg.rating)
-    }
+  leg.length == length_of(leg.counts, stock) and is_rated(leg.counts, stock, leg.rating)
 }
 
 pub fn Leg.new(stock: [Kind], take counts: List<Int>, needed: Int) -> Leg {
   require counts.size == stock.size and counts.all(count => count >= 0)
-  claim is_made_of(result, stock) and result.needed == needed
+  claim is_made_of(result, stock) and result.needed == needed and result.counts == old counts
 
   var length = 0, rating = rig.max_amount
   for at, kind in stock {
-    invariant length == range_list(0, at).sum(done => counts[done] * stock[done].length)
+    invariant length
+      == range_list(0, at).sum(done => (counts.get(done) else 0) * stock[done].length)
 
     length += counts[at] * kind.length
     if counts[at] > 0 { rating = min(rating, kind.rating) }

@@ -4,13 +4,20 @@ import ./geometry { is_distance, is_over_120, vector }
 import ./hang
 import ./makeup { Need }
 import ./refusal { Refusal }
-import ./rig { Bridle, Tolerance }
+import ./rig { Beam, Bridle, Point, Tolerance }
+
+// Whether `need` is for the leg to this beam, and allows just the lengths within the tolerance.
+pub spec fn is_need_of(need: Need, apex: Point, beam: Beam, tolerance: Int) -> Bool {
+  is_distance(need.length, apex, beam.at)
+    and need.shortest == max(need.length - tolerance, 1)
+    and need.longest == need.length + tolerance
+}
 
 pub fn needs(bridle: Bridle, tolerance: Tolerance) -> List<Need> {
   claim if is_over_120(bridle.apex, bridle.beams) { fails }
   claim if succeeds {
     result.size == bridle.beams.size
-      and every leg, need in result { is_distance(need.length, bridle.apex, bridle.beams[leg].at) }
+      and every leg, need in result { is_need_of(need, bridle.apex, bridle.beams[leg], tolerance) }
   }
 
   (apex, beams) = (bridle.apex, bridle.beams)

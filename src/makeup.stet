@@ -14,6 +14,22 @@ pub data Need { length: Int, shortest: Int, longest: Int, tension: Int }
 
 pub fn Need.allows(self, kind: Kind) -> Bool { kind.length <= @longest and kind.rating >= @tension }
 
+// The total length of `counts[at]` pieces of each kind.
+pub spec fn length_of(counts: [Int], stock: [Kind]) -> Int {
+  range_list(0, stock.size).sum(at => (counts.get(at) else 0) * stock[at].length)
+}
+
+// Whether there's a count for each kind, and every piece is rated for `tension`.
+pub spec fn is_rated(counts: [Int], stock: [Kind], tension: Int) -> Bool {
+  counts.size == stock.size
+    and every at, count in counts { count == 0 or (count > 0 and stock[at].rating >= tension) }
+}
+
+pub spec fn is_makeup(counts: [Int], stock: [Kind], need: Need) -> Bool {
+  is_rated(counts, stock, need.tension)
+    and need.shortest <= length_of(counts, stock) <= need.longest
+}
+
 // A leg in progress, which is `length` long so far. It may still take the kinds from `row` on.
 pub data Partial { row: Int = 0, length: Int = 0 }
 
@@ -28,8 +44,25 @@ data Row { kind: Int, length: Int }
 // `costs[row][length]` is the least that it costs to finish that Partial.
 pub type Table { rows: List<Row>, costs: List<List<Int>> }
 
+// Whether the table offers only pieces that the leg may take, and only lengths that it may end at.
+pub spec fn Table.is_for(self, stock: [Kind], need: Need) -> Bool {
+  (every row in @rows { is_row_for(row, stock, need) })
+    and @costs.size == @rows.size + 1
+    and every length, cost in @costs[@rows.size] {
+      if cost < impossible { need.shortest <= length <= need.longest }
+    }
+}
+
+spec fn is_row_for(row: Row, stock: [Kind], need: Need) -> Bool {
+  0 <= row.kind < stock.size
+    and row.length == stock[row.kind].length
+    and stock[row.kind].rating >= need.tension
+}
+
 // `left` says how many pieces of each kind are free.
 pub fn Table.new(stock: [Kind], left: [Int], need: Need) -> Table {
+  claim result.is_for(stock, need)
+
   var rows = List<Row>()
   for at, kind in stock {
     if left[at] > 0 and need.allows(kind) { rows.push(Row { kind: at, length: kind.length }) }
@@ -73,10 +106,24 @@ pub fn Table.least_cost(self) -> Int? {
   if @costs[0][0] < impossible { @costs[0][0] } else { none }
 }
 
+// Whether a move ends the leg at a length that it may have, or adds free pieces from a later row.
+pub spec fn Table.offers(self, move: Move, from: Partial, left: [Int]) -> Bool {
+  match move {
+    :finish => @costs.get(@rows.size)?.get(from.length) is some(cost) and cost < impossible
+    :add(kind, count, next) => @rows.get(next.row - 1) is some(row)
+      and next.row > from.row
+      and kind == row.kind
+      and 0 < count <= (left.get(kind) else 0)
+      and next.length == from.length + count * row.length
+  }
+}
+
 // Returns the moves after which the leg can be finished, best first, and counts those that it looks
 // at in `steps`. If other legs have taken pieces from `left` since the table was made, a choice may
 // cost more than it says, or lead nowhere.
 pub fn Table.choices(self, partial: Partial, left: [Int], edit steps: Int) -> List<Choice> {
+  claim every choice in result { @offers(choice.move, partial, left) }
+
   var choices = List<Choice>()
   finished = @costs[@rows.size]
   if finished[partial.length] < impossible {
@@ -100,4 +147,17 @@ pub fn Table.choices(self, partial: Partial, left: [Int], edit steps: Int) -> Li
 
   choices.sort_by_int(choice => choice.least_cost)
   choices
+}
+
+pub proof fn adding_pieces(before: [Int], after: [Int], stock: [Kind], kind: Int, count: Int) {
+  require before.size == stock.size and 0 <= kind < stock.size
+  require after == before.with_item_at(kind, before[kind] + count)
+  claim length_of(after, stock) == length_of(before, stock) + count * stock[kind].length
+
+  sum_differs_at(
+    range_list(0, stock.size),
+    kind,
+    at => (before.get(at) else 0) * stock[at].length,
+    at => (after.get(at) else 0) * stock[at].length,
+  )
 }

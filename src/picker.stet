@@ -1,7 +1,7 @@
 // Picks the pieces for all the legs of a bridle together, since the best pieces for one leg may be
 // the only ones that would do for another. It's a branch-and-bound search. Unless the legs compete
 // for pieces, the first answer that it reaches is the best, and it stops there.
-import ./makeup { Need, Partial, Table }
+import ./makeup { Need, Partial, Table, is_makeup, is_rated, length_of }
 import ./rig { Kind }
 
 // Sharing out scarce pieces can take exponential time. This many steps take under a second.
@@ -14,6 +14,30 @@ pub type Shortage =
 
 // For each leg, how many pieces of each kind it takes.
 pub type Counts = List<List<Int>>
+
+// How many pieces of one kind the legs take between them.
+pub spec fn taken(counts: [List<Int>], kind: Int) -> Int { counts.sum(leg => leg.get(kind) else 0) }
+
+// Whether `left` says how many pieces of each kind are free.
+pub spec fn is_part_of(left: [Int], stock: [Kind]) -> Bool {
+  left.size == stock.size and every count in left { count >= 0 }
+}
+
+// Whether these pieces meet every leg's need, and no piece is used twice.
+pub spec fn is_pick(counts: [List<Int>], stock: [Kind], left: [Int], needs: [Need]) -> Bool {
+  counts.size == needs.size
+    and (every leg, need in needs { is_makeup(counts[leg], stock, need) })
+    and every kind, free in left { taken(counts, kind) <= free }
+}
+
+// What stays the same throughout a search. There's a table and a least cost for each need.
+data Job { stock: [Kind], left: [Int], needs: [Need], tables: [Table], least_costs: [Int] }
+
+spec fn Job.is_ready(self) -> Bool {
+  is_part_of(@left, @stock)
+    and @tables.size == @needs.size
+    and every leg, need in @needs { @tables[leg].is_for(@stock, need) }
+}
 
 data Answer { counts: Counts, cost: Int }
 
@@ -33,6 +57,9 @@ pub fn pick(
   needs: [Need],
   max_steps: Int = default_max_steps,
 ) -> Counts {
+  proved require is_part_of(left, stock)
+  claim if succeeds { is_pick(result, stock, left, needs) }
+
   tables = needs.map(need => Table(stock, left, need))
   var least_costs = List<Int>()
   for leg, table in tables {
@@ -43,7 +70,7 @@ pub fn pick(
 
   counts = List.filled(needs.size, List.filled(stock.size, 0))
   var search = Search { left: copy left, counts, max_steps }
-  search.extend(tables, least_costs, 0, Partial {}, 0)
+  search.extend(Job { stock, left, needs, tables, least_costs }, 0, Partial {}, 0)
   if search.best is some(answer) { return answer.counts }
   fail if search.steps > max_steps { Shortage.gave_up } else { Shortage.too_few }
 }
@@ -58,33 +85,60 @@ fn free_length(stock: [Kind], left: [Int], needs: [Need]) -> i128 {
   total
 }
 
+// Whether each piece is either free or in one leg, which it's rated for.
+spec fn Search.has_every_piece(self, job: Job) -> Bool {
+  is_part_of(@left, job.stock)
+    and @counts.size == job.needs.size
+    and (every leg, need in job.needs { is_rated(@counts[leg], job.stock, need.tension) })
+    and every kind, free in job.left { @left.get(kind) == free - taken(@counts, kind) }
+}
+
+// Whether the legs before `leg` are finished, it's `length` long, and those after it aren't begun.
+spec fn is_up_to(counts: [List<Int>], job: Job, leg: Int, length: Int) -> Bool {
+  counts.size == job.needs.size and every at, need in job.needs {
+    so_far = length_of(counts[at], job.stock)
+    if at < leg {
+      need.shortest <= so_far <= need.longest
+    } else {
+      so_far == if at == leg { length } else { 0 }
+    }
+  }
+}
+
+spec fn is_good(best: Answer?, job: Job) -> Bool {
+  if best is some(answer) { is_pick(answer.counts, job.stock, job.left, job.needs) } else { true }
+}
+
 // Tries each way to finish `leg` and the legs after it that could beat the best answer so far.
-fn Search.extend(
-  edit self,
-  tables: [Table],
-  least_costs: [Int],
-  leg: Int,
-  partial: Partial,
-  spent: Int,
-) {
-  if leg == tables.size {
+fn Search.extend(edit self, job: Job, leg: Int, partial: Partial, spent: Int) {
+  proved require job.is_ready() and 0 <= leg <= job.needs.size
+  proved require @has_every_piece(job) and is_up_to(@counts, job, leg, partial.length)
+  proved require is_good(@best, job)
+  claim is_good(@best, job)
+  claim @counts == old @counts and @left == old @left
+
+  if leg == job.tables.size {
     @best = Answer { counts: @counts, cost: spent }
     return
   }
 
-  later_legs = least_costs[leg + 1..].sum()
-  choices = tables[leg].choices(partial, @left, edit @steps)
+  later_legs = job.least_costs[leg + 1..].sum()
+  choices = job.tables[leg].choices(partial, @left, edit @steps)
   for choice in choices {
+    invariant @counts == old @counts and @left == old @left and is_good(@best, job)
+
     if @best is some(best) and spent + choice.least_cost + later_legs >= best.cost { return }
 
     match choice.move {
-      :finish => @extend(tables, least_costs, leg + 1, Partial {}, spent + choice.cost)
+      :finish => @extend(job, leg + 1, Partial {}, spent + choice.cost)
       :add(kind, count, next) => {
-        @counts[leg][kind] = count
+        spec before = @counts[leg]
+        @counts[leg][kind] += count
         @left[kind] -= count
-        @extend(tables, least_costs, leg, next, spent + choice.cost)
+        proof makeup.adding_pieces(before, @counts[leg], job.stock, kind, count)
+        @extend(job, leg, next, spent + choice.cost)
         @left[kind] += count
-        @counts[leg][kind] = 0
+        @counts[leg][kind] -= count
       }
     }
 

@@ -3,7 +3,7 @@ import ./build { Built, Leg, is_made_of, is_safe }
 import ./drawing
 import ./geometry { is_distance, is_over_120 }
 import ./makeup { Need, Table }
-import ./picker { Counts, Shortage }
+import ./picker { Counts, Shortage, is_part_of, is_pick, taken }
 import ./refusal { Fault, Refusal }
 import ./rig { Bridle, Kind, Tolerance }
 
@@ -21,9 +21,20 @@ pub spec fn is_sound(built: Built, bridle: Bridle, stock: [Kind], tolerance: Int
     }
 }
 
+pub spec fn used_by_legs(legs: [Leg], kind: Int) -> Int {
+  legs.sum(leg => leg.counts.get(kind) else 0)
+}
+
+// Whether all the pieces of these legs are free, and none is in two of them.
+pub spec fn are_free(legs: [Leg], left: [Int]) -> Bool {
+  every kind, free in left { used_by_legs(legs, kind) <= free }
+}
+
 // Fails with a Refusal.
 pub fn plan_bridle(bridle: Bridle, supply: Supply) -> Built {
+  proved require is_part_of(supply.left, supply.stock)
   claim if succeeds { is_sound(result, bridle, supply.stock, supply.tolerance) }
+  claim if succeeds { are_free(result.legs, supply.left) }
 
   needs = drawing.needs(bridle, supply.tolerance)
   fit(bridle, supply, needs) catch Refusal.as_built(fault) {
@@ -36,10 +47,14 @@ pub fn plan_bridle(bridle: Bridle, supply: Supply) -> Built {
 
 // Builds the bridle from the best pieces. While that overloads a leg, it tries stronger ones.
 fn fit(bridle: Bridle, supply: Supply, drawn: [Need]) -> Built {
+  proved require is_part_of(supply.left, supply.stock)
   claim if succeeds { is_safe(result, bridle) and meet(result.legs, drawn, supply) }
 
   var needs = copy drawn, overload: Fault? = none
   loop {
+    invariant needs.size == drawn.size
+      and every at, need in needs { need == Need { ..drawn[at], tension: need.tension } }
+
     counts = picker.pick(supply.stock, supply.left, needs) catch shortage {
       fail if overload is some(fault) {
         Refusal.as_built(fault)
@@ -48,7 +63,7 @@ fn fit(bridle: Bridle, supply: Supply, drawn: [Need]) -> Built {
       }
     }
 
-    return build.hang_up(bridle, checked_legs(counts, drawn, supply)) catch fault {
+    return build.hang_up(bridle, legs_of(counts, needs, supply)) catch fault {
       :over_rating(leg, tension) = fault else fail Refusal.as_built(fault)
 
       // This rules out the leg's weakest kind of piece, so the loop ends.
@@ -59,23 +74,24 @@ fn fit(bridle: Bridle, supply: Supply, drawn: [Need]) -> Built {
   }
 }
 
+// Whether these legs are made of free pieces, and have the lengths that are needed.
 spec fn meet(legs: [Leg], needs: [Need], supply: Supply) -> Bool {
-  legs.size == needs.size and every at, leg in legs {
+  legs.size == needs.size and are_free(legs, supply.left) and every at, leg in legs {
     leg.needed == needs[at].length
       and is_made_of(leg, supply.stock)
-      and (leg.length - leg.needed).abs() <= supply.tolerance
+      and needs[at].shortest <= leg.length <= needs[at].longest
   }
 }
 
-// The picker's search isn't proved, so this adds up its answer again.
-fn checked_legs(counts: Counts, needs: [Need], supply: Supply) -> List<Leg> {
+fn legs_of(counts: Counts, needs: [Need], supply: Supply) -> List<Leg> {
+  proved require is_pick(counts, supply.stock, supply.left, needs)
   claim meet(result, needs, supply)
 
   var legs = List<Leg>()
   for at, need in needs {
-    leg = Leg(supply.stock, counts[at], need.length)
-    if (leg.length - leg.needed).abs() > supply.tolerance { panic("a leg is out of tolerance") }
-    legs.push(leg)
+    invariant legs.map(leg => leg.counts) == counts[..at]
+
+    legs.push(Leg(supply.stock, counts[at], need.length))
   }
 
   legs

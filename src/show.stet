@@ -1,7 +1,7 @@
 // Plans all the bridles of a show, in order, from one stock.
 import ./build { Built, Leg }
 import ./geometry { is_over_120 }
-import ./plan { Supply, is_sound }
+import ./plan { Supply, is_sound, used_by_legs }
 import ./refusal { Refusal }
 import ./rig { Rig }
 
@@ -9,8 +9,6 @@ pub type Outcome = hung(Built) | refused(Refusal)
 
 // There's an outcome for each bridle. `left` says how many of each kind of stock weren't used.
 pub data Show { outcomes: List<Outcome>, left: List<Int> }
-
-spec fn used_by_legs(legs: [Leg], kind: Int) -> Int { legs.sum(leg => leg.counts.get(kind) else 0) }
 
 spec fn used_by(outcomes: [Outcome], kind: Int) -> Int {
   outcomes.sum(outcome => if outcome is :hung(built) { used_by_legs(built.legs, kind) } else { 0 })
@@ -52,17 +50,12 @@ pub fn plan_show(rig: Rig) -> Show {
   Show { outcomes, left }
 }
 
-// The picker's search isn't proved, so this checks that the pieces it chose were there to take.
 fn left_after(legs: [Leg], left: [Int]) -> List<Int> {
   claim result.size == left.size
-  claim every at, count in result { count >= 0 and count == left[at] - used_by_legs(legs, at) }
+  claim every at, count in result { count == left[at] - used_by_legs(legs, at) }
 
   var after = List<Int>()
-  for at, count in left {
-    used = legs.sum(leg => leg.counts[at])
-    if used > count { panic("a bridle took more pieces than were left") }
-    after.push(count - used)
-  }
+  for at, count in left { after.push(count - legs.sum(leg => leg.counts[at])) }
 
   after
 }
