@@ -11,6 +11,7 @@ pub spec fn is_need_of(need: Need, apex: Point, beam: Beam, tolerance: Int) -> B
   is_distance(need.length, apex, beam.at)
     and need.shortest == max(need.length - tolerance, 1)
     and need.longest == need.length + tolerance
+    and need.is_in_range()
 }
 
 pub fn needs(bridle: Bridle, tolerance: Tolerance) -> List<Need> {

@@ -1,5 +1,7 @@
 // The ways to make up one leg from stock. Taking the longest piece that fits can miss a length that
 // shorter pieces would make, so this solves it as a bounded knapsack problem.
+part proofs/makeup
+
 import ./rig { Kind }
 
 // A makeup's cost is this for each piece, and 1 for each millimeter that it's off. It's more than
@@ -11,6 +13,9 @@ const impossible = 1 << 60
 // A leg should be `length` long, and may be from `shortest` to `longest`. Every piece has to be
 // rated for `tension`.
 pub data Need { length: Int, shortest: Int, longest: Int, tension: Int }
+
+// No two points are this far apart, even with the tolerance, so no real cost is `impossible`.
+pub spec fn Need.is_in_range(self) -> Bool { 0 <= @length <= @longest <= 100 * rig.max_reach }
 
 pub fn Need.allows(self, kind: Kind) -> Bool { kind.length <= @longest and kind.rating >= @tension }
 
@@ -28,6 +33,15 @@ pub spec fn is_rated(counts: [Int], stock: [Kind], tension: Int) -> Bool {
 pub spec fn is_makeup(counts: [Int], stock: [Kind], need: Need) -> Bool {
   is_rated(counts, stock, need.tension)
     and need.shortest <= length_of(counts, stock) <= need.longest
+}
+
+pub spec fn is_within(counts: [Int], left: [Int]) -> Bool {
+  counts.size == left.size and every kind, free in left { counts[kind] <= free }
+}
+
+// Whether there's any way at all to make the leg from free pieces.
+pub spec fn can_make(stock: [Kind], left: [Int], need: Need) -> Bool {
+  any counts: List<Int> { is_makeup(counts, stock, need) and is_within(counts, left) }
 }
 
 // A leg in progress, which is `length` long so far. It may still take the kinds from `row` on.
@@ -61,10 +75,12 @@ spec fn is_row_for(row: Row, stock: [Kind], need: Need) -> Bool {
 
 // `left` says how many pieces of each kind are free.
 pub fn Table.new(stock: [Kind], left: [Int], need: Need) -> Table {
-  claim result.is_for(stock, need)
+  claim result.is_for(stock, need) and result.is_complete(stock, left, need)
 
   var rows = List<Row>()
   for at, kind in stock {
+    invariant rows == usable_rows(stock, left, need, at)
+
     if left[at] > 0 and need.allows(kind) { rows.push(Row { kind: at, length: kind.length }) }
   }
 
@@ -76,7 +92,13 @@ pub fn Table.new(stock: [Kind], left: [Int], need: Need) -> Table {
       if length >= need.shortest { (length - need.length).abs() } else { impossible }
     }),
   ]
-  for row in reverse rows {
+  for at, row in reverse rows {
+    invariant costs.size == rows.size - at + 1 and is_last_row(costs[0], need)
+    invariant every done in 1..costs.size {
+      later = rows[rows.size - done]
+      covers(costs[done], costs[done - 1], later.length, left.get(later.kind) else 0)
+    }
+
     costs.push(with_pieces(costs[costs.size - 1], row.length, left[row.kind]))
   }
 
@@ -87,13 +109,31 @@ pub fn Table.new(stock: [Kind], left: [Int], need: Need) -> Table {
 // Returns what the costs become once up to `count` more pieces may be used. Any number of them is
 // a sum of batches of 1, 2, 4 and so on, so each batch needs just one pass.
 fn with_pieces(take costs: List<Int>, piece_length: Int, count: Int) -> List<Int> {
+  proved require piece_length > 0 and count >= 0
+  claim covers(result, old costs, piece_length, count)
+
   var left = min(count, costs.size / piece_length), batch = 1
+  spec most = left
   while left > 0 {
+    invariant 0 <= left <= most and 1 <= batch and (left == 0 or batch <= most - left + 1)
+    invariant covers(costs, old costs, piece_length, most - left)
+
     batch = min(batch, left)
+    spec before = costs
     for length in 0..costs.size - batch * piece_length {
+      invariant costs.size == before.size and every at, cost in costs {
+        cost
+          == if at < length {
+            min(before[at], before[at + batch * piece_length] + batch * piece_cost)
+          } else {
+            before[at]
+          }
+      }
+
       costs[length] = min(costs[length], costs[length + batch * piece_length] + batch * piece_cost)
     }
 
+    proof one_more_batch(costs, before, old costs, piece_length, most - left, batch)
     left -= batch
     batch *= 2
   }
@@ -122,7 +162,10 @@ pub spec fn Table.offers(self, move: Move, from: Partial, left: [Int]) -> Bool {
 // at in `steps`. If other legs have taken pieces from `left` since the table was made, a choice may
 // cost more than it says, or lead nowhere.
 pub fn Table.choices(self, partial: Partial, left: [Int], edit steps: Int) -> List<Choice> {
+  proved require every free in left { free >= 0 }
+  proved require partial.row >= 0 and partial.length >= 0 and @has_lengths()
   claim every choice in result { @offers(choice.move, partial, left) }
+  claim @lists_all(result, partial, left) and steps >= old steps
 
   var choices = List<Choice>()
   finished = @costs[@rows.size]
@@ -132,10 +175,18 @@ pub fn Table.choices(self, partial: Partial, left: [Int], edit steps: Int) -> Li
   }
 
   for at in partial.row..@rows.size {
+    invariant steps >= old steps and @lists_finish(choices, partial)
+    invariant every done in partial.row..at {
+      @lists_row(choices, partial, done, 1, left.get(@rows[done].kind) else 0)
+    }
+
     row = @rows[at]
     most = min(left[row.kind], (finished.size - 1 - partial.length) / row.length)
     steps += 1 + most
+    spec before = choices
     for count in reverse 1..most + 1 {
+      invariant before.is_prefix_of(choices) and @lists_row(choices, partial, at, count, most)
+
       next = Partial { row: at + 1, length: partial.length + count * row.length }
       rest = @costs[next.row][next.length]
       if rest < impossible {
@@ -147,17 +198,4 @@ pub fn Table.choices(self, partial: Partial, left: [Int], edit steps: Int) -> Li
 
   choices.sort_by_int(choice => choice.least_cost)
   choices
-}
-
-pub proof fn adding_pieces(before: [Int], after: [Int], stock: [Kind], kind: Int, count: Int) {
-  require before.size == stock.size and 0 <= kind < stock.size
-  require after == before.with_item_at(kind, before[kind] + count)
-  claim length_of(after, stock) == length_of(before, stock) + count * stock[kind].length
-
-  sum_differs_at(
-    range_list(0, stock.size),
-    kind,
-    at => (before.get(at) else 0) * stock[at].length,
-    at => (after.get(at) else 0) * stock[at].length,
-  )
 }

@@ -1,7 +1,9 @@
 // Picks the pieces for all the legs of a bridle together, since the best pieces for one leg may be
 // the only ones that would do for another. It's a branch-and-bound search. Unless the legs compete
 // for pieces, the first answer that it reaches is the best, and it stops there.
-import ./makeup { Need, Partial, Table, is_makeup, is_rated, length_of }
+part proofs/picker
+
+import ./makeup { Choice, Move, Need, Partial, Table, can_make, is_makeup, is_rated, length_of }
 import ./rig { Kind }
 
 // Sharing out scarce pieces can take exponential time. This many steps take under a second.
@@ -30,14 +32,13 @@ pub spec fn is_pick(counts: [List<Int>], stock: [Kind], left: [Int], needs: [Nee
     and every kind, free in left { taken(counts, kind) <= free }
 }
 
+// Whether there's any way at all to make all the legs from free pieces.
+pub spec fn can_pick(stock: [Kind], left: [Int], needs: [Need]) -> Bool {
+  any counts: Counts { is_pick(counts, stock, left, needs) }
+}
+
 // What stays the same throughout a search. There's a table and a least cost for each need.
 data Job { stock: [Kind], left: [Int], needs: [Need], tables: [Table], least_costs: [Int] }
-
-spec fn Job.is_ready(self) -> Bool {
-  is_part_of(@left, @stock)
-    and @tables.size == @needs.size
-    and every leg, need in @needs { @tables[leg].is_for(@stock, need) }
-}
 
 data Answer { counts: Counts, cost: Int }
 
@@ -57,65 +58,58 @@ pub fn pick(
   needs: [Need],
   max_steps: Int = default_max_steps,
 ) -> Counts {
-  proved require is_part_of(left, stock)
+  proved require is_part_of(left, stock) and every need in needs { need.is_in_range() }
   claim if succeeds { is_pick(result, stock, left, needs) }
+  claim if fails Shortage.no_makeup(leg) {
+    0 <= leg < needs.size and not can_make(stock, left, needs[leg])
+  }
+
+  claim if fails Shortage.too_few { not can_pick(stock, left, needs) }
 
   tables = needs.map(need => Table(stock, left, need))
   var least_costs = List<Int>()
   for leg, table in tables {
+    proof makeup.misses_no_makeup(table, stock, left, needs[leg])
     least_costs.push(table.least_cost() else fail Shortage.no_makeup(leg))
   }
 
+  proof picks_fit_free_length(stock, left, needs)
   if free_length(stock, left, needs) < needs.sum(need => need.shortest) { fail Shortage.too_few }
 
   counts = List.filled(needs.size, List.filled(stock.size, 0))
   var search = Search { left: copy left, counts, max_steps }
-  search.extend(Job { stock, left, needs, tables, least_costs }, 0, Partial {}, 0)
+  job = Job { stock, left, needs, tables, least_costs }
+  proof picks_can_be_reached(job)
+  search.extend(job, 0, Partial {}, 0)
   if search.best is some(answer) { return answer.counts }
   fail if search.steps > max_steps { Shortage.gave_up } else { Shortage.too_few }
 }
 
 // The length of all the free pieces that any of the legs could use.
 fn free_length(stock: [Kind], left: [Int], needs: [Need]) -> i128 {
+  claim result == range_list(0, stock.size).sum(at => usable_length(stock, left, needs, at))
+
   var total: i128 = 0
   for at, kind in stock {
+    invariant total == range_list(0, at).sum(done => usable_length(stock, left, needs, done))
+
     if needs.any(need => need.allows(kind)) { total += left[at] * kind.length }
   }
 
   total
 }
 
-// Whether each piece is either free or in one leg, which it's rated for.
-spec fn Search.has_every_piece(self, job: Job) -> Bool {
-  is_part_of(@left, job.stock)
-    and @counts.size == job.needs.size
-    and (every leg, need in job.needs { is_rated(@counts[leg], job.stock, need.tension) })
-    and every kind, free in job.left { @left.get(kind) == free - taken(@counts, kind) }
-}
-
-// Whether the legs before `leg` are finished, it's `length` long, and those after it aren't begun.
-spec fn is_up_to(counts: [List<Int>], job: Job, leg: Int, length: Int) -> Bool {
-  counts.size == job.needs.size and every at, need in job.needs {
-    so_far = length_of(counts[at], job.stock)
-    if at < leg {
-      need.shortest <= so_far <= need.longest
-    } else {
-      so_far == if at == leg { length } else { 0 }
-    }
-  }
-}
-
-spec fn is_good(best: Answer?, job: Job) -> Bool {
-  if best is some(answer) { is_pick(answer.counts, job.stock, job.left, job.needs) } else { true }
-}
-
 // Tries each way to finish `leg` and the legs after it that could beat the best answer so far.
 fn Search.extend(edit self, job: Job, leg: Int, partial: Partial, spent: Int) {
   proved require job.is_ready() and 0 <= leg <= job.needs.size
   proved require @has_every_piece(job) and is_up_to(@counts, job, leg, partial.length)
-  proved require is_good(@best, job)
+  proved require is_good(@best, job) and partial.row >= 0 and partial.length >= 0
   claim is_good(@best, job)
-  claim @counts == old @counts and @left == old @left
+  claim @counts == old @counts and @left == old @left and @max_steps == old @max_steps
+  claim if old @best is not none { @best is not none }
+
+  // It only comes back with nothing if there's nothing to find, or it's out of steps.
+  claim if can_finish(job, @left, leg, partial) { @best is not none or @steps > @max_steps }
 
   if leg == job.tables.size {
     @best = Answer { counts: @counts, cost: spent }
@@ -124,8 +118,14 @@ fn Search.extend(edit self, job: Job, leg: Int, partial: Partial, spent: Int) {
 
   later_legs = job.least_costs[leg + 1..].sum()
   choices = job.tables[leg].choices(partial, @left, edit @steps)
-  for choice in choices {
+  proof one_choice_can_finish(job, @left, leg, partial, choices)
+  for tried, choice in choices {
     invariant @counts == old @counts and @left == old @left and is_good(@best, job)
+    invariant if @best is none {
+      old @best is none and every earlier in choices[..tried] {
+        not can_finish_after(job, @left, leg, earlier.move)
+      }
+    }
 
     if @best is some(best) and spent + choice.least_cost + later_legs >= best.cost { return }
 
@@ -136,6 +136,7 @@ fn Search.extend(edit self, job: Job, leg: Int, partial: Partial, spent: Int) {
         @counts[leg][kind] += count
         @left[kind] -= count
         proof makeup.adding_pieces(before, @counts[leg], job.stock, kind, count)
+        prove @left == (old @left).with_item_at(kind, (old @left)[kind] - count)
         @extend(job, leg, next, spent + choice.cost)
         @left[kind] += count
         @counts[leg][kind] -= count

@@ -48,6 +48,7 @@ pub fn plan_bridle(bridle: Bridle, supply: Supply) -> Built {
 // Builds the bridle from the best pieces. While that overloads a leg, it tries stronger ones.
 fn fit(bridle: Bridle, supply: Supply, drawn: [Need]) -> Built {
   proved require is_part_of(supply.left, supply.stock)
+    and every need in drawn { need.is_in_range() }
   claim if succeeds { is_safe(result, bridle) and meet(result.legs, drawn, supply) }
 
   var needs = copy drawn, overload: Fault? = none
