@@ -1,8 +1,8 @@
 // Checks a bridle as it's built. Its pieces are a little off the needed lengths, which moves the
 // apex, and changes the spread and the tensions.
-import ./forces { Force, hold_up }
-import ./geometry { is_over_120, lengths_are_over_120, vector }
-import ./hang
+import ./balance { Balance, is_nearest }
+import ./forces { Force, are_forces_in }
+import ./geometry { is_over_120, lengths_are_over_120 }
 import ./makeup { is_rated, length_of }
 import ./refusal { Fault }
 import ./rig { Bridle, Kind, Point }
@@ -15,7 +15,8 @@ const spread_error = 1e-9
 pub data Leg { needed: Int, counts: List<Int>, length: Int, rating: Int }
 
 // `apex` is where it really hangs. The legs and the forces are in the order of the bridle's beams.
-pub data Built { apex: Point, spread: F64, legs: List<Leg>, forces: List<Force> }
+// `balance` is what the apex and the forces were rounded from.
+pub data Built { apex: Point, spread: F64, legs: List<Leg>, forces: List<Force>, balance: Balance }
 
 // Whether the leg's length is that of its pieces, and none of them is weaker than its rating.
 pub spec fn is_made_of(leg: Leg, stock: [Kind]) -> Bool {
@@ -43,7 +44,9 @@ pub spec fn is_safe(built: Built, bridle: Bridle) -> Bool {
     and built.forces.size == bridle.beams.size
     and not is_over_120(built.apex, bridle.beams)
     and not lengths_are_over_120(built.legs.map(leg => leg.length), bridle.beams)
-    and hold_up(built.forces, bridle.load)
+    and built.balance.is_at_rest(bridle.beams, built.legs.map(leg => leg.length * leg.length))
+    and is_nearest(built.apex, built.balance.apex)
+    and are_forces_in(built.forces, built.balance.strands, bridle.load)
     and every at, leg in built.legs { built.forces[at].tension <= leg.rating }
 }
 
@@ -53,14 +56,14 @@ pub fn hang_up(bridle: Bridle, legs: [Leg]) -> Built {
   claim if succeeds { is_safe(result, bridle) and result.legs == legs }
 
   beams = bridle.beams
-  steel = List.filled_by(legs.size, at => hang.Leg {
-    anchor: vector(beams[at].at),
-    length: F64(legs[at].length),
-  })
+  rest = balance.find(beams, legs.map(leg => leg.length * leg.length)) catch failure {
+    fail match failure {
+      :too_short => Fault.too_short
+      :unsolved => Fault.unsolved
+    }
+  }
 
-  rest = hang.settle(steel) else fail Fault.too_short
-  apex = geometry.nearest_point(rest.apex)
-  spread = geometry.spread(rest.apex, beams)
+  (apex, spread) = (rest.apex.nearest_point(), rest.spread)
 
   // The lengths give the exact angles of taut legs, but a slack leg's has to be measured. The
   // rounded apex is what a reader of the sheet would check.
@@ -72,10 +75,10 @@ pub fn hang_up(bridle: Bridle, legs: [Leg]) -> Built {
 
   if beams.any(beam => beam.at.z <= apex.z) { fail Fault.too_short }
 
-  pulls = forces.in_legs(steel, rest, bridle.load)
+  pulls = forces.in_legs(rest.strands, bridle.load)
   for at, force in pulls {
     if force.tension > legs[at].rating { fail Fault.over_rating(at, force.tension) }
   }
 
-  Built { apex, spread, legs: copy legs, forces: pulls }
+  Built { apex, spread, legs: copy legs, forces: pulls, balance: rest }
 }

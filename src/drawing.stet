@@ -1,7 +1,7 @@
 // Checks a bridle as it's drawn, with legs of exactly the right length, and says what each needs.
+import ./balance { millimeter }
 import ./forces
 import ./geometry { is_distance, is_over_120, vector }
-import ./hang
 import ./makeup { Need }
 import ./refusal { Refusal }
 import ./rig { Beam, Bridle, Point, Tolerance }
@@ -29,20 +29,18 @@ pub fn needs(bridle: Bridle, tolerance: Tolerance) -> List<Need> {
 
   if geometry.is_in_line(beams) { fail Refusal.in_line }
 
-  legs = beams.map(beam => hang.Leg {
-    anchor: vector(beam.at),
-    length: (vector(beam.at) - vector(apex)).length(),
-  })
-
-  rest = hang.settle(legs) else panic("the legs meet at the wanted apex")
+  rest = balance.find(beams, beams.map(beam => geometry.square(apex, beam.at))) catch _ {
+    fail Refusal.unsolved
+  }
 
   // An apex that isn't between its beam points swings until it is. A millimeter is always allowed,
   // since the line between two of them may pass through no whole-millimeter point.
-  if (rest.apex - vector(apex)).length().round() > F64(max(tolerance, 1)) {
-    fail Refusal.swings(geometry.nearest_point(rest.apex))
+  too_far = i128(max(tolerance, 1)) * millimeter + millimeter / 2
+  if rest.apex.to(apex).squared() >= too_far * too_far {
+    fail Refusal.swings(rest.apex.nearest_point())
   }
 
-  pulls = forces.in_legs(legs, rest, bridle.load)
+  pulls = forces.in_legs(rest.strands, bridle.load)
   List.filled_by(beams.size, leg => {
     length = geometry.distance(apex, beams[leg].at)
     Need {

@@ -57,7 +57,11 @@ test "the most lopsided drawings are solved or refused, with no panic" {
       (x * (rng.below(3) - 1), y * (rng.below(3) - 1), z)
     })
 
-    found = needs(bridle_to(points), 25) catch _ { continue }
+    found = needs(bridle_to(points), 25) catch refusal {
+      expect refusal != :unsolved
+      continue
+    }
+
     expect found.sum(need => need.tension) >= 1000
     solved += 1
   }

@@ -1,9 +1,9 @@
 // What each leg carries, in whole kilograms.
-import ./hang { Leg, Rest }
+import ./balance { Strand }
 import ./rig { Weight }
 
-// A tension is rounded up, but not by float rounding alone: 500.0000001 kg is 500 kg.
-const tension_error = 1e-6
+// A tension is rounded up, but not by the solver's rounding alone: 500.0000001 kg is 500 kg.
+const milligrams_per_kg = 1_000_000
 
 // `upward` is the part of the tension that holds up the load.
 pub data Force { tension: Int, upward: Int }
@@ -13,32 +13,64 @@ pub spec fn hold_up(forces: [Force], load: Int) -> Bool {
     and every force in forces { 0 <= force.upward <= force.tension }
 }
 
-// Returns the force in each leg. The apex has to be below every anchor.
-pub fn in_legs(legs: [Leg], rest: Rest, load: Weight) -> List<Force> {
-  require legs.size > 0
-  claim result.size == legs.size
-  claim hold_up(result, load)
+spec fn lift_of(strands: [Strand]) -> Int { strands.sum(strand => strand.share * strand.to_beam.z) }
 
-  lifts = List.filled_by(legs.size, at => rest.weights[at] * (legs[at].anchor.z - rest.apex.z))
-  scale = F64(load) / lifts.sum()
-  var forces = List<Force>(), exact_held = 0.0, held = 0
-  for at, leg in legs {
-    invariant forces.size == at and hold_up(forces, held) and 0 <= held <= load
+// To hold up the load, a strand has to pull with `load * share / lift` for each unit of its length.
+// Its upward pull is within a kilogram of that times its height. Its tension is never more than a
+// milligram below that times its length, or a kilogram above.
+spec fn is_force_in(force: Force, strand: Strand, lift: Int, load: Int) -> Bool {
+  (pull, height) = (load * strand.share, strand.to_beam.z)
+  (force.upward * lift - pull * height).abs() < lift
+    and (force.tension * milligrams_per_kg + 1) * lift >= pull * strand.length * milligrams_per_kg
+    and (force.tension - 1) * lift < pull * max(strand.length, height)
+}
+
+pub spec fn are_forces_in(forces: [Force], strands: [Strand], load: Int) -> Bool {
+  lift = lift_of(strands)
+  lift > 0
+    and forces.size == strands.size
+    and hold_up(forces, load)
+    and every at, force in forces { is_force_in(force, strands[at], lift, load) }
+}
+
+// Returns the force in each leg.
+pub fn in_legs(strands: [Strand], load: Weight) -> List<Force> {
+  require every strand in strands { strand.to_beam.z > 0 and strand.length >= 0 }
+  require any strand in strands { strand.share > 0 }
+  claim are_forces_in(result, strands, load)
+
+  var lift: i128 = 0
+  for at, strand in strands {
+    invariant lift == lift_of(strands[..at]) and lift >= 0
+    invariant if any done in strands[..at] { done.share > 0 } { lift > 0 }
+
+    lift += i128(strand.share) * strand.to_beam.z
+  }
+
+  var forces = List<Force>(), lifted: i128 = 0, held = 0
+  for at, strand in strands {
+    invariant forces.size == at and hold_up(forces, held)
+    invariant lifted == lift_of(strands[..at]) and -lift < 2 * (held * lift - load * lifted) <= lift
+    invariant every done, force in forces { is_force_in(force, strands[done], lift, load) }
 
     // Rounding the running total, and not each pull, keeps the pulls adding up to the load.
-    exact_held += lifts[at] * scale
-    now_held = if at == legs.size - 1 {
-      load
-    } else {
-      exact_held.round().to_int(held, load) else panic("no leg pulls down")
-    }
-
-    upward = now_held - held
-    tension = (rest.weights[at] * leg.length * scale - tension_error).ceil().to_int()
-      else panic("the apex is below the anchors")
-    forces.push(Force { tension: max(tension, upward), upward })
+    lifted += i128(strand.share) * strand.to_beam.z
+    now_held = Int((2 * lifted * load + lift) / (2 * lift))
+    forces.push(force_in(strand, now_held - held, lift, load))
     held = now_held
   }
 
   forces
+}
+
+fn force_in(strand: Strand, upward: Int, lift: i128, load: Weight) -> Force {
+  proved require lift > 0 and strand.length >= 0
+  proved require (upward * lift - load * strand.share * strand.to_beam.z).abs() < lift
+  claim is_force_in(result, strand, lift, load) and upward == result.upward <= result.tension
+
+  pull = i128(load) * strand.share * strand.length
+  tension = Int(pull / lift) + if pull % lift * milligrams_per_kg > lift { 1 } else { 0 }
+
+  // On a leg that's straight up, the upward pull may be rounded up when the tension isn't.
+  Force { tension: max(tension, upward), upward }
 }

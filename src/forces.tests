@@ -1,10 +1,30 @@
 import vectors { vec3 }
+import ./balance { Offset, millimeter, whole_share }
+import ./hang
+
+fn scaled(number: F64, scale: Int) -> Int {
+  (number * F64(scale)).round().to_int() else panic("it's finite")
+}
 
 // Returns each leg's tension and upward pull, for an apex at the origin.
 fn forces_to(anchors: [(F64, F64, F64)], load: Weight) -> List<(Int, Int)> {
-  legs = anchors.map(((x, y, z)) => Leg { anchor: vec3(x, y, z), length: vec3(x, y, z).length() })
+  legs =
+    anchors.map(((x, y, z)) => hang.Leg { anchor: vec3(x, y, z), length: vec3(x, y, z).length() })
   rest = hang.settle(legs) else panic("the legs meet at the origin")
-  in_legs(legs, rest, load).map(force => (force.tension, force.upward))
+  strands = List.filled_by(legs.size, at => {
+    (x, y, z) = anchors[at]
+    Strand {
+      to_beam: Offset {
+        x: scaled(x, millimeter),
+        y: scaled(y, millimeter),
+        z: scaled(z, millimeter),
+      },
+      length: scaled(legs[at].length, millimeter),
+      share: scaled(rest.weights[at], whole_share),
+    }
+  })
+
+  in_legs(strands, load).map(force => (force.tension, force.upward))
 }
 
 test "an even bridle matches the rigger's table" {

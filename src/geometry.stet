@@ -2,28 +2,19 @@
 // integers, so that float rounding can't let a bridle through.
 import vectors { Vec3, vec3 }
 import extra/space
-import ./rig { Beam, Coordinate, Point }
+import ./rig { Beam, Point }
 
 // Beam points that are this close to a line, in millimeters, may be on it but for their rounding.
 const rounding_width = 2
 
 pub fn vector(point: Point) -> Vec3<F64> { vec3(F64(point.x), F64(point.y), F64(point.z)) }
 
-pub fn nearest_point(place: Vec3<F64>) -> Point {
-  Point { x: nearest(place.x), y: nearest(place.y), z: nearest(place.z) }
-}
-
-fn nearest(coordinate: F64) -> Coordinate {
-  whole = coordinate.round().to_int() else panic("a coordinate is finite")
-  Coordinate.of(whole) else panic("an apex is within a leg's length of a beam")
-}
-
 pub spec fn squared_distance(a: Point, b: Point) -> Int {
   (a.x - b.x) * (a.x - b.x) + (a.y - b.y) * (a.y - b.y) + (a.z - b.z) * (a.z - b.z)
 }
 
 // Returns the square of the distance.
-fn square(a: Point, b: Point) -> Size {
+pub fn square(a: Point, b: Point) -> Size {
   claim result == squared_distance(a, b)
 
   (x, y, z) = (a.x - b.x, a.y - b.y, a.z - b.z)

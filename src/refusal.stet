@@ -10,10 +10,13 @@ pub type Refusal =
   | over_rating(leg: Int, tension: Int)
   | too_few_pieces
   | gave_up
+  | unsolved
   | as_built(Fault)
 
 // What can go wrong with a sound drawing, because the pieces aren't exactly the needed lengths.
-pub type Fault = too_short | too_wide(degrees: F64) | over_rating(leg: Int, tension: Int)
+pub type Fault = too_short | too_wide(degrees: F64) | over_rating(leg: Int, tension: Int) | unsolved
+
+const unsolved_message = "where its apex would hang couldn't be worked out"
 
 pub fn Refusal.message(self, beams: [Beam]) -> Text {
   match self {
@@ -26,10 +29,12 @@ pub fn Refusal.message(self, beams: [Beam]) -> Text {
     :over_rating(leg, tension) => rating_message(beams[leg], tension)
     :too_few_pieces => "too few pieces of the right length and rating are left for all its legs"
     :gave_up => "its legs compete for the stock that's left, and the search for pieces gave up"
+    :unsolved => unsolved_message
     :as_built(fault) => "built from the stock that's left, " + match fault {
       :too_short => "its legs are too short to meet below the beams"
       :too_wide(degrees) => spread_message(degrees)
       :over_rating(leg, tension) => rating_message(beams[leg], tension)
+      :unsolved => unsolved_message
     }
   }
 }

@@ -1,0 +1,147 @@
+// Where a bridle hangs, in whole numbers. The solver in hang.stet works in floats, and isn't
+// proved, so its answer is only used if it meets the conditions of a load at rest, which are tested
+// exactly.
+import ./geometry { vector }
+import ./hang
+import ./rig { Beam, Beams, Point }
+
+// Lengths here are in picometers, which keeps about as many digits as the solver has.
+pub const millimeter = 1_000_000_000
+
+// The solver's answer may be off by this much.
+pub const micron = millimeter / 1000
+
+// A leg that carries the whole load has about this share.
+pub const whole_share = 1 << 48
+
+const max_span = 9 * rig.max_reach * millimeter
+
+pub type Span = Int where -max_span <= it <= max_span
+pub type Share = Int where 0 <= it <= 2 * whole_share
+
+pub data Offset { x: Span, y: Span, z: Span }
+
+// A leg as it hangs. It pulls on the apex with a force that's in proportion to `share` times
+// `to_beam`, so a slack leg's share is 0.
+pub data Strand { to_beam: Offset, length: Span, share: Share }
+
+// `apex` is measured from the origin, and `spread` is the widest angle between two legs, in
+// degrees.
+pub data Balance { apex: Offset, spread: F64, strands: List<Strand> }
+
+pub type Failure = too_short | unsolved
+
+// Whether `length` is no more than a micron short of the root of `squared`.
+spec fn reaches(length: Int, squared: Int) -> Bool {
+  squared <= (length + micron) * (length + micron)
+}
+
+// Whether `length` is within a micron of the root of `squared`.
+spec fn is_root(length: Int, squared: Int) -> Bool {
+  length >= 0 and reaches(length, squared) and (length - micron) * (length - micron) <= squared
+}
+
+// Whether a leg of the right length reaches from the apex to its beam, and only pulls if it's taut.
+spec fn is_strung(strand: Strand, apex: Offset, beam: Point, squared_length: Int) -> Bool {
+  Offset { x, y, z } = strand.to_beam
+  (apex.x + x, apex.y + y, apex.z + z)
+      == (beam.x * millimeter, beam.y * millimeter, beam.z * millimeter)
+    and is_root(strand.length, squared_length * millimeter * millimeter)
+    and reaches(strand.length, x * x + y * y + z * z)
+    and (strand.share == 0 or is_root(strand.length, x * x + y * y + z * z))
+}
+
+// Whether some leg pulls, and the sideways pulls cancel within a micron of the apex.
+spec fn pulls_cancel(strands: [Strand]) -> Bool {
+  shares = strands.sum(strand => strand.share)
+  shares > 0
+    and strands.sum(strand => strand.share * strand.to_beam.x).abs() <= shares * micron
+    and strands.sum(strand => strand.share * strand.to_beam.y).abs() <= shares * micron
+}
+
+// Whether this is how a load hangs from `beams`. `squares` has the square of each leg's length in
+// millimeters, since a leg as it's drawn isn't a whole number of them.
+pub spec fn Balance.is_at_rest(self, beams: [Beam], squares: [Int]) -> Bool {
+  @strands.size == beams.size
+    and squares.size == beams.size
+    and (every at, strand in @strands { is_strung(strand, @apex, beams[at].at, squares[at]) })
+    and pulls_cancel(@strands)
+}
+
+// The beam points mustn't be in line, seen from above.
+pub fn find(beams: Beams, squares: [Int]) -> Balance fails Failure {
+  require squares.size == beams.size
+  claim if succeeds { result.is_at_rest(beams, squares) }
+
+  legs = List.filled_by(beams.size, at => hang.Leg {
+    anchor: vector(beams[at].at),
+    length: F64(squares[at]).sqrt(),
+  })
+
+  rest = hang.settle(legs) else fail Failure.too_short
+  apex = Offset { x: span(rest.apex.x), y: span(rest.apex.y), z: span(rest.apex.z) }
+  var strands = List<Strand>()
+  for at, beam in beams {
+    strands.push(Strand {
+      to_beam: apex.to(beam.at),
+      length: span(legs[at].length),
+      share: (rest.weights[at] * F64(whole_share)).round().to_int(0, 2 * whole_share)
+        else fail Failure.unsolved,
+    })
+  }
+
+  balance = Balance { apex, spread: geometry.spread(rest.apex, beams), strands }
+  if not balance.passes_check(beams, squares) { fail Failure.unsolved }
+  balance
+}
+
+fn span(millimeters: F64) -> Span {
+  (millimeters * F64(millimeter)).round().to_int(-max_span, max_span) else fail Failure.unsolved
+}
+
+pub fn Offset.to(self, point: Point) -> Offset {
+  Offset {
+    x: point.x * millimeter - @x,
+    y: point.y * millimeter - @y,
+    z: point.z * millimeter - @z,
+  }
+}
+
+pub fn Offset.squared(self) -> i128 { i128(@x) * @x + i128(@y) * @y + i128(@z) * @z }
+
+// Whether `point` is within half a millimeter of `apex`, along each axis.
+pub spec fn is_nearest(point: Point, apex: Offset) -> Bool {
+  (point.x * millimeter - apex.x).abs() <= millimeter / 2
+    and (point.y * millimeter - apex.y).abs() <= millimeter / 2
+    and (point.z * millimeter - apex.z).abs() <= millimeter / 2
+}
+
+pub fn Offset.nearest_point(self) -> Point {
+  claim is_nearest(result, self)
+
+  Point { x: nearest(@x), y: nearest(@y), z: nearest(@z) }
+}
+
+fn nearest(span: Span) -> Int { (span + span.sign() * (millimeter / 2)) / millimeter }
+
+fn Balance.passes_check(self, beams: Beams, squares: [Int]) -> Bool {
+  require @strands.size == beams.size and squares.size == beams.size
+  claim result == @is_at_rest(beams, squares)
+
+  var shares: i128 = 0, x: i128 = 0, y: i128 = 0
+  for at, strand in @strands {
+    (longest, shortest) = (i128(strand.length) + micron, i128(strand.length) - micron)
+    (most, least) = (longest * longest, shortest * shortest)
+    wanted = i128(squares[at]) * millimeter * millimeter
+    reach = strand.to_beam.squared()
+    if strand.to_beam != @apex.to(beams[at].at) or strand.length < 0 { return false }
+    if not (least <= wanted <= most) { return false }
+    if reach > most or (strand.share > 0 and reach < least) { return false }
+
+    shares += strand.share
+    x += i128(strand.share) * strand.to_beam.x
+    y += i128(strand.share) * strand.to_beam.y
+  }
+
+  shares > 0 and x.abs() <= shares * micron and y.abs() <= shares * micron
+}
