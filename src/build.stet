@@ -18,9 +18,12 @@ pub data Leg { needed: Int, counts: List<Int>, length: Int, rating: Int }
 // `balance` is what the apex and the forces were rounded from.
 pub data Built { apex: Point, spread: F64, legs: List<Leg>, forces: List<Force>, balance: Balance }
 
-// Whether the leg's length is that of its pieces, and none of them is weaker than its rating.
+// Whether the leg's length is that of its pieces, and its rating is that of the weakest.
 pub spec fn is_made_of(leg: Leg, stock: [Kind]) -> Bool {
-  leg.length == length_of(leg.counts, stock) and is_rated(leg.counts, stock, leg.rating)
+  leg.length == length_of(leg.counts, stock)
+    and is_rated(leg.counts, stock, leg.rating)
+    and (leg.length == 0
+      or any at, count in leg.counts { count > 0 and stock[at].rating == leg.rating })
 }
 
 pub fn Leg.new(stock: [Kind], take counts: List<Int>, needed: Int) -> Leg {
@@ -31,6 +34,8 @@ pub fn Leg.new(stock: [Kind], take counts: List<Int>, needed: Int) -> Leg {
   for at, kind in stock {
     invariant length
       == range_list(0, at).sum(done => (counts.get(done) else 0) * stock[done].length)
+    invariant (length == 0 and rating == rig.max_amount)
+      or any done in 0..at { counts[done] > 0 and stock[done].rating == rating }
 
     length += counts[at] * kind.length
     if counts[at] > 0 { rating = min(rating, kind.rating) }
@@ -50,13 +55,40 @@ pub spec fn is_safe(built: Built, bridle: Bridle) -> Bool {
     and every at, leg in built.legs { built.forces[at].tension <= leg.rating }
 }
 
+// Whether a fault is true of the bridle when it's built from these legs.
+pub spec fn is_fault_of(fault: Fault, bridle: Bridle, legs: [Leg]) -> Bool {
+  beams = bridle.beams
+  match fault {
+    :too_short => as_built(bridle, legs) fails :too_short
+      or (as_built(bridle, legs) returns rest
+        and any beam in beams { beam.at.z <= rest.apex.nearest_point().z })
+    :too_wide(_) => lengths_are_over_120(legs.map(leg => leg.length), beams)
+      or (as_built(bridle, legs) returns rest
+        and (rest.spread > 120.0 or is_over_120(rest.apex.nearest_point(), beams)))
+    :over_rating(at, tension) => legs.get(at) is some(leg)
+      and tension > leg.rating
+      and as_built(bridle, legs) returns rest
+      and forces.carries(rest.strands, at, tension, bridle.load)
+    :unsolved => as_built(bridle, legs) fails :unsolved
+  }
+}
+
+fn as_built(bridle: Bridle, legs: [Leg]) -> Balance {
+  claim if succeeds {
+    result.is_at_rest(bridle.beams, legs.map(leg => leg.length * leg.length))
+  }
+
+  balance.find(bridle.beams, legs.map(leg => leg.length * leg.length))
+}
+
 // Hangs the load on these legs, and fails with a Fault if that isn't safe.
 pub fn hang_up(bridle: Bridle, legs: [Leg]) -> Built {
   require legs.size == bridle.beams.size
   claim if succeeds { is_safe(result, bridle) and result.legs == legs }
+  claim if fails fault { is_fault_of(fault, bridle, legs) }
 
   beams = bridle.beams
-  rest = balance.find(beams, legs.map(leg => leg.length * leg.length)) catch failure {
+  rest = as_built(bridle, legs) catch failure {
     fail match failure {
       :too_short => Fault.too_short
       :unsolved => Fault.unsolved

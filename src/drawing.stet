@@ -1,7 +1,7 @@
 // Checks a bridle as it's drawn, with legs of exactly the right length, and says what each needs.
-import ./balance { millimeter }
+import ./balance { Balance, Offset, is_nearest, millimeter }
 import ./forces
-import ./geometry { is_distance, is_over_120, vector }
+import ./geometry { are_in_line, is_distance, is_over_120, squared_distance, vector }
 import ./makeup { Need }
 import ./refusal { Refusal }
 import ./rig { Beam, Bridle, Point, Tolerance }
@@ -14,12 +14,58 @@ pub spec fn is_need_of(need: Need, apex: Point, beam: Beam, tolerance: Int) -> B
     and need.is_in_range()
 }
 
+// Whether `apex` is more than the tolerance from `wanted`, or than 1 mm, to the nearest millimeter.
+spec fn is_far(apex: Offset, wanted: Point, tolerance: Int) -> Bool {
+  x = apex.x - wanted.x * millimeter
+  y = apex.y - wanted.y * millimeter
+  z = apex.z - wanted.z * millimeter
+  limit = max(tolerance, 1) * millimeter + millimeter / 2
+  x * x + y * y + z * z >= limit * limit
+}
+
+// Whether a refusal's reason is true of the drawing.
+pub spec fn is_wrong_with(refusal: Refusal, bridle: Bridle, tolerance: Int) -> Bool {
+  match refusal {
+    :not_below(leg) => bridle.beams.get(leg) is some(beam) and beam.at.z <= bridle.apex.z
+    :too_wide(_) => is_over_120(bridle.apex, bridle.beams)
+    :in_line => are_in_line(bridle.beams)
+    :swings(to) => as_drawn(bridle) returns rest
+      and is_nearest(to, rest.apex)
+      and is_far(rest.apex, bridle.apex, tolerance)
+    :unsolved => as_drawn(bridle) fails _
+    else => false
+  }
+}
+
+fn as_drawn(bridle: Bridle) -> Balance {
+  claim if succeeds {
+    result.is_at_rest(
+      bridle.beams,
+      bridle.beams.map(beam => squared_distance(bridle.apex, beam.at)),
+    )
+  }
+
+  balance.find(bridle.beams, bridle.beams.map(beam => geometry.square(bridle.apex, beam.at)))
+}
+
 pub fn needs(bridle: Bridle, tolerance: Tolerance) -> List<Need> {
   claim if is_over_120(bridle.apex, bridle.beams) { fails }
   claim if succeeds {
     result.size == bridle.beams.size
       and every leg, need in result { is_need_of(need, bridle.apex, bridle.beams[leg], tolerance) }
   }
+
+  claim if succeeds {
+    as_drawn(bridle) returns rest
+      and not is_far(rest.apex, bridle.apex, tolerance)
+      and every leg, need in result { forces.carries(rest.strands, leg, need.tension, bridle.load) }
+  }
+
+  claim if succeeds {
+    not are_in_line(bridle.beams) and every beam in bridle.beams { beam.at.z > bridle.apex.z }
+  }
+
+  claim if fails refusal { is_wrong_with(refusal, bridle, tolerance) }
 
   (apex, beams) = (bridle.apex, bridle.beams)
   if beams.find_where(beam => beam.at.z <= apex.z) is some(leg) { fail Refusal.not_below(leg) }
@@ -29,9 +75,7 @@ pub fn needs(bridle: Bridle, tolerance: Tolerance) -> List<Need> {
 
   if geometry.is_in_line(beams) { fail Refusal.in_line }
 
-  rest = balance.find(beams, beams.map(beam => geometry.square(apex, beam.at))) catch _ {
-    fail Refusal.unsolved
-  }
+  rest = as_drawn(bridle) catch _ { fail Refusal.unsolved }
 
   // An apex that isn't between its beam points swings until it is. A millimeter is always allowed,
   // since the line between two of them may pass through no whole-millimeter point.

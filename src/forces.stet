@@ -16,13 +16,21 @@ pub spec fn hold_up(forces: [Force], load: Int) -> Bool {
 spec fn lift_of(strands: [Strand]) -> Int { strands.sum(strand => strand.share * strand.to_beam.z) }
 
 // To hold up the load, a strand has to pull with `load * share / lift` for each unit of its length.
-// Its upward pull is within a kilogram of that times its height. Its tension is never more than a
-// milligram below that times its length, or a kilogram above.
+// Its tension is never more than a milligram below that, or a kilogram above.
+spec fn is_tension_in(tension: Int, strand: Strand, lift: Int, load: Int) -> Bool {
+  pull = load * strand.share
+  (tension * milligrams_per_kg + 1) * lift >= pull * strand.length * milligrams_per_kg
+    and (tension - 1) * lift < pull * max(strand.length, strand.to_beam.z)
+}
+
 spec fn is_force_in(force: Force, strand: Strand, lift: Int, load: Int) -> Bool {
-  (pull, height) = (load * strand.share, strand.to_beam.z)
-  (force.upward * lift - pull * height).abs() < lift
-    and (force.tension * milligrams_per_kg + 1) * lift >= pull * strand.length * milligrams_per_kg
-    and (force.tension - 1) * lift < pull * max(strand.length, height)
+  is_tension_in(force.tension, strand, lift, load)
+    and (force.upward * lift - load * strand.share * strand.to_beam.z).abs() < lift
+}
+
+// Whether one leg carries `tension`.
+pub spec fn carries(strands: [Strand], leg: Int, tension: Int, load: Int) -> Bool {
+  strands.get(leg) is some(strand) and is_tension_in(tension, strand, lift_of(strands), load)
 }
 
 pub spec fn are_forces_in(forces: [Force], strands: [Strand], load: Int) -> Bool {

@@ -110,9 +110,31 @@ pub fn spread(apex: Vec3<F64>, beams: [Beam]) -> F64 {
   widest.to_degrees()
 }
 
+// Whether, seen from above, `point` is within 2 mm of the line through `a` and `b`.
+spec fn is_near_line(point: Point, a: Point, b: Point) -> Bool {
+  twice_area = (b.x - a.x) * (point.y - a.y) - (b.y - a.y) * (point.x - a.x)
+  twice_area * twice_area <= 2 * 2 * squared_in_plan(a, b)
+}
+
+spec fn squared_in_plan(a: Point, b: Point) -> Int {
+  (a.x - b.x) * (a.x - b.x) + (a.y - b.y) * (a.y - b.y)
+}
+
+pub spec fn are_in_line(beams: [Beam]) -> Bool {
+  match beams {
+    [a, b] => squared_in_plan(a.at, b.at) <= 2 * 2
+    [a, b, c] => is_near_line(c.at, a.at, b.at)
+      or is_near_line(a.at, b.at, c.at)
+      or is_near_line(b.at, c.at, a.at)
+    else => false
+  }
+}
+
 // Whether, seen from above, two beam points are in one spot or three are in one line. Only the
 // stretch of the steel then decides how the legs share the load.
 pub fn is_in_line(beams: rig.Beams) -> Bool {
+  claim result == are_in_line(beams)
+
   corners = beams.map(beam => Point { ..beam.at, z: 0 })
   (a, b) = (corners[0], corners[1])
   c = corners.get(2) else return square(a, b) <= rounding_width * rounding_width

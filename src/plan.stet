@@ -1,9 +1,9 @@
 // Plans one bridle: checks the drawing, picks its pieces, and checks what they'd build.
-import ./build { Built, Leg, is_made_of, is_safe }
+import ./build { Built, Leg, is_fault_of, is_made_of, is_safe }
 import ./drawing
 import ./geometry { is_distance, is_over_120 }
-import ./makeup { Need, Table }
-import ./picker { Counts, Shortage, is_part_of, is_pick, taken }
+import ./makeup { Need, Table, can_make }
+import ./picker { Counts, Shortage, can_pick, is_part_of, is_pick, taken }
 import ./refusal { Fault, Refusal }
 import ./rig { Bridle, Kind, Tolerance }
 
@@ -30,11 +30,47 @@ pub spec fn are_free(legs: [Leg], left: [Int]) -> Bool {
   every kind, free in left { used_by_legs(legs, kind) <= free }
 }
 
-// Fails with a Refusal.
+// Whether a refusal's reason is true of the bridle, and of the stock that's free.
+pub spec fn is_true_of(refusal: Refusal, bridle: Bridle, supply: Supply) -> Bool {
+  drawing.is_wrong_with(refusal, bridle, supply.tolerance)
+    or (drawing.needs(bridle, supply.tolerance) returns needs
+      and is_wrong_with_stock(refusal, bridle, supply, needs))
+}
+
+spec fn is_wrong_with_stock(
+  refusal: Refusal,
+  bridle: Bridle,
+  supply: Supply,
+  needs: [Need],
+) -> Bool {
+  Supply { stock, left, .. } = supply
+  match refusal {
+    :no_makeup(leg, length) => needs.get(leg) is some(need)
+      and length == need.length
+      and not can_make(stock, left, Need { ..need, tension: 0 })
+    :over_rating(leg, tension) =>
+      needs.get(leg) is some(need) and tension == need.tension and not can_make(stock, left, need)
+    :too_few_pieces => not can_pick(stock, left, needs)
+    :gave_up => is_part_of(left, stock)
+      and (every need in needs { need.is_in_range() })
+      and picker.pick(stock, left, needs) fails :gave_up
+    :as_built(fault) => can_happen(fault, bridle, supply, needs)
+    else => false
+  }
+}
+
+// Whether some free pieces of the right lengths have this fault. Others might not.
+spec fn can_happen(fault: Fault, bridle: Bridle, supply: Supply, needs: [Need]) -> Bool {
+  any legs: List<Leg> {
+    meet(legs, needs, supply) and is_fault_of(fault, bridle, legs)
+  }
+}
+
 pub fn plan_bridle(bridle: Bridle, supply: Supply) -> Built {
   proved require is_part_of(supply.left, supply.stock)
   claim if succeeds { is_sound(result, bridle, supply.stock, supply.tolerance) }
   claim if succeeds { are_free(result.legs, supply.left) }
+  claim if fails refusal { is_true_of(refusal, bridle, supply) }
 
   needs = drawing.needs(bridle, supply.tolerance)
   fit(bridle, supply, needs) catch Refusal.as_built(fault) {
@@ -50,11 +86,17 @@ fn fit(bridle: Bridle, supply: Supply, drawn: [Need]) -> Built {
   proved require is_part_of(supply.left, supply.stock)
     and every need in drawn { need.is_in_range() }
   claim if succeeds { is_safe(result, bridle) and meet(result.legs, drawn, supply) }
+  claim if fails refusal { is_wrong_with_stock(refusal, bridle, supply, drawn) }
 
   var needs = copy drawn, overload: Fault? = none
   loop {
     invariant needs.size == drawn.size
       and every at, need in needs { need == Need { ..drawn[at], tension: need.tension } }
+    invariant if overload is some(fault) {
+      can_happen(fault, bridle, supply, drawn)
+    } else {
+      needs == drawn
+    }
 
     counts = picker.pick(supply.stock, supply.left, needs) catch shortage {
       fail if overload is some(fault) {
@@ -64,7 +106,9 @@ fn fit(bridle: Bridle, supply: Supply, drawn: [Need]) -> Built {
       }
     }
 
-    return build.hang_up(bridle, legs_of(counts, needs, supply)) catch fault {
+    legs = legs_of(counts, needs, supply)
+    prove meet(legs, drawn, supply)
+    return build.hang_up(bridle, legs) catch fault {
       :over_rating(leg, tension) = fault else fail Refusal.as_built(fault)
 
       // This rules out the leg's weakest kind of piece, so the loop ends.
@@ -99,9 +143,19 @@ fn legs_of(counts: Counts, needs: [Need], supply: Supply) -> List<Leg> {
 }
 
 fn explain(shortage: Shortage, supply: Supply, needs: [Need]) -> Refusal {
+  proved require every need in needs { need.is_in_range() }
+  claim if result is :no_makeup(leg, _) {
+    not can_make(supply.stock, supply.left, Need { ..needs[leg], tension: 0 })
+  }
+
   match shortage {
     :no_makeup(leg) => {
       unloaded = Table(supply.stock, supply.left, Need { ..needs[leg], tension: 0 })
+      proof makeup.misses_no_makeup(unloaded, supply.stock, supply.left, Need {
+        ..needs[leg],
+        tension: 0,
+      })
+
       if unloaded.least_cost() is none {
         :no_makeup(leg, needs[leg].length)
       } else {

@@ -1,9 +1,9 @@
 // Plans all the bridles of a show, in order, from one stock.
 import ./build { Built, Leg }
 import ./geometry { is_over_120 }
-import ./plan { Supply, is_sound, used_by_legs }
+import ./plan { Supply, is_sound, is_true_of, used_by_legs }
 import ./refusal { Refusal }
-import ./rig { Rig }
+import ./rig { Bridle, Rig }
 
 pub type Outcome = hung(Built) | refused(Refusal)
 
@@ -14,6 +14,15 @@ spec fn used_by(outcomes: [Outcome], kind: Int) -> Int {
   outcomes.sum(outcome => if outcome is :hung(built) { used_by_legs(built.legs, kind) } else { 0 })
 }
 
+// Whether a refusal's reason is true of a bridle, given the stock that the `earlier` ones left.
+spec fn is_fair(refusal: Refusal, bridle: Bridle, rig: Rig, earlier: [Outcome]) -> Bool {
+  any left: List<Int> {
+    left.size == rig.stock.size
+      and (every at, kind in rig.stock { left[at] == kind.count - used_by(earlier, at) })
+      and is_true_of(refusal, bridle, Supply { stock: rig.stock, left, tolerance: rig.tolerance })
+  }
+}
+
 pub fn plan_show(rig: Rig) -> Show {
   claim result.outcomes.size == rig.bridles.size and result.left.size == rig.stock.size
   claim every at, outcome in result.outcomes {
@@ -22,6 +31,13 @@ pub fn plan_show(rig: Rig) -> Show {
 
   claim every at, bridle in rig.bridles {
     if is_over_120(bridle.apex, bridle.beams) { result.outcomes[at] is :refused(_) }
+  }
+
+  // A bridle is only refused for a reason that's true of it.
+  claim every at, outcome in result.outcomes {
+    if outcome is :refused(refusal) {
+      is_fair(refusal, rig.bridles[at], rig, result.outcomes[..at])
+    }
   }
 
   // No piece is used twice, and a refused bridle takes none.
@@ -39,6 +55,7 @@ pub fn plan_show(rig: Rig) -> Show {
 
     supply = Supply { stock: rig.stock, left, tolerance: rig.tolerance }
     built = plan.plan_bridle(bridle, supply) catch refusal {
+      prove is_fair(refusal, bridle, rig, outcomes)
       outcomes.push(:refused(refusal))
       continue
     }
