@@ -87,6 +87,18 @@ test "a refusal gives its reason, and prints no sheet" with scenarios {
       "beam D at 464 0 4000\nbridle M at -1268 0 3000 load 10 from A D",
       "built from the stock that's left, its legs spread 121.0 degrees, past the limit of 120",
     )
+    expect_refusal(
+      "beam D at -3000 0 9000\nbridle M at -3000 0 0 load 10 from A D",
+      "seen from above, its beam points are in one spot, so the legs' tensions can't be known",
+    )
+    expect_refusal(
+      "bridle M at 0 0 -25 load 3204 from A B",
+      "built from the stock that's left, its leg to A would carry 2003 kg, over the rating of the pieces left for it",
+    )
+    expect_refusal(
+      "stock link length 25 count 2 rating 2000\nbeam D at -2940 0 4000\nbridle M at -2970 0 3960 load 10 from A D",
+      "built from the stock that's left, its legs are too short to meet below the beams",
+    )
   })
 }
 

@@ -125,3 +125,22 @@ test "legs that don't compete get their best pieces, however few steps are allow
   stock = stock_of([(9, 2, 1), (5, 4, 1), (2, 9, 1), (1, 2, 1)])
   expect pick(stock, all_of(stock), exactly([10, 9]), max_steps: 0) == [[1, 0, 0, 1], [1, 0, 0, 0]]
 }
+
+test "it only gives up if the legs' own best pieces clash" {
+  var rng = random.new(10), gave_up = 0
+  for _ in 0..500 {
+    stock = stock_of(List.filled_by(5, _ => (1 + rng.below(12), 1 + rng.below(3), 1)))
+    needs = exactly(List.filled_by(2 + rng.below(2), _ => 8 + rng.below(12)))
+    _ = pick(stock, all_of(stock), needs, max_steps: 0) catch shortage {
+      if shortage != :gave_up { continue }
+
+      var alone = Counts()
+      for need in needs { alone.append(pick(stock, all_of(stock), [need])) }
+      expect score(stock, needs, alone) is none
+      gave_up += 1
+      continue
+    }
+  }
+
+  expect gave_up > 50
+}

@@ -1,3 +1,4 @@
+import random
 import ./fixtures { bridle_to, point, stock_of }
 
 // Its legs are 5000 mm long, and carry 625 kg.
@@ -53,4 +54,23 @@ test "a long piece can leave a lightly loaded leg slack" {
   built = plan_with(bridle, [(5000, 2, 700), (5040, 1, 100)])
   expect built.apex == point(0, -10, 0)
   expect built.forces.map(force => force.tension) == [625, 625, 0]
+}
+
+// The beam points surround the apex, and no leg leans more than 45 degrees.
+test "a sound bridle is hung if the stock has a piece for each leg" {
+  var rng = random.new(9)
+  reach = each(2000, 20_000)
+  for _ in 0..150 {
+    [a, b, c, d] = List.filled_by(4, _ => reach / 4 + rng.below(reach / 4)) else never
+    [p, q, r] = List.filled_by(3, _ => reach + rng.below(reach)) else never
+    bridle = if rng.below(2) == 0 {
+      bridle_to([(a, b, p), (-a, -b, q)])
+    } else {
+      bridle_to([(a, 0, p), (-b, c, q), (-c, -d, r)])
+    }
+
+    lengths =
+      bridle.beams.map(beam => geometry.distance(bridle.apex, beam.at) + rng.below(101) - 50)
+    expect plan_with(bridle, lengths.map(length => (length, 1, 1500))) succeeds
+  }
 }
