@@ -31,6 +31,14 @@ fn report(exit_code: u8, message: Str) -> u8 {
 fn read_input(file: cli.FileOrDash?) -> List<u8> { io.reader_or_stdin(file?.path()).read_all() }
 
 fn main() -> u8 {
+  // Apart from --help, all that goes to standard output is one sheet, of the rig that was read.
+  claim never uses Stdout except [io.write_stdout, cli.read, cli.report]
+  claim io.write_stdout.calls.size <= 1
+  claim before io.write_stdout(text) {
+    last rig_file.parse(_) returned parsed
+      and text == sheet.cut_sheet(parsed, show.plan_show(parsed)).bytes
+  }
+
   options = cli.read<Options>("bridle") catch e { return cli.report(e) }
   input = read_input(options.file) catch e { return report(bad_input, "{e}") }
   rig = rig_file.parse(input) catch e {

@@ -1,24 +1,31 @@
 // The cut sheet: how to build each bridle that can be hung, and what to pull from the stock.
 import unicode
-import ./build { Built, Leg }
+import ./contents { Contents, Pull, Section }
 import ./geometry
-import ./rig { Bridle, Kind, Rig }
+import ./rig { Kind, Rig }
 import ./show { Show }
 
 // Returns no text at all if every bridle was refused.
 pub fn cut_sheet(rig: Rig, show: Show) -> Text {
-  var sections = List<Text>()
-  for at, outcome in show.outcomes {
-    if outcome is :hung(built) {
-      sections.push(bridle_section(rig.bridles[at], built, rig.stock))
-    }
-  }
+  proved require show.is_plan_of(rig)
+  claim if every outcome in show.outcomes { outcome is :refused(_) } { result == "" }
 
-  if not sections.is_empty() { sections.push(pull_list(rig.stock, show.left)) }
-  sections.join("\n")
+  // This ties the text to the claims on Contents. The layout itself is only tested.
+  claim result == lay_out(Contents(rig, show), rig.stock)
+
+  lay_out(Contents(rig, show), rig.stock)
 }
 
-fn bridle_section(bridle: Bridle, built: Built, stock: [Kind]) -> Text {
+fn lay_out(contents: Contents, stock: [Kind]) -> Text {
+  if contents.sections.is_empty() { return "" }
+
+  var blocks = contents.sections.map(section => bridle_section(section, stock))
+  blocks.push(pull_list(contents.pulls, stock))
+  blocks.join("\n")
+}
+
+fn bridle_section(section: Section, stock: [Kind]) -> Text {
+  (bridle, built) = (section.bridle, section.built)
   var rows: List<List<Text>> = [
     ["Beam", "Needed mm", "Built mm", "Tension kg", "Upward kg", "Rating kg", "Pieces"],
   ]
@@ -31,7 +38,7 @@ fn bridle_section(bridle: Bridle, built: Built, stock: [Kind]) -> Text {
       if force.tension == 0 { "(slack) 0" } else { "{force.tension}" },
       "{force.upward}",
       "{leg.rating}",
-      pieces(leg, stock),
+      section.pieces[at].map(pieces => "{pieces.count} x {stock[pieces.kind].name}").join(" + "),
     ])
   }
 
@@ -41,24 +48,11 @@ fn bridle_section(bridle: Bridle, built: Built, stock: [Kind]) -> Text {
     + unicode.format_table(rows, [:left, :right, :right, :right, :right, :right])
 }
 
-// Lists a leg's pieces, longest first.
-fn pieces(leg: Leg, stock: [Kind]) -> Text {
-  var used = List<Int>()
-  for at, count in leg.counts {
-    if count > 0 { used.push(at) }
-  }
-
-  used.sort_by(at => -stock[at].length)
-  used.map(at => "{leg.counts[at]} x {stock[at].name}").join(" + ")
-}
-
-fn pull_list(stock: [Kind], left: [Int]) -> Text {
+fn pull_list(pulls: [Pull], stock: [Kind]) -> Text {
   var rows: List<List<Text>> = [["Piece", "Length mm", "Used", "Left"]]
-  for at, kind in stock {
-    used = kind.count - left[at]
-    if used > 0 {
-      rows.push([kind.name, "{kind.length}", "{used}", "{left[at]}"])
-    }
+  for pull in pulls {
+    kind = stock[pull.kind]
+    rows.push([kind.name, "{kind.length}", "{pull.used}", "{pull.left}"])
   }
 
   "Pull from stock\n" + unicode.format_table(rows, [:left, :right, :right, :right])

@@ -1,4 +1,5 @@
 import ./fixtures { bridle_to, stock_of }
+import ./rig { Bridle }
 
 fn sheet_for(bridles: [Bridle]) -> Text {
   stock = stock_of([(1000, 9, 1500), (9000, 1, 2000), (3010, 2, 2000)])

@@ -10,8 +10,20 @@ pub type Outcome = hung(Built) | refused(Refusal)
 // There's an outcome for each bridle. `left` says how many of each kind of stock weren't used.
 pub data Show { outcomes: List<Outcome>, left: List<Int> }
 
-spec fn used_by(outcomes: [Outcome], kind: Int) -> Int {
+pub spec fn used_by(outcomes: [Outcome], kind: Int) -> Int {
   outcomes.sum(outcome => if outcome is :hung(built) { used_by_legs(built.legs, kind) } else { 0 })
+}
+
+// What the sheet relies on, of the claims on `plan_show`.
+pub spec fn Show.is_plan_of(self, rig: Rig) -> Bool {
+  @outcomes.size == rig.bridles.size
+    and @left.size == rig.stock.size
+    and (every at, outcome in @outcomes {
+      if outcome is :hung(built) { is_sound(built, rig.bridles[at], rig.stock, rig.tolerance) }
+    })
+    and every at, kind in rig.stock {
+      0 <= @left[at] and @left[at] == kind.count - used_by(@outcomes, at)
+    }
 }
 
 // Whether a refusal's reason is true of a bridle, given the stock that the `earlier` ones left.

@@ -1,0 +1,117 @@
+// What goes on the cut sheet. sheet.stet lays it out, and never sees a refused bridle.
+import ./build { Built, Leg }
+import ./geometry { is_over_120 }
+import ./plan { is_sound, used_by_legs }
+import ./rig { Bridle, Kind, Rig }
+import ./show { Show, used_by }
+
+// `kind` is a position in the stock.
+pub data Pieces { kind: Int, count: Int }
+pub data Pull { kind: Int, used: Int, left: Int }
+
+// `at` is the bridle's position in the show. `pieces` has a list for each leg.
+pub data Section { at: Int, bridle: read Bridle, built: read Built, pieces: List<List<Pieces>> }
+
+pub data Contents { sections: List<Section>, pulls: List<Pull> }
+
+spec fn count_in(list: [Pieces], kind: Int) -> Int {
+  list.sum(pieces => if pieces.kind == kind { pieces.count } else { 0 })
+}
+
+spec fn length_in(list: [Pieces], stock: [Kind]) -> Int {
+  list.sum(pieces => pieces.count * (stock.get(pieces.kind)?.length else 0))
+}
+
+// Whether a rigger who takes the pieces in `list` has exactly those of the leg.
+spec fn is_list_of(list: [Pieces], leg: Leg, stock: [Kind]) -> Bool {
+  (every pieces in list { 0 <= pieces.kind < stock.size and pieces.count > 0 })
+    and (every kind, count in leg.counts { count_in(list, kind) == count })
+    and length_in(list, stock) == leg.length
+}
+
+spec fn Section.is_right(self, rig: Rig, show: Show) -> Bool {
+  rig.bridles.get(@at) is some(bridle)
+    and bridle == @bridle
+    and show.outcomes.get(@at) is some(:hung(built))
+    and identical(built, @built)
+    and is_sound(@built, @bridle, rig.stock, rig.tolerance)
+    and @pieces.size == @built.legs.size
+    and every at, leg in @built.legs { is_list_of(@pieces[at], leg, rig.stock) }
+}
+
+// How many of one kind the sections' legs take.
+spec fn used_in(sections: [Section], kind: Int) -> Int {
+  sections.sum(section => used_by_legs(section.built.legs, kind))
+}
+
+pub fn Contents.new(rig: Rig, show: Show) -> Contents {
+  proved require show.is_plan_of(rig)
+
+  // Each bridle that's hung is there once, in order, with its own pieces.
+  claim result.sections.map(section => section.at)
+    == range_list(0, rig.bridles.size).filter(at => show.outcomes[at] is :hung(_))
+  claim every section in result.sections { section.is_right(rig, show) }
+
+  // A rigger is never handed a bridle that's too wide.
+  claim every section in result.sections {
+    not is_over_120(section.bridle.apex, section.bridle.beams)
+      and not is_over_120(section.built.apex, section.bridle.beams)
+  }
+
+  // The pull list has each kind that the sections use, and no more of it than there is.
+  claim result.pulls.map(pull => pull.kind)
+    == range_list(0, rig.stock.size).filter(kind => used_in(result.sections, kind) > 0)
+  claim every pull in result.pulls {
+    pull.used == used_in(result.sections, pull.kind)
+      and pull.left >= 0
+      and rig.stock.get(pull.kind) is some(kind)
+      and pull.used + pull.left == kind.count
+  }
+
+  var sections = List<Section>()
+  for at, outcome in show.outcomes {
+    invariant sections.map(section => section.at)
+      == range_list(0, at).filter(done => show.outcomes[done] is :hung(_))
+    invariant every section in sections { section.is_right(rig, show) }
+    invariant every kind in 0..rig.stock.size {
+      used_in(sections, kind) == used_by(show.outcomes[..at], kind)
+    }
+
+    :hung(built) = outcome else continue
+    pieces = built.legs.map(leg => list_pieces(leg, rig.stock))
+    sections.push(Section { at, bridle: rig.bridles[at], built, pieces })
+  }
+
+  var pulls = List<Pull>()
+  for kind, left in show.left {
+    invariant pulls.map(pull => pull.kind)
+      == range_list(0, kind).filter(done => used_in(sections, done) > 0)
+
+    used = rig.stock[kind].count - left
+    if used > 0 { pulls.push(Pull { kind, used, left }) }
+  }
+
+  Contents { sections, pulls }
+}
+
+// Lists a leg's pieces, longest first.
+fn list_pieces(leg: Leg, stock: [Kind]) -> List<Pieces> {
+  proved require build.is_made_of(leg, stock)
+  claim is_list_of(result, leg, stock)
+
+  var list = List<Pieces>()
+  for kind, count in leg.counts {
+    invariant every pieces in list { 0 <= pieces.kind < kind and pieces.count > 0 }
+    invariant every at, wanted in leg.counts {
+      count_in(list, at) == if at < kind { wanted } else { 0 }
+    }
+
+    invariant length_in(list, stock)
+      == range_list(0, kind).sum(at => (leg.counts.get(at) else 0) * stock[at].length)
+
+    if count > 0 { list.push(Pieces { kind, count }) }
+  }
+
+  list.sort_by(pieces => -stock[pieces.kind].length)
+  list
+}
