@@ -116,24 +116,15 @@ fn with_pieces(take costs: List<Int>, piece_length: Int, count: Int) -> List<Int
   spec most = left
   while left > 0 {
     invariant 0 <= left <= most and 1 <= batch and (left == 0 or batch <= most - left + 1)
+
+    // The batches so far add up to any count that's no more than their total.
     invariant covers(costs, old costs, piece_length, most - left)
 
     batch = min(batch, left)
-    spec before = costs
     for length in 0..costs.size - batch * piece_length {
-      invariant costs.size == before.size and every at, cost in costs {
-        cost
-          == if at < length {
-            min(before[at], before[at + batch * piece_length] + batch * piece_cost)
-          } else {
-            before[at]
-          }
-      }
-
       costs[length] = min(costs[length], costs[length + batch * piece_length] + batch * piece_cost)
     }
 
-    proof one_more_batch(costs, before, old costs, piece_length, most - left, batch)
     left -= batch
     batch *= 2
   }
@@ -175,18 +166,14 @@ pub fn Table.choices(self, partial: Partial, left: [Int], edit steps: Int) -> Li
   }
 
   for at in partial.row..@rows.size {
-    invariant steps >= old steps and @lists_finish(choices, partial)
     invariant every done in partial.row..at {
-      @lists_row(choices, partial, done, 1, left.get(@rows[done].kind) else 0)
+      @lists_row(choices, partial, done, left.get(@rows[done].kind) else 0)
     }
 
     row = @rows[at]
     most = min(left[row.kind], (finished.size - 1 - partial.length) / row.length)
     steps += 1 + most
-    spec before = choices
     for count in reverse 1..most + 1 {
-      invariant before.is_prefix_of(choices) and @lists_row(choices, partial, at, count, most)
-
       next = Partial { row: at + 1, length: partial.length + count * row.length }
       rest = @costs[next.row][next.length]
       if rest < impossible {

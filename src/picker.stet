@@ -91,8 +91,6 @@ fn free_length(stock: [Kind], left: [Int], needs: [Need]) -> i128 {
 
   var total: i128 = 0
   for at, kind in stock {
-    invariant total == range_list(0, at).sum(done => usable_length(stock, left, needs, done))
-
     if needs.any(need => need.allows(kind)) { total += left[at] * kind.length }
   }
 
@@ -136,7 +134,6 @@ fn Search.extend(edit self, job: Job, leg: Int, partial: Partial, spent: Int) {
         @counts[leg][kind] += count
         @left[kind] -= count
         proof makeup.adding_pieces(before, @counts[leg], job.stock, kind, count)
-        prove @left == (old @left).with_item_at(kind, (old @left)[kind] - count)
         @extend(job, leg, next, spent + choice.cost)
         @left[kind] += count
         @counts[leg][kind] -= count

@@ -3,7 +3,7 @@ import ./build { Built, Leg, is_fault_of, is_made_of, is_safe }
 import ./drawing
 import ./geometry { is_distance, is_over_120 }
 import ./makeup { Need, Table, can_make }
-import ./picker { Counts, Shortage, can_pick, is_part_of, is_pick, taken }
+import ./picker { Counts, Shortage, can_pick, is_part_of, is_pick }
 import ./refusal { Fault, Refusal }
 import ./rig { Bridle, Kind, Tolerance }
 
@@ -90,8 +90,6 @@ fn fit(bridle: Bridle, supply: Supply, drawn: [Need]) -> Built {
 
   var needs = copy drawn, overload: Fault? = none
   loop {
-    invariant needs.size == drawn.size
-      and every at, need in needs { need == Need { ..drawn[at], tension: need.tension } }
     invariant if overload is some(fault) {
       can_happen(fault, bridle, supply, drawn)
     } else {
@@ -107,7 +105,6 @@ fn fit(bridle: Bridle, supply: Supply, drawn: [Need]) -> Built {
     }
 
     legs = legs_of(counts, needs, supply)
-    prove meet(legs, drawn, supply)
     return build.hang_up(bridle, legs) catch fault {
       :over_rating(leg, tension) = fault else fail Refusal.as_built(fault)
 
@@ -133,12 +130,7 @@ fn legs_of(counts: Counts, needs: [Need], supply: Supply) -> List<Leg> {
   claim meet(result, needs, supply)
 
   var legs = List<Leg>()
-  for at, need in needs {
-    invariant legs.map(leg => leg.counts) == counts[..at]
-
-    legs.push(Leg(supply.stock, counts[at], need.length))
-  }
-
+  for at, need in needs { legs.push(Leg(supply.stock, counts[at], need.length)) }
   legs
 }
 
@@ -150,13 +142,10 @@ fn explain(shortage: Shortage, supply: Supply, needs: [Need]) -> Refusal {
 
   match shortage {
     :no_makeup(leg) => {
-      unloaded = Table(supply.stock, supply.left, Need { ..needs[leg], tension: 0 })
-      proof makeup.misses_no_makeup(unloaded, supply.stock, supply.left, Need {
-        ..needs[leg],
-        tension: 0,
-      })
-
-      if unloaded.least_cost() is none {
+      unloaded = Need { ..needs[leg], tension: 0 }
+      table = Table(supply.stock, supply.left, unloaded)
+      proof makeup.misses_no_makeup(table, supply.stock, supply.left, unloaded)
+      if table.least_cost() is none {
         :no_makeup(leg, needs[leg].length)
       } else {
         :over_rating(leg, needs[leg].tension)

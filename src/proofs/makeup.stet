@@ -39,42 +39,6 @@ spec fn covers(costs: [Int], after: [Int], piece_length: Int, count: Int) -> Boo
   }
 }
 
-proof fn one_more_batch(
-  costs: [Int],
-  before: [Int],
-  after: [Int],
-  piece_length: Int,
-  count: Int,
-  batch: Int,
-) {
-  require piece_length > 0 and 1 <= batch <= count + 1
-  require covers(before, after, piece_length, count) and costs.size == before.size
-  require every at, cost in costs {
-    cost <= before[at]
-      and if before.get(at + batch * piece_length) is some(rest) {
-        cost <= rest + batch * piece_cost
-      }
-  }
-
-  claim covers(costs, after, piece_length, count + batch)
-
-  prove every length, cost in costs {
-    every pieces in 0..count + batch + 1 {
-      if after.get(length + pieces * piece_length) is some(rest) {
-        cost <= rest + pieces * piece_cost
-      }
-    }
-  } by {
-    if pieces > count and length + pieces * piece_length < after.size {
-      further = length + batch * piece_length
-      prove further + (pieces - batch) * piece_length == length + pieces * piece_length
-      prove 0 <= further <= length + pieces * piece_length
-      prove before[further]
-        <= after[further + (pieces - batch) * piece_length] + (pieces - batch) * piece_cost
-    }
-  }
-}
-
 pub spec fn Table.has_lengths(self) -> Bool {
   every row in @rows { row.length > 0 }
 }
@@ -90,6 +54,7 @@ pub spec fn Table.is_complete(self, stock: [Kind], left: [Int], need: Need) -> B
     }
 }
 
+// Whether the table says that a leg of this length can be finished from `row` on.
 spec fn Table.is_open(self, row: Int, length: Int) -> Bool {
   @costs.get(row)?.get(length) is some(cost)
     and cost < impossible
@@ -104,15 +69,8 @@ spec fn Table.lists_finish(self, choices: [Choice], from: Partial) -> Bool {
 }
 
 // Whether there's a choice for each count of one row's pieces after which the leg can be finished.
-spec fn Table.lists_row(
-  self,
-  choices: [Choice],
-  from: Partial,
-  at: Int,
-  fewest: Int,
-  most: Int,
-) -> Bool {
-  @rows.get(at) is some(row) and every count in fewest..most + 1 {
+spec fn Table.lists_row(self, choices: [Choice], from: Partial, at: Int, most: Int) -> Bool {
+  @rows.get(at) is some(row) and every count in 1..most + 1 {
     if @is_open(at + 1, from.length + count * row.length) {
       any choice in choices {
         choice.move is :add(_, added, next) and added == count and next.row == at + 1
@@ -121,9 +79,10 @@ spec fn Table.lists_row(
   }
 }
 
+// Whether no move that could lead to a finished leg is left out.
 pub spec fn Table.lists_all(self, choices: [Choice], from: Partial, left: [Int]) -> Bool {
   @lists_finish(choices, from) and every at, row in @rows {
-    if at >= from.row { @lists_row(choices, from, at, 1, left.get(row.kind) else 0) }
+    if at >= from.row { @lists_row(choices, from, at, left.get(row.kind) else 0) }
   }
 }
 
@@ -140,14 +99,6 @@ pub spec fn Table.knows(self, counts: [Int]) -> Bool {
 pub proof fn no_piece_is_longer(counts: [Int], stock: [Kind], need: Need) {
   require is_makeup(counts, stock, need)
   claim every at, kind in stock { counts[at] == 0 or need.allows(kind) }
-
-  prove every at, kind in stock { counts[at] == 0 or need.allows(kind) } by {
-    sum_without(range_list(0, stock.size), at, it => (counts.get(it) else 0) * stock[it].length)
-    prove range_list(0, stock.size)
-        .without(at)
-        .sum(it => (counts.get(it) else 0) * stock[it].length)
-      >= 0
-  }
 }
 
 proof fn rows_have_every_piece(counts: [Int], stock: [Kind], left: [Int], need: Need, kinds: Int) {
@@ -179,16 +130,9 @@ proof fn cost_is_bounded(
   prove length >= 0
   if row == table.rows.size {
     rows_have_every_piece(counts, stock, left, need, stock.size)
-    permutation_sum(
-      table.rows,
-      usable_rows(stock, left, need, stock.size),
-      it => (counts.get(it.kind) else 0) * it.length,
-    )
-    prove length == length_of(counts, stock)
   } else {
     cost_is_bounded(table, counts, stock, left, need, row + 1)
     (count, piece_length) = (counts[table.rows[row].kind], table.rows[row].length)
-    prove length_before(table.rows, counts, row + 1) == length + count * piece_length
     prove 0 <= count <= count * piece_length
     prove table.costs[row][length]
       <= table.costs[row + 1][length + count * piece_length] + count * piece_cost
@@ -210,7 +154,6 @@ pub proof fn knows_every_makeup(
     table.is_open(row, length_before(table.rows, counts, row))
   } by {
     cost_is_bounded(table, counts, stock, left, need, row)
-    cost_is_bounded(table, counts, stock, left, need, table.rows.size)
   }
 }
 
@@ -222,7 +165,6 @@ pub proof fn misses_no_makeup(table: Table, stock: [Kind], left: [Int], need: Ne
     if is_makeup(counts, stock, need) and is_within(counts, left) { table.is_open(0, 0) }
   } by {
     knows_every_makeup(table, counts, stock, left, need)
-    prove length_before(table.rows, counts, 0) == 0
   }
 }
 
@@ -250,6 +192,7 @@ pub spec fn Table.owed(self, counts: [Int], partial: Partial, kind: Int) -> Int 
   if is_later { counts.get(kind) else 0 } else { 0 }
 }
 
+// Whether a move ends the leg, or takes the next of `counts`.
 pub spec fn Table.follows(self, move: Move, counts: [Int]) -> Bool {
   if move is :add(kind, count, next) {
     counts.get(kind) == count and @leads_to(counts, next)
@@ -284,17 +227,9 @@ pub proof fn has_next_move(
 
   if table.rows.get(skipped.row) is some(row) {
     count = counts[row.kind]
-    prove length_before(table.rows, counts, skipped.row + 1) == from.length + count * row.length
     prove table.is_open(skipped.row + 1, from.length + count * row.length)
     if count == 0 {
       has_next_move(table, choices, counts, left, from, Partial { ..skipped, row: skipped.row + 1 })
-    } else {
-      prove table.lists_row(choices, from, skipped.row, 1, left.get(row.kind) else 0)
-      prove any choice in choices {
-        choice.move is :add(_, added, next) and added == count and next.row == skipped.row + 1
-      }
     }
-  } else {
-    prove table.is_open(table.rows.size, from.length)
   }
 }

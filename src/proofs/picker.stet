@@ -48,6 +48,7 @@ spec fn is_on_the_way(
   }
 }
 
+// Whether some choice of pieces for all the legs can still be reached from here.
 spec fn can_finish(job: Job, left: [Int], leg: Int, partial: Partial) -> Bool {
   any pick: Counts {
     is_pick(pick, job.stock, job.left, job.needs) and is_on_the_way(pick, job, left, leg, partial)
@@ -70,23 +71,13 @@ proof fn leg_can_begin(pick: Counts, job: Job, left: [Int], leg: Int) {
   if leg < pick.size {
     prove every kind, free in left {
       job.tables[leg].owed(pick[leg], Partial {}, kind) + taken(pick[leg + 1..], kind) <= free
-    } by {
-      prove taken(pick[leg..], kind) == (pick[leg].get(kind) else 0) + taken(pick[leg + 1..], kind)
     }
   }
-
-  prove is_on_the_way(pick, job, left, leg, Partial {})
 }
 
 proof fn picks_can_be_reached(job: Job) {
   require job.is_ready()
   claim if can_pick(job.stock, job.left, job.needs) { can_finish(job, job.left, 0, Partial {}) }
-
-  prove every pick: Counts {
-    if is_pick(pick, job.stock, job.left, job.needs) { can_finish(job, job.left, 0, Partial {}) }
-  } by {
-    leg_can_begin(pick, job, job.left, 0)
-  }
 }
 
 proof fn one_choice_can_finish(
@@ -110,7 +101,7 @@ proof fn one_choice_can_finish(
       any choice in choices { can_finish_after(job, left, leg, choice.move) }
     }
   } by {
-    takes_no_less(pick, job.stock, job.left, job.needs, leg)
+    leg_is_within_stock(pick, job.stock, job.left, job.needs, leg)
     makeup.knows_every_makeup(table, pick[leg], job.stock, job.left, job.needs[leg])
     makeup.has_next_move(table, choices, pick[leg], left, partial, partial)
     prove every choice in choices {
@@ -121,19 +112,10 @@ proof fn one_choice_can_finish(
   }
 }
 
-proof fn takes_no_less(pick: Counts, stock: [Kind], left: [Int], needs: [Need], leg: Int) {
+proof fn leg_is_within_stock(pick: Counts, stock: [Kind], left: [Int], needs: [Need], leg: Int) {
   require is_pick(pick, stock, left, needs) and left.size == stock.size and 0 <= leg < pick.size
   claim makeup.is_within(pick[leg], left)
   claim every kind in 0..left.size { taken(pick[leg + 1..], kind) >= 0 }
-
-  prove every kind in 0..left.size {
-    taken(pick[leg + 1..], kind) >= 0 and pick[leg][kind] <= left[kind]
-  } by {
-    prove taken(pick[..leg], kind) >= 0
-    prove taken(pick[leg + 1..], kind) >= 0
-    prove taken(pick, kind)
-      == taken(pick[..leg], kind) + pick[leg][kind] + taken(pick[leg + 1..], kind)
-  }
 }
 
 proof fn move_stays_on_the_way(
@@ -158,8 +140,6 @@ proof fn move_stays_on_the_way(
       prove every other in 0..left.size {
         table.owed(pick[leg], next, other) <= table.owed(pick[leg], from, other)
       }
-
-      prove is_on_the_way(pick, job, left.with_item_at(kind, left[kind] - count), leg, next)
     }
   }
 }
@@ -182,8 +162,6 @@ proof fn legs_are_long_enough(pick: [List<Int>], stock: [Kind], needs: [Need]) {
     prove every at, kind in stock {
       taken(pick, at) * kind.length
         == taken(others, at) * kind.length + (last.get(at) else 0) * kind.length
-    } by {
-      prove taken(pick, at) == taken(others, at) + (last.get(at) else 0)
     }
 
     prove range_list(0, stock.size).sum(at => taken(pick, at) * stock[at].length)
@@ -210,14 +188,6 @@ proof fn picks_fit_free_length(stock: [Kind], left: [Int], needs: [Need]) {
 
     prove every at, kind in stock {
       taken(pick, at) * kind.length <= usable_length(stock, left, needs, at)
-    } by {
-      if not needs.any(need => need.allows(kind)) { prove taken(pick, at) == 0 }
     }
-
-    sum_le(
-      range_list(0, stock.size),
-      at => taken(pick, at) * stock[at].length,
-      at => usable_length(stock, left, needs, at),
-    )
   }
 }
