@@ -95,8 +95,10 @@ pub fn find(beams: Beams, squares: [Int]) -> Balance fails Failure {
   balance
 }
 
+// It leaves room to measure from there to any beam point, however wrong the solver is.
 fn span(millimeters: F64) -> Span {
-  (millimeters * F64(millimeter)).round().to_int(-max_span, max_span) else fail Failure.unsolved
+  limit = max_span - rig.max_reach * millimeter
+  (millimeters * F64(millimeter)).round().to_int(-limit, limit) else fail Failure.unsolved
 }
 
 pub fn Offset.to(self, point: Point) -> Offset {

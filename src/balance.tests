@@ -72,3 +72,8 @@ test "the solver's answer passes the check, at any size and anywhere in the aren
     expect find(beams, built) succeeds
   }
 }
+
+test "a wild answer from the solver is turned down, with no panic" {
+  expect span(each(4_000_001.0, -4_000_001.0, F64.infinity(), F64(-1).sqrt())) fails :unsolved
+  expect Offset { x: span(-4_000_000.0), y: 0, z: 0 }.to(point(500_000, 0, 0)).x == max_span
+}
