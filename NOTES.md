@@ -19,15 +19,20 @@
 5. The upward pulls of the legs add up to the load.
 6. No tension is below zero.
 7. The apex and the tensions on the sheet are those of the bridle as built from its pieces.
+8. The sheet lists exactly the planned pieces, and its pull list is their total.
+9. A bridle is only refused for a reason that's true of it.
 
 ## Other rules
 - A bridle has to pass both as drawn and as built, so its pieces are rated for both tensions.
 - A bridle gets the fewest pieces, and of those the closest lengths. Between pieces of one length,
   it gets the weakest that's strong enough. Every leg has at least one piece.
 - If the best pieces fail as built, stronger ones are tried, and then ones that leave no leg short.
-  If those fail too, the bridle is refused, though some other choice might have passed.
+  If those fail too, or the search for them gives up, the bridle is refused for a fault of the
+  pieces that were tried, though some other choice might have passed.
 - If a bridle's legs compete for scarce pieces, the search stops after 20 million steps. It uses the
-  best pieces that it has found, or refuses the bridle and says that it gave up.
+  best pieces that it has found, or refuses the bridle and says that it gave up. Legs that don't
+  compete get their pieces however many steps it takes.
+- A bridle is refused if its apex can't be worked out to a thousandth of a millimeter.
 - A refused bridle takes no stock. If all are refused, standard output is empty.
 - Exactly 120 degrees is allowed, and so is a tension that equals the rating.
 - The apex has to be below all of its beam points.
@@ -37,7 +42,7 @@
   far.
 - A bridle is refused if, seen from above, its two beam points are within 2 mm of each other, or its
   three are within 2 mm of one line. Only the steel's stretch would then decide the tensions.
-- Tensions are rounded up to a whole kilogram. Each upward pull is rounded up or down, so that they
-  add up to the load.
+- Tensions are rounded up to a whole kilogram, unless they're only a milligram over one. Each upward
+  pull is rounded up or down, so that they add up to the load.
 - A mistake anywhere in the rig file means that no sheet is printed. That includes a name that's
   defined twice, and a file with no bridle.
