@@ -4,10 +4,10 @@ import ./fixtures { bridle_to, point, stock_of }
 // Its legs are 5000 mm long, and carry 625 kg.
 fn even_bridle() -> Bridle { bridle_to([(-3000, 0, 4000), (3000, 0, 4000)]) }
 
-fn plan_with(bridle: Bridle, kinds: [(Int, Int, Int)]) -> Built {
+fn plan_with(bridle: Bridle, kinds: [(Int, Int, Int)], tolerance: Tolerance = 50) -> Built {
   stock = stock_of(kinds)
   left = stock.map(kind => Int(kind.count))
-  plan_bridle(bridle, Supply { stock, left, tolerance: 50 })
+  plan_bridle(bridle, Supply { stock, left, tolerance })
 }
 
 fn counts_with(bridle: Bridle, kinds: [(Int, Int, Int)]) -> Counts {
@@ -31,6 +31,14 @@ test "a leg that's overloaded only as built gets stronger or longer pieces, or i
   expect plan_with(even_bridle(), [short]) fails Refusal.as_built(:over_rating(0, 629))
   expect counts_with(even_bridle(), [short, (2475, 4, 700)]) == [[0, 2], [0, 2]]
   expect counts_with(even_bridle(), [short, (2510, 4, 625)]) == [[0, 2], [0, 2]]
+}
+
+// As drawn, its legs carry 601 and 901 kg. The fewest pieces within 25 mm leave one of them slack.
+test "a narrow bridle gets closer pieces if the fewest would put its whole load on one leg" {
+  bridle = bridle_to([(-600, 0, 12_000), (400, 0, 12_000)], load: 1500)
+  lengths: List<Int> = [6096, 3048, 1524, 610, 95]
+  built = plan_with(bridle, lengths.map(length => (length, 100, 1000)), tolerance: each(10, 25, 50))
+  expect built.forces.all(force => 0 < force.tension <= 1000)
 }
 
 test "a bridle that's too wide only as built gets longer pieces, or is refused" {
