@@ -34,7 +34,8 @@ pub spec fn are_free(legs: [Leg], left: [Int]) -> Bool {
 pub spec fn is_true_of(refusal: Refusal, bridle: Bridle, supply: Supply) -> Bool {
   drawing.is_wrong_with(refusal, bridle, supply.tolerance)
     or (drawing.needs(bridle, supply.tolerance) returns needs
-      and is_wrong_with_stock(refusal, bridle, supply, needs))
+      and is_wrong_with_stock(refusal, bridle, supply, needs)
+      and if refusal is :as_built(fault) { closest_have(fault, bridle, supply, needs) })
 }
 
 spec fn is_wrong_with_stock(
@@ -51,12 +52,38 @@ spec fn is_wrong_with_stock(
     :over_rating(leg, tension) =>
       needs.get(leg) is some(need) and tension == need.tension and not can_make(stock, left, need)
     :too_few_pieces => not can_pick(stock, left, needs)
-    :gave_up => is_part_of(left, stock)
-      and (every need in needs { need.is_in_range() })
-      and picker.pick(stock, left, needs) fails :gave_up
+    :gave_up => search_gives_up(supply, needs)
     :as_built(fault) => can_happen(fault, bridle, supply, needs)
     else => false
   }
+}
+
+spec fn search_gives_up(supply: Supply, needs: [Need]) -> Bool {
+  is_part_of(supply.left, supply.stock)
+    and (every need in needs { need.is_in_range() })
+    and picker.pick(supply.stock, supply.left, needs) fails :gave_up
+}
+
+// Whether free pieces that come as close to the needed lengths as any can have this fault.
+spec fn closest_have(fault: Fault, bridle: Bridle, supply: Supply, needs: [Need]) -> Bool {
+  any margin: Int {
+    margin >= 0
+      and can_happen(fault, bridle, supply, tightened(needs, margin))
+      and (margin == 0 or is_out_of_reach(supply, tightened(needs, margin - 1)))
+  }
+}
+
+spec fn is_out_of_reach(supply: Supply, needs: [Need]) -> Bool {
+  not can_pick(supply.stock, supply.left, needs) or search_gives_up(supply, needs)
+}
+
+// Returns the same needs, except that no leg may be more than `margin` from its length.
+fn tightened(needs: [Need], margin: Int) -> List<Need> {
+  needs.map(need => Need {
+    ..need,
+    shortest: max(need.shortest, need.length - margin),
+    longest: min(need.longest, need.length + margin),
+  })
 }
 
 // Whether some free pieces of the right lengths have this fault. Others might not.

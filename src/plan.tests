@@ -1,5 +1,5 @@
 import random
-import ./fixtures { bridle_to, point, stock_of }
+import ./fixtures { bridle_to, point, random_bridle, stock_of }
 
 // Its legs are 5000 mm long, and carry 625 kg.
 fn even_bridle() -> Bridle { bridle_to([(-3000, 0, 4000), (3000, 0, 4000)]) }
@@ -81,4 +81,32 @@ test "a sound bridle is hung if the stock has a piece for each leg" {
       bridle.beams.map(beam => geometry.distance(bridle.apex, beam.at) + rng.below(101) - 50)
     expect plan_with(bridle, lengths.map(length => (length, 1, 1500))) succeeds
   }
+}
+
+// Every piece is rated for just what the exact lengths need, so there's little room to be off.
+test "a bridle that's hung on exact lengths isn't refused for more stock or a wider tolerance" {
+  var rng = random.new(11), tried = 0
+  for _ in 0..300 {
+    bridle = random_bridle(edit rng)
+    lengths = bridle.beams.map(beam => geometry.distance(bridle.apex, beam.at))
+    halves = lengths.flat_map(length => [length / 2, length - length / 2])
+    exact = plan_with(bridle, halves.map(half => (half, 1, 9000)), tolerance: 0) catch _ {
+      continue
+    }
+
+    rating = 1 + (exact.forces.map(force => force.tension).max() else never)
+    var kinds = halves.map(half => (half, 1, rating))
+    _ = plan_with(bridle, kinds, tolerance: 0) catch _ { continue }
+
+    // These tempt the search, since one of them makes a whole leg.
+    tolerance = [5, 50, 400][rng.below(3)]
+    for length in lengths + lengths {
+      kinds.push((length - tolerance + rng.below(2 * tolerance + 1), 1, rating))
+    }
+
+    expect plan_with(bridle, kinds, tolerance) succeeds
+    tried += 1
+  }
+
+  expect tried > 150
 }
