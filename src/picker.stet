@@ -64,7 +64,7 @@ pub fn pick(
     0 <= leg < needs.size and not can_make(stock, left, needs[leg])
   }
 
-  claim if fails Shortage.too_few { not can_pick(stock, left, needs) }
+  claim if fails shortage { shortage is :gave_up or not can_pick(stock, left, needs) }
 
   tables = needs.map(need => Table(stock, left, need))
   var least_costs = List<Int>()

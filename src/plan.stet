@@ -34,8 +34,11 @@ pub spec fn are_free(legs: [Leg], left: [Int]) -> Bool {
 pub spec fn is_true_of(refusal: Refusal, bridle: Bridle, supply: Supply) -> Bool {
   drawing.is_wrong_with(refusal, bridle, supply.tolerance)
     or (drawing.needs(bridle, supply.tolerance) returns needs
-      and is_wrong_with_stock(refusal, bridle, supply, needs)
-      and if refusal is :as_built(fault) { closest_have(fault, bridle, supply, needs) })
+      and if refusal is :as_built(fault) {
+        closest_have(fault, bridle, supply, needs)
+      } else {
+        is_wrong_with_stock(refusal, bridle, supply, needs)
+      })
 }
 
 spec fn is_wrong_with_stock(
@@ -66,9 +69,8 @@ spec fn search_gives_up(supply: Supply, needs: [Need]) -> Bool {
 
 // Whether free pieces that come as close to the needed lengths as any can have this fault.
 spec fn closest_have(fault: Fault, bridle: Bridle, supply: Supply, needs: [Need]) -> Bool {
-  any margin: Int {
-    margin >= 0
-      and can_happen(fault, bridle, supply, tightened(needs, margin))
+  (every need in needs { need.is_in_range() }) and any margin in 0..=supply.tolerance {
+    can_happen(fault, bridle, supply, tightened(needs, margin))
       and (margin == 0 or is_out_of_reach(supply, tightened(needs, margin - 1)))
   }
 }
@@ -79,6 +81,9 @@ spec fn is_out_of_reach(supply: Supply, needs: [Need]) -> Bool {
 
 // Returns the same needs, except that no leg may be more than `margin` from its length.
 fn tightened(needs: [Need], margin: Int) -> List<Need> {
+  proved require 0 <= margin <= rig.max_amount and every need in needs { need.is_in_range() }
+  claim never panics
+
   needs.map(need => Need {
     ..need,
     shortest: max(need.shortest, need.length - margin),
@@ -101,11 +106,44 @@ pub fn plan_bridle(bridle: Bridle, supply: Supply) -> Built {
 
   needs = drawing.needs(bridle, supply.tolerance)
   fit(bridle, supply, needs) catch Refusal.as_built(fault) {
-    // Short pieces flatten a bridle, so it may be sound if no leg is short. If not, the first
-    // fault says more than the second would.
+    // Short pieces flatten a bridle, so it may be sound if no leg is short.
     none_short = needs.map(need => Need { ..need, shortest: need.length })
-    fit(bridle, supply, none_short) catch _ { fail Refusal.as_built(fault) }
+    fit(bridle, supply, none_short) catch _ { fit_closer(bridle, supply, needs, fault) }
   }
+}
+
+// The fewest pieces can be off in ways that move the load onto one leg. This tries closer ones, by
+// a binary search for the tightest margin that the stock can meet, and stops at any that pass.
+fn fit_closer(bridle: Bridle, supply: Supply, needs: [Need], first_fault: Fault) -> Built {
+  proved require is_part_of(supply.left, supply.stock)
+    and every need in needs { need.is_in_range() }
+  proved require tightened(needs, supply.tolerance) == needs
+  proved require can_happen(first_fault, bridle, supply, needs)
+  claim if succeeds { is_safe(result, bridle) and meet(result.legs, needs, supply) }
+  claim if fails refusal {
+    refusal is :as_built(fault) and closest_have(fault, bridle, supply, needs)
+  }
+
+  var fault = first_fault, too_tight = -1, too_loose = Int(supply.tolerance)
+  while too_loose - too_tight > 1 {
+    invariant -1 <= too_tight < too_loose <= supply.tolerance
+    invariant can_happen(fault, bridle, supply, tightened(needs, too_loose))
+    invariant too_tight == -1 or is_out_of_reach(supply, tightened(needs, too_tight))
+
+    margin = (too_tight + too_loose) / 2
+    return fit(bridle, supply, tightened(needs, margin)) catch refusal {
+      if refusal is :as_built(closer_fault) {
+        fault = closer_fault
+        too_loose = margin
+      } else {
+        too_tight = margin
+      }
+
+      continue
+    }
+  }
+
+  fail Refusal.as_built(fault)
 }
 
 // Builds the bridle from the best pieces. While that overloads a leg, it tries stronger ones.
@@ -114,6 +152,7 @@ fn fit(bridle: Bridle, supply: Supply, drawn: [Need]) -> Built {
     and every need in drawn { need.is_in_range() }
   claim if succeeds { is_safe(result, bridle) and meet(result.legs, drawn, supply) }
   claim if fails refusal { is_wrong_with_stock(refusal, bridle, supply, drawn) }
+  claim if fails refusal { refusal is :as_built(_) or is_out_of_reach(supply, drawn) }
 
   var needs = copy drawn, overload: Fault? = none
   loop {
