@@ -144,3 +144,21 @@ test "it only gives up if the legs' own best pieces clash" {
 
   expect gave_up > 50
 }
+
+fn roughly(lengths: [Int], tolerance: Int) -> List<Need> {
+  lengths.map(length => Need {
+    length,
+    shortest: length - tolerance,
+    longest: length + tolerance,
+    tension: 1,
+  })
+}
+
+// The legs need 51 m of the 97 m in stock.
+test "an ordinary stock isn't given up on because the first leg's best pieces don't suit the rest" {
+  lengths: List<Int> = [15_240, 9144, 3048, 1524, 762, 610, 457, 305, 95]
+  counts: List<Int> = [2, 1, 8, 10, 9, 8, 7, 7, 8]
+  stock = stock_of(List.filled_by(lengths.size, at => (lengths[at], counts[at], 1)))
+  needs = roughly([17_177, 16_775, 16_818], 10)
+  expect score(stock, needs, pick(stock, all_of(stock), needs)) is not none
+}
