@@ -162,3 +162,20 @@ test "an ordinary stock isn't given up on because the first leg's best pieces do
   needs = roughly([17_177, 16_775, 16_818], 10)
   expect score(stock, needs, pick(stock, all_of(stock), needs)) is not none
 }
+
+// Each leg is made from a shop's own shelves, so there's an answer. Some shops list every piece on
+// a line of its own, which multiplies the ways to make a leg.
+test "a bridle that takes no more than half of a shop's pieces isn't given up on" {
+  var rng = random.new(12)
+  sizes: List<Int> = [15_240, 9144, 6096, 3048, 1524, 762, 610, 457, 305, 95]
+  is_itemized = each(false, true)
+  for _ in 0..1000 {
+    kinds = sizes.map(size => (size, rng.below(if size > 5000 { 3 } else { 13 }), 1))
+    var pieces = kinds.flat_map(((size, count, _)) => List.filled(count, size))
+    stock = stock_of(if is_itemized { pieces.map(size => (size, 1, 1)) } else { kinds })
+    rng.shuffle(edit pieces)
+    lengths = pieces.chunks(pieces.size / 6).map(leg => leg.sum())
+    needs = roughly(lengths[..2 + rng.below(2)], [5, 10, 25][rng.below(3)])
+    expect score(stock, needs, pick(stock, all_of(stock), needs, max_steps: 100_000)) is not none
+  }
+}
