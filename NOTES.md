@@ -29,9 +29,10 @@
 - If the best pieces fail as built, stronger ones are tried, then ones that leave no leg short, and
   then closer and closer ones. If the closest that can be found fail too, the bridle is refused for
   their fault.
-- If a bridle's legs compete for scarce pieces, the search stops after 20 million steps. It uses the
-  best pieces that it has found, or refuses the bridle and says that it gave up. Legs that don't
-  compete get their pieces however many steps it takes.
+- If a bridle's legs compete for scarce pieces, the search stops after 20 million steps, and then
+  tries making the legs one at a time, in each order. It uses the best pieces that it has found, or
+  refuses the bridle and says that it gave up. Legs that don't compete get their pieces however many
+  steps it takes.
 - A bridle is refused if its apex can't be worked out to a thousandth of a millimeter.
 - A refused bridle takes no stock. If all are refused, standard output is empty.
 - Exactly 120 degrees is allowed, and so is a tension that equals the rating.

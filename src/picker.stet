@@ -51,7 +51,8 @@ type Search {
 }
 
 // Returns the fewest pieces that meet the needs, and of those the closest in length. If it runs out
-// of steps, it returns the best that it has found. `left` says how many of each kind are free.
+// of steps, it also tries making the legs one at a time, and returns the best that it has found.
+// `left` says how many of each kind are free.
 pub fn pick(
   stock: [Kind],
   left: [Int],
@@ -81,8 +82,47 @@ pub fn pick(
   job = Job { stock, left, needs, tables, least_costs }
   proof picks_can_be_reached(job)
   search.extend(job, 0, Partial {}, 0)
-  if search.best is some(answer) { return answer.counts }
-  fail if search.steps > max_steps { Shortage.gave_up } else { Shortage.too_few }
+  if search.steps <= max_steps { return (search.best else fail Shortage.too_few).counts }
+
+  if leg_by_leg(stock, left, needs) is some(answer)
+      and answer.cost < (search.best?.cost else Int.max_value()) {
+    return answer.counts
+  }
+
+  (search.best else fail Shortage.gave_up).counts
+}
+
+// Gives each leg in turn the best of the pieces that are left, in the first order of legs that
+// works. The search can spend all its steps below one unlucky choice for its first leg.
+fn leg_by_leg(stock: [Kind], left: [Int], needs: [Need]) -> Answer? {
+  proved require is_part_of(left, stock) and every need in needs { need.is_in_range() }
+  claim if result is some(answer) { is_pick(answer.counts, stock, left, needs) }
+
+  if needs.is_empty() { return Answer { counts: [], cost: 0 } }
+
+  for first, need in needs {
+    own = try best_alone(stock, left, need)
+    left_over = List.filled_by(left.size, kind => left[kind] - own.counts[0][kind])
+    others = leg_by_leg(stock, left_over, needs[..first] + needs[first + 1..]) else continue
+    return Answer {
+      counts: others.counts[..first] + own.counts + others.counts[first..],
+      cost: own.cost + others.cost,
+    }
+  }
+
+  none
+}
+
+// A lone leg has nothing to compete with, so the search never has to go back.
+fn best_alone(stock: [Kind], left: [Int], need: Need) -> Answer? {
+  proved require is_part_of(left, stock) and need.is_in_range()
+  claim if result is some(answer) { is_pick(answer.counts, stock, left, [need]) }
+
+  (needs, tables) = ([need], [Table(stock, left, need)])
+  least_costs = [try tables[0].least_cost()]
+  var search = Search { left: copy left, counts: [List.filled(stock.size, 0)], max_steps: 0 }
+  search.extend(Job { stock, left, needs, tables, least_costs }, 0, Partial {}, 0)
+  search.best
 }
 
 // The length of all the free pieces that any of the legs could use.
