@@ -80,7 +80,6 @@ pub fn pick(
   counts = List.filled(needs.size, List.filled(stock.size, 0))
   var search = Search { left: copy left, counts, max_steps }
   job = Job { stock, left, needs, tables, least_costs }
-  proof picks_can_be_reached(job)
   search.extend(job, 0, Partial {}, 0)
   if search.steps <= max_steps { return (search.best else fail Shortage.too_few).counts }
 

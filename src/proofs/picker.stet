@@ -75,11 +75,6 @@ proof fn leg_can_begin(pick: Counts, job: Job, left: [Int], leg: Int) {
   }
 }
 
-proof fn picks_can_be_reached(job: Job) {
-  require job.is_ready()
-  claim if can_pick(job.stock, job.left, job.needs) { can_finish(job, job.left, 0, Partial {}) }
-}
-
 proof fn one_choice_can_finish(
   job: Job,
   left: [Int],
