@@ -51,12 +51,14 @@ spec fn is_strung(strand: Strand, apex: Offset, beam: Point, squared_length: Int
     and (strand.share == 0 or is_root(strand.length, x * x + y * y + z * z))
 }
 
-// Whether some leg pulls, and the sideways pulls cancel within a micron of the apex.
+// Whether some leg pulls, the sideways pulls cancel, and what's left isn't downward, all to within
+// a micron of the apex.
 spec fn pulls_cancel(strands: [Strand]) -> Bool {
   shares = strands.sum(strand => strand.share)
   shares > 0
     and strands.sum(strand => strand.share * strand.to_beam.x).abs() <= shares * micron
     and strands.sum(strand => strand.share * strand.to_beam.y).abs() <= shares * micron
+    and strands.sum(strand => strand.share * strand.to_beam.z) >= -shares * micron
 }
 
 // Whether this is how a load hangs from `beams`. `squares` has the square of each leg's length in
@@ -130,7 +132,7 @@ fn Balance.passes_check(self, beams: Beams, squares: [Int]) -> Bool {
   require @strands.size == beams.size and squares.size == beams.size
   claim result == @is_at_rest(beams, squares)
 
-  var shares: i128 = 0, x: i128 = 0, y: i128 = 0
+  var shares: i128 = 0, x: i128 = 0, y: i128 = 0, z: i128 = 0
   for at, strand in @strands {
     (longest, shortest) = (i128(strand.length) + micron, i128(strand.length) - micron)
     (most, least) = (longest * longest, shortest * shortest)
@@ -143,7 +145,8 @@ fn Balance.passes_check(self, beams: Beams, squares: [Int]) -> Bool {
     shares += strand.share
     x += i128(strand.share) * strand.to_beam.x
     y += i128(strand.share) * strand.to_beam.y
+    z += i128(strand.share) * strand.to_beam.z
   }
 
-  shares > 0 and x.abs() <= shares * micron and y.abs() <= shares * micron
+  shares > 0 and x.abs() <= shares * micron and y.abs() <= shares * micron and z >= -shares * micron
 }

@@ -32,6 +32,7 @@ test "the check turns down a wrong apex, and wrong shares" {
     guess((0.0, 0.0, 0.002), [1, 1, 0]),   // Legs that pull aren't taut.
     guess((0.0, 0.0, -0.002), [1, 1, 0]),  // They're stretched.
     guess((0.0, 0.002, 0.0), [1, 1, 0]),   // It would swing back.
+    guess((0.0, 0.0, 8000.0), [1, 1, 0]),  // It's upside down, so the legs hold nothing up.
     guess((0.0, 0.0, 0.0), [99_999, 100_000, 0]),
     guess((0.0, 0.0, 0.0), [whole_share, whole_share, 1]),  // The slack leg pulls.
     guess((0.0, 0.0, 0.0), [0, 0, 0]),

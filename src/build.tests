@@ -38,6 +38,12 @@ test "legs that are built at exactly 120 degrees are allowed" {
   expect hang_up(bridle, legs_of([300, 500])).spread.to_fixed(6) == "120.000000"
 }
 
+test "legs that only just meet are too wide, though they hold nothing up" {
+  bridle = bridle_to([(-3000, 0, 100), (3000, 0, each(100, 2600))])
+  half = geometry.distance(bridle.beams[0].at, bridle.beams[1].at) / 2
+  expect hang_up(bridle, legs_of([half, half])) fails Fault.too_wide(_)
+}
+
 test "short pieces may not meet, or not below the beams" {
   expect hang_up(bridle_to([(-30, 0, 40), (30, 0, 40)]), legs_of([25, 25])) fails Fault.too_short
   expect hang_up(
