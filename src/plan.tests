@@ -47,6 +47,12 @@ test "a bridle that's too wide only as built gets longer pieces, or is refused" 
   expect counts_with(bridle, [(1990, 2, 2000), (1010, 4, 2000)]) == [[0, 2], [0, 2]]
 }
 
+// Its legs need 2001.3 mm, so pieces of the nearest length are short, and spread past 120 degrees.
+test "a bridle gets longer pieces if the needed length was rounded down" {
+  bridle = bridle_to([(-1733, 0, 1001), (1733, 0, 1001)])
+  expect counts_with(bridle, [(2001, 2, 2000), (2021, 2, 2000)]) == [[0, 1], [0, 1]]
+}
+
 test "a bridle that's drawn too wide is refused, even if long pieces would narrow it" {
   bridle = bridle_to([(-1740, 0, 1000), (1740, 0, 1000)])
   expect plan_with(bridle, [(2050, 2, 2000)]) fails Refusal.too_wide(_)
