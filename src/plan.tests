@@ -116,3 +116,15 @@ test "a bridle that's hung on exact lengths isn't refused for more stock or a wi
 
   expect tried > 150
 }
+
+test "a bridle that's drawn as wide as it may be is hung, if there are longer pieces for it" {
+  var rng = random.new(13)
+  for _ in 0..300 {
+    drop = 500 + rng.below(5000)
+    reach = (3 * drop * drop).isqrt()
+    bridle = bridle_to([(-reach, 0, drop), (reach, 0, drop)])
+    length = geometry.distance(bridle.apex, bridle.beams[0].at)
+    offsets: List<Int> = [-rng.below(50), 0, 1 + rng.below(50)]
+    expect plan_with(bridle, offsets.map(offset => (length + offset, 2, 2000))) succeeds
+  }
+}
