@@ -26,9 +26,9 @@
 - A bridle has to pass both as drawn and as built, so its pieces are rated for both tensions.
 - A bridle gets the fewest pieces, and of those the closest lengths. Between pieces of one length,
   it gets the weakest that's strong enough. Every leg has at least one piece.
-- If the best pieces fail as built, stronger ones are tried, then ones that leave no leg short, and
-  then closer and closer ones. If the closest that can be found fail too, the bridle is refused for
-  their fault.
+- If the best pieces fail as built, stronger ones are tried, then ones that leave no leg short, then
+  ones that make every leg long, and then closer and closer ones. If the closest that can be found
+  fail too, the bridle is refused for their fault.
 - If a bridle's legs compete for scarce pieces, the search stops after 20 million steps, and then
   tries making the legs one at a time, in each order. It uses the best pieces that it has found, or
   refuses the bridle and says that it gave up. Legs that don't compete get their pieces however many

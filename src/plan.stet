@@ -106,9 +106,14 @@ pub fn plan_bridle(bridle: Bridle, supply: Supply) -> Built {
 
   needs = drawing.needs(bridle, supply.tolerance)
   fit(bridle, supply, needs) catch Refusal.as_built(fault) {
-    // Short pieces flatten a bridle, so it may be sound if no leg is short.
-    none_short = needs.map(need => Need { ..need, shortest: need.length })
-    fit(bridle, supply, none_short) catch _ { fit_closer(bridle, supply, needs, fault) }
+    // Short pieces flatten a bridle, so it may be sound if no leg is short. A needed length may
+    // have been rounded down, so it can take a millimeter more.
+    for extra in 0..=1 {
+      none_short = needs.map(need => Need { ..need, shortest: need.length + extra })
+      return fit(bridle, supply, none_short) catch _ { continue }
+    }
+
+    fit_closer(bridle, supply, needs, fault)
   }
 }
 
