@@ -6,9 +6,9 @@
   can move it 501 mm and put the whole load on one beam, even when closer pieces are in stock. The
   alternative is a limit on that distance, or choosing the closest pieces before the fewest.
 - **What is the spread of three legs?** Taken as the widest angle between any two of them. Three
-  nearly flat legs can stay under 120 degrees that way, and then only their ratings refuse them. With
-  a 5 m reach and a 1 m drop, the spread is 116 degrees and each leg carries 1.7 times the load. The
-  alternative is to refuse any leg that leans more than 60 degrees from upright.
+  nearly flat legs can stay under 120 degrees that way, and then only their ratings refuse them.
+  With a 5 m reach and a 1 m drop, the spread is 116 degrees and each leg carries 1.7 times the
+  load. The alternative is to refuse any leg that leans more than 60 degrees from upright.
 - **Is "nothing is printed for it" about the cut sheet?** Taken so. The reason for a refusal goes
   to standard error, and the other bridles still get their sheet.
 - **Whose rating is a leg's?** Each kind of stock has a working load limit, and a leg is as strong
