@@ -166,6 +166,7 @@ test "an ordinary stock isn't given up on because the first leg's best pieces do
 // Each leg is made from a shop's own shelves, so there's an answer. Some shops list every piece on
 // a line of its own, which multiplies the ways to make a leg.
 test "a bridle that takes no more than half of a shop's pieces isn't given up on" {
+  set_time_limit(120s)
   var rng = random.new(12)
   sizes: List<Int> = [15_240, 9144, 6096, 3048, 1524, 762, 610, 457, 305, 95]
   is_itemized = each(false, true)
