@@ -12,6 +12,7 @@ import ./show
 // whole millimeters and kilograms, with z up:
 //
 //     tolerance MM
+//     apex-tolerance MM  (optional)
 //     stock NAME length MM count N rating KG
 //     beam NAME at X Y Z
 //     bridle NAME at X Y Z load KG from BEAM BEAM [BEAM]

@@ -29,7 +29,12 @@ pub type Beams = List<Beam> where 2 <= it.size <= 3
 
 pub data Bridle { name: Text, apex: Site, load: Weight, beams: Beams }
 
-pub data Rig { tolerance: Tolerance, stock: List<Kind>, bridles: List<Bridle> }
+pub data Rig {
+  tolerance: Tolerance,
+  apex_tolerance: Tolerance? = none,
+  stock: List<Kind>,
+  bridles: List<Bridle>,
+}
 
 pub Point is Shown {
   fn text(self) -> Text { "{@x} {@y} {@z}" }

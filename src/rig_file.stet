@@ -6,16 +6,18 @@ pub data Mistake { line: Int?, message: Text }
 
 type BadLine { message: Text }
 
-table Statement | form: Str {
-  tolerance     | "tolerance MM"
-  stock         | "stock NAME length MM count N rating KG"
-  beam          | "beam NAME at X Y Z"
-  bridle        | "bridle NAME at X Y Z load KG from BEAM BEAM [BEAM]"
+table Statement  | form: Str {
+  tolerance      | "tolerance MM"
+  apex_tolerance | "apex-tolerance MM"
+  stock          | "stock NAME length MM count N rating KG"
+  beam           | "beam NAME at X Y Z"
+  bridle         | "bridle NAME at X Y Z load KG from BEAM BEAM [BEAM]"
 }
 
 // What the lines so far have said.
 type Draft {
   tolerance: Tolerance? = none,
+  apex_tolerance: Tolerance? = none,
   stock: Map<Text, Kind> = Map(),
   beams: Map<Text, Beam> = Map(),
   bridles: Map<Text, Bridle> = Map(),
@@ -33,7 +35,12 @@ pub fn parse(bytes: [u8]) -> Rig {
 
   tolerance = draft.tolerance else fail missing(:tolerance)
   if draft.bridles.is_empty() { fail missing(:bridle) }
-  Rig { tolerance, stock: draft.stock.values(), bridles: draft.bridles.values() }
+  Rig {
+    tolerance,
+    apex_tolerance: draft.apex_tolerance,
+    stock: draft.stock.values(),
+    bridles: draft.bridles.values(),
+  }
 }
 
 fn missing(statement: Statement) -> Mistake {
@@ -46,6 +53,13 @@ fn Draft.add(edit self, words: [Str]) {
     ["tolerance", millimeters] => {
       if @tolerance is not none { fail BadLine { message: "the tolerance is given twice" } }
       @tolerance = number("the tolerance", millimeters, 0, max_amount)
+    }
+    ["apex-tolerance", millimeters] => {
+      if @apex_tolerance is not none {
+        fail BadLine { message: "the apex tolerance is given twice" }
+      }
+
+      @apex_tolerance = number("the apex tolerance", millimeters, 0, max_amount)
     }
     ["stock", name, "length", length, "count", count, "rating", rating] => {
       check_name(:stock, name, is_taken: @stock.has(name))
@@ -70,8 +84,11 @@ fn Draft.add(edit self, words: [Str]) {
       }
     }
     [first, ..] => {
-      statement = Statement.from_name(first)
-        else fail BadLine { message: "a line begins with tolerance, stock, beam or bridle" }
+      statement = Statement.all.first_where(it => it.form.words().first() == first)
+        else fail BadLine {
+          message: "a line begins with tolerance, apex-tolerance, stock, beam or bridle",
+        }
+
       fail BadLine { message: "expected: {statement.form}" }
     }
   }

@@ -19,6 +19,14 @@ test "reads each kind of line, with either line ending" {
   }
 }
 
+test "the apex tolerance is optional, and may be on any line" {
+  expect parse(sample).apex_tolerance is none
+  millimeters = each(0, 60, 1_000_000)
+  line = "apex-tolerance {millimeters}"
+  rig = parse(each("{line}\n{sample}", "{sample}\n{line}"))
+  expect rig == Rig { ..parse(sample), apex_tolerance: millimeters }
+}
+
 // Returns what's wrong with the sample once `line` is added to it.
 fn complaint(line: Str) -> Text {
   _ = parse("{sample}\n{line}") catch e {
@@ -30,7 +38,9 @@ fn complaint(line: Str) -> Text {
 }
 
 test "refuses a line in the wrong form" {
-  expect complaint("truss T") == "a line begins with tolerance, stock, beam or bridle"
+  expect complaint(each("truss T", "apex 5", "apex_tolerance 5"))
+    == "a line begins with tolerance, apex-tolerance, stock, beam or bridle"
+  expect complaint("apex-tolerance") == "expected: apex-tolerance MM"
   expect complaint("beam C at 1 2") == "expected: beam NAME at X Y Z"
   expect complaint("stock s count 1 length 1 rating 1")
     == "expected: stock NAME length MM count N rating KG"
@@ -49,6 +59,9 @@ test "refuses a number that isn't whole or is out of range" {
     == "a rating is a whole number from 1 to 1000000, not 0"
   expect complaint("bridle M2 at 0 0 0 load 0 from A B")
     == "a load is a whole number from 1 to 1000000, not 0"
+  word = each("-1", "1000001", "2.5")
+  expect complaint("apex-tolerance {word}")
+    == "the apex tolerance is a whole number from 0 to 1000000, not {word}"
 }
 
 test "refuses anything that's defined twice" {
@@ -56,6 +69,10 @@ test "refuses anything that's defined twice" {
   expect complaint("stock steel length 1 count 1 rating 1") == "stock steel is defined twice"
   expect complaint("beam A at 1 2 3") == "beam A is defined twice"
   expect complaint("bridle M1 at 0 0 0 load 1 from A B") == "bridle M1 is defined twice"
+  expect parse("apex-tolerance 0\n{sample}\napex-tolerance 0") fails Mistake {
+    line: 9,
+    message: "the apex tolerance is given twice",
+  }
 }
 
 test "a bridle needs two or three different beam points" {
