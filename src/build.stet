@@ -2,7 +2,7 @@
 // apex, and changes the spread and the tensions.
 import ./balance { Balance, is_nearest }
 import ./forces { Force, are_forces_in }
-import ./geometry { is_over_120, lengths_are_over_120 }
+import ./geometry { is_distance, is_farther_than, is_over_120, lengths_are_over_120 }
 import ./makeup { is_rated, length_of }
 import ./refusal { Fault }
 import ./rig { Bridle, Kind, Point }
@@ -44,19 +44,20 @@ pub fn Leg.new(stock: [Kind], take counts: List<Int>, needed: Int) -> Leg {
   Leg { needed, counts, length, rating }
 }
 
-pub spec fn is_safe(built: Built, bridle: Bridle) -> Bool {
+pub spec fn is_safe(built: Built, bridle: Bridle, apex_limit: Int) -> Bool {
   built.legs.size == bridle.beams.size
     and built.forces.size == bridle.beams.size
     and not is_over_120(built.apex, bridle.beams)
     and not lengths_are_over_120(built.legs.map(leg => leg.length), bridle.beams)
     and built.balance.is_at_rest(bridle.beams, built.legs.map(leg => leg.length * leg.length))
     and is_nearest(built.apex, built.balance.apex)
+    and not is_farther_than(apex_limit, bridle.apex, built.apex)
     and are_forces_in(built.forces, built.balance.strands, bridle.load)
     and every at, leg in built.legs { built.forces[at].tension <= leg.rating }
 }
 
 // Whether a fault is true of the bridle when it's built from these legs.
-pub spec fn is_fault_of(fault: Fault, bridle: Bridle, legs: [Leg]) -> Bool {
+pub spec fn is_fault_of(fault: Fault, bridle: Bridle, legs: [Leg], apex_limit: Int) -> Bool {
   beams = bridle.beams
   match fault {
     :too_short => as_built(bridle, legs) fails :too_short
@@ -69,6 +70,10 @@ pub spec fn is_fault_of(fault: Fault, bridle: Bridle, legs: [Leg]) -> Bool {
       and tension > leg.rating
       and as_built(bridle, legs) returns rest
       and forces.carries(rest.strands, at, tension, bridle.load)
+    :too_far(away, limit) => limit == apex_limit
+      and away > limit
+      and as_built(bridle, legs) returns rest
+      and is_distance(away, bridle.apex, rest.apex.nearest_point())
     :unsolved => as_built(bridle, legs) fails :unsolved
   }
 }
@@ -82,10 +87,10 @@ fn as_built(bridle: Bridle, legs: [Leg]) -> Balance {
 }
 
 // Hangs the load on these legs, and fails with a Fault if that isn't safe.
-pub fn hang_up(bridle: Bridle, legs: [Leg]) -> Built {
+pub fn hang_up(bridle: Bridle, legs: [Leg], apex_limit: Int) -> Built {
   require legs.size == bridle.beams.size
-  claim if succeeds { is_safe(result, bridle) and result.legs == legs }
-  claim if fails fault { is_fault_of(fault, bridle, legs) }
+  claim if succeeds { is_safe(result, bridle, apex_limit) and result.legs == legs }
+  claim if fails fault { is_fault_of(fault, bridle, legs, apex_limit) }
 
   beams = bridle.beams
   rest = as_built(bridle, legs) catch failure {
@@ -111,6 +116,10 @@ pub fn hang_up(bridle: Bridle, legs: [Leg]) -> Built {
   for at, force in pulls {
     if force.tension > legs[at].rating { fail Fault.over_rating(at, force.tension) }
   }
+
+  // This comes after the ratings, so that an overload still gets stronger pieces tried.
+  away = geometry.distance(bridle.apex, apex)
+  if away > apex_limit { fail Fault.too_far(away, apex_limit) }
 
   Built { apex, spread, legs: copy legs, forces: pulls, balance: rest }
 }

@@ -1,6 +1,6 @@
 // What goes on the cut sheet. sheet.stet lays it out, and never sees a refused bridle.
 import ./build { Built, Leg }
-import ./geometry { is_over_120 }
+import ./geometry { is_farther_than, is_over_120 }
 import ./plan { is_sound, used_by_legs }
 import ./rig { Bridle, Kind, Rig }
 import ./show { Show, used_by }
@@ -34,7 +34,7 @@ spec fn Section.is_right(self, rig: Rig, show: Show) -> Bool {
     and bridle == @bridle
     and show.outcomes.get(@at) is some(:hung(built))
     and identical(built, @built)
-    and is_sound(@built, @bridle, rig.stock, rig.tolerance)
+    and is_sound(@built, @bridle, rig.stock, rig.tolerance, rig.apex_limit())
     and @pieces.size == @built.legs.size
     and every at, leg in @built.legs { is_list_of(@pieces[at], leg, rig.stock) }
 }
@@ -56,6 +56,17 @@ pub fn Contents.new(rig: Rig, show: Show) -> Contents {
   claim every section in result.sections {
     not is_over_120(section.bridle.apex, section.bridle.beams)
       and not is_over_120(section.built.apex, section.bridle.beams)
+  }
+
+  // No apex hangs too far off. The limit is spelled out, so that a slip in `apex_limit` is caught.
+  claim every section in result.sections {
+    (wanted, hangs) = (section.bridle.apex, section.built.apex)
+    if rig.apex_tolerance is some(given) {
+      not is_farther_than(given, wanted, hangs)
+    } else {
+      not is_farther_than(2 * rig.tolerance, wanted, hangs)
+        or not is_farther_than(25, wanted, hangs)
+    }
   }
 
   // The pull list has each kind that the sections use, and no more of it than there is.

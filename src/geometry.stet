@@ -37,6 +37,11 @@ pub fn distance(a: Point, b: Point) -> Int {
   if squared > root * root + root { root + 1 } else { root }
 }
 
+// Whether `a` is more than `limit` from `b`, to the nearest millimeter.
+pub spec fn is_farther_than(limit: Int, a: Point, b: Point) -> Bool {
+  limit < 0 or 4 * squared_distance(a, b) > (2 * limit + 1) * (2 * limit + 1)
+}
+
 // Whether two legs spread past 120 degrees, given the squares of their lengths p and q and of the
 // span r between their beam points. By the law of cosines, that's when r² - p² - q² > pq.
 pub spec fn opens_past_120(p_squared: Int, q_squared: Int, r_squared: Int) -> Bool {

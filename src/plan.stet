@@ -7,13 +7,19 @@ import ./picker { Counts, Shortage, can_pick, is_part_of, is_pick }
 import ./refusal { Fault, Refusal }
 import ./rig { Bridle, Kind, Tolerance }
 
-// The stock, how many of each kind are still free, and how far off a leg may be.
-pub data Supply { stock: [Kind], left: [Int], tolerance: Tolerance }
+// The stock, how many of each kind are still free, and how far off a leg and the apex may be.
+pub data Supply { stock: [Kind], left: [Int], tolerance: Tolerance, apex_limit: Int }
 
 // Every rule about a single bridle.
-pub spec fn is_sound(built: Built, bridle: Bridle, stock: [Kind], tolerance: Int) -> Bool {
+pub spec fn is_sound(
+  built: Built,
+  bridle: Bridle,
+  stock: [Kind],
+  tolerance: Int,
+  apex_limit: Int,
+) -> Bool {
   not is_over_120(bridle.apex, bridle.beams)
-    and is_safe(built, bridle)
+    and is_safe(built, bridle, apex_limit)
     and every at, leg in built.legs {
       is_distance(leg.needed, bridle.apex, bridle.beams[at].at)
         and is_made_of(leg, stock)
@@ -94,13 +100,16 @@ fn tightened(needs: [Need], margin: Int) -> List<Need> {
 // Whether some free pieces of the right lengths have this fault. Others might not.
 spec fn can_happen(fault: Fault, bridle: Bridle, supply: Supply, needs: [Need]) -> Bool {
   any legs: List<Leg> {
-    meet(legs, needs, supply) and is_fault_of(fault, bridle, legs)
+    meet(legs, needs, supply) and is_fault_of(fault, bridle, legs, supply.apex_limit)
   }
 }
 
 pub fn plan_bridle(bridle: Bridle, supply: Supply) -> Built {
   proved require is_part_of(supply.left, supply.stock)
-  claim if succeeds { is_sound(result, bridle, supply.stock, supply.tolerance) }
+  claim if succeeds {
+    is_sound(result, bridle, supply.stock, supply.tolerance, supply.apex_limit)
+  }
+
   claim if succeeds { are_free(result.legs, supply.left) }
   claim if fails refusal { is_true_of(refusal, bridle, supply) }
 
@@ -117,14 +126,18 @@ pub fn plan_bridle(bridle: Bridle, supply: Supply) -> Built {
   }
 }
 
-// The fewest pieces can be off in ways that move the load onto one leg. This tries closer ones, by
-// a binary search for the tightest margin that the stock can meet, and stops at any that pass.
+// The fewest pieces can be off in ways that move the apex, or put the load on one leg. This tries
+// closer ones, by a binary search for the tightest margin that the stock can meet, and stops at any
+// that pass.
 fn fit_closer(bridle: Bridle, supply: Supply, needs: [Need], first_fault: Fault) -> Built {
   proved require is_part_of(supply.left, supply.stock)
     and every need in needs { need.is_in_range() }
   proved require tightened(needs, supply.tolerance) == needs
   proved require can_happen(first_fault, bridle, supply, needs)
-  claim if succeeds { is_safe(result, bridle) and meet(result.legs, needs, supply) }
+  claim if succeeds {
+    is_safe(result, bridle, supply.apex_limit) and meet(result.legs, needs, supply)
+  }
+
   claim if fails refusal {
     refusal is :as_built(fault) and closest_have(fault, bridle, supply, needs)
   }
@@ -155,7 +168,10 @@ fn fit_closer(bridle: Bridle, supply: Supply, needs: [Need], first_fault: Fault)
 fn fit(bridle: Bridle, supply: Supply, drawn: [Need]) -> Built {
   proved require is_part_of(supply.left, supply.stock)
     and every need in drawn { need.is_in_range() }
-  claim if succeeds { is_safe(result, bridle) and meet(result.legs, drawn, supply) }
+  claim if succeeds {
+    is_safe(result, bridle, supply.apex_limit) and meet(result.legs, drawn, supply)
+  }
+
   claim if fails refusal { is_wrong_with_stock(refusal, bridle, supply, drawn) }
   claim if fails refusal { refusal is :as_built(_) or is_out_of_reach(supply, drawn) }
 
@@ -176,7 +192,7 @@ fn fit(bridle: Bridle, supply: Supply, drawn: [Need]) -> Built {
     }
 
     legs = legs_of(counts, needs, supply)
-    return build.hang_up(bridle, legs) catch fault {
+    return build.hang_up(bridle, legs, supply.apex_limit) catch fault {
       :over_rating(leg, tension) = fault else fail Refusal.as_built(fault)
 
       // This rules out the leg's weakest kind of piece, so the loop ends.

@@ -4,10 +4,16 @@ import ./fixtures { bridle_to, point, random_bridle, stock_of }
 // Its legs are 5000 mm long, and carry 625 kg.
 fn even_bridle() -> Bridle { bridle_to([(-3000, 0, 4000), (3000, 0, 4000)]) }
 
-fn plan_with(bridle: Bridle, kinds: [(Int, Int, Int)], tolerance: Tolerance = 50) -> Built {
+// The apex may hang anywhere, unless a test gives a limit.
+fn plan_with(
+  bridle: Bridle,
+  kinds: [(Int, Int, Int)],
+  tolerance: Tolerance = 50,
+  apex_limit: Int = rig.max_amount,
+) -> Built {
   stock = stock_of(kinds)
   left = stock.map(kind => Int(kind.count))
-  plan_bridle(bridle, Supply { stock, left, tolerance })
+  plan_bridle(bridle, Supply { stock, left, tolerance, apex_limit })
 }
 
 fn counts_with(bridle: Bridle, kinds: [(Int, Int, Int)]) -> Counts {
@@ -39,6 +45,21 @@ test "a narrow bridle gets closer pieces if the fewest would put its whole load 
   lengths: List<Int> = [6096, 3048, 1524, 610, 95]
   built = plan_with(bridle, lengths.map(length => (length, 100, 1000)), tolerance: each(10, 25, 50))
   expect built.forces.all(force => 0 < force.tension <= 1000)
+}
+
+test "an apex that would hang too far away gets other pieces, or is refused" {
+  long = (5040, 2, 1000)
+  exact = (2500, 4, 1000)
+  expect plan_with(even_bridle(), [long, exact], apex_limit: 50).apex == point(0, 0, -50)
+  expect plan_with(even_bridle(), [long, exact], apex_limit: each(0, 49)).apex == point(0, 0, 0)
+  expect plan_with(even_bridle(), [long], apex_limit: 49) fails Refusal.as_built(:too_far(50, 49))
+}
+
+// Its legs need 12,010 and 15,008 mm. The weak piece is closer, so no other retry passes it over.
+test "pieces that are both overloaded and too far away still get stronger ones tried" {
+  bridle = bridle_to([(-500, 0, 12_000), (500, 0, 15_000)])
+  kinds: List<(Int, Int, Int)> = [(12_020, 1, 510), (12_045, 1, 1000), (15_038, 1, 1000)]
+  expect plan_with(bridle, kinds, apex_limit: 100).legs.map(leg => leg.length) == [12_045, 15_038]
 }
 
 test "a bridle that's too wide only as built gets longer pieces, or is refused" {
@@ -111,6 +132,8 @@ test "a bridle that's hung on exact lengths isn't refused for more stock or a wi
     }
 
     expect plan_with(bridle, kinds, tolerance) succeeds
+    away = geometry.distance(bridle.apex, exact.apex)
+    expect plan_with(bridle, kinds, tolerance, apex_limit: away) succeeds
     tried += 1
   }
 

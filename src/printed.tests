@@ -95,6 +95,7 @@ pub fn expect_to_keep_rules(page: Page, rig: Rig) {
     expect section.legs.map(leg => leg.beam) == bridle.beams.map(beam => beam.name)
     expect section.legs.sum(leg => leg.upward) == bridle.load
     expect F64(section.away) == distance(section.wanted, section.hangs).round()
+    expect section.away <= (rig.apex_tolerance else max(25, 2 * rig.tolerance))
     expect (section.spread - degrees(section.hangs, bridle.beams)).abs() < 0.2
     expect max(degrees(section.wanted, bridle.beams), degrees(section.hangs, bridle.beams)) <= 120.0
 

@@ -14,7 +14,12 @@ pub type Refusal =
   | as_built(Fault)
 
 // What can go wrong with a sound drawing, because the pieces aren't exactly the needed lengths.
-pub type Fault = too_short | too_wide(degrees: F64) | over_rating(leg: Int, tension: Int) | unsolved
+pub type Fault =
+  | too_short
+  | too_wide(degrees: F64)
+  | over_rating(leg: Int, tension: Int)
+  | too_far(away: Int, limit: Int)
+  | unsolved
 
 const unsolved_message = "where its apex would hang couldn't be worked out"
 
@@ -34,6 +39,7 @@ pub fn Refusal.message(self, beams: [Beam]) -> Text {
       :too_short => "its legs are too short to meet below the beams"
       :too_wide(degrees) => spread_message(degrees)
       :over_rating(leg, tension) => rating_message(beams[leg], tension)
+      :too_far(away, limit) => "its apex would hang {away} mm away, past the limit of {limit} mm"
       :unsolved => unsolved_message
     }
   }

@@ -36,6 +36,9 @@ pub data Rig {
   bridles: List<Bridle>,
 }
 
+// How far an apex may hang from where it's wanted.
+pub fn Rig.apex_limit(self) -> Int { @apex_tolerance else max(2 * @tolerance, 25) }
+
 pub Point is Shown {
   fn text(self) -> Text { "{@x} {@y} {@z}" }
 }

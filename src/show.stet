@@ -19,7 +19,9 @@ pub spec fn Show.is_plan_of(self, rig: Rig) -> Bool {
   @outcomes.size == rig.bridles.size
     and @left.size == rig.stock.size
     and (every at, outcome in @outcomes {
-      if outcome is :hung(built) { is_sound(built, rig.bridles[at], rig.stock, rig.tolerance) }
+      if outcome is :hung(built) {
+        is_sound(built, rig.bridles[at], rig.stock, rig.tolerance, rig.apex_limit())
+      }
     })
     and every at, kind in rig.stock {
       0 <= @left[at] and @left[at] == kind.count - used_by(@outcomes, at)
@@ -31,14 +33,21 @@ spec fn is_fair(refusal: Refusal, bridle: Bridle, rig: Rig, earlier: [Outcome]) 
   any left: List<Int> {
     left.size == rig.stock.size
       and (every at, kind in rig.stock { left[at] == kind.count - used_by(earlier, at) })
-      and is_true_of(refusal, bridle, Supply { stock: rig.stock, left, tolerance: rig.tolerance })
+      and is_true_of(refusal, bridle, Supply {
+        stock: rig.stock,
+        left,
+        tolerance: rig.tolerance,
+        apex_limit: rig.apex_limit(),
+      })
   }
 }
 
 pub fn plan_show(rig: Rig) -> Show {
   claim result.outcomes.size == rig.bridles.size and result.left.size == rig.stock.size
   claim every at, outcome in result.outcomes {
-    if outcome is :hung(built) { is_sound(built, rig.bridles[at], rig.stock, rig.tolerance) }
+    if outcome is :hung(built) {
+      is_sound(built, rig.bridles[at], rig.stock, rig.tolerance, rig.apex_limit())
+    }
   }
 
   claim every at, bridle in rig.bridles {
@@ -65,7 +74,13 @@ pub fn plan_show(rig: Rig) -> Show {
       at < left.size and left[at] >= 0 and left[at] == kind.count - used_by(outcomes, at)
     }
 
-    supply = Supply { stock: rig.stock, left, tolerance: rig.tolerance }
+    supply = Supply {
+      stock: rig.stock,
+      left,
+      tolerance: rig.tolerance,
+      apex_limit: rig.apex_limit(),
+    }
+
     built = plan.plan_bridle(bridle, supply) catch refusal {
       prove is_fair(refusal, bridle, rig, outcomes)
       outcomes.push(:refused(refusal))
