@@ -69,6 +69,16 @@ pub fn Contents.new(rig: Rig, show: Show) -> Contents {
     }
   }
 
+  // Every piece is rated for an even share of the load, even in a slack leg.
+  claim every section in result.sections {
+    every list in section.pieces {
+      every pieces in list {
+        rig.stock.get(pieces.kind) is some(kind)
+          and kind.rating * section.bridle.beams.size >= section.bridle.load
+      }
+    }
+  }
+
   // The pull list has each kind that the sections use, and no more of it than there is.
   claim result.pulls.map(pull => pull.kind)
     == range_list(0, rig.stock.size).filter(kind => used_in(result.sections, kind) > 0)

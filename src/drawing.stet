@@ -61,6 +61,13 @@ pub fn needs(bridle: Bridle, tolerance: Tolerance) -> List<Need> {
       and every leg, need in result { forces.carries(rest.strands, leg, need.tension, bridle.load) }
   }
 
+  // The share is the least whole weight that would hold up the load if every leg carried it.
+  claim if succeeds {
+    every need in result {
+      (need.share - 1) * bridle.beams.size < bridle.load <= need.share * bridle.beams.size
+    }
+  }
+
   claim if succeeds {
     not are_in_line(bridle.beams) and every beam in bridle.beams { beam.at.z > bridle.apex.z }
   }
@@ -92,6 +99,7 @@ pub fn needs(bridle: Bridle, tolerance: Tolerance) -> List<Need> {
       shortest: max(length - tolerance, 1),
       longest: length + tolerance,
       tension: pulls[leg].tension,
+      share: bridle.load.ceil_div(beams.size),  // Steel stretches, so even a slack leg may pull.
     }
   })
 }

@@ -1,10 +1,10 @@
 import random
 import ./fixtures { bridle_to, point }
 
-test "gives each leg's length, tolerance and tension" {
+test "gives each leg's length, tolerance, tension and share" {
   expect needs(bridle_to([(-3000, 0, 4000), (8000, 0, 6000)]), 25) == [
-    Need { length: 5000, shortest: 4975, longest: 5025, tension: 800 },
-    Need { length: 10_000, shortest: 9975, longest: 10_025, tension: 600 },
+    Need { length: 5000, shortest: 4975, longest: 5025, tension: 800, share: 500 },
+    Need { length: 10_000, shortest: 9975, longest: 10_025, tension: 600, share: 500 },
   ]
 }
 

@@ -214,6 +214,35 @@ test "a second apex-tolerance is a mistake" with scenarios {
   expect_run(input, CommandResult { exit_code: 2, stderr })
 }
 
+test "a slack leg is rated for its share, or the bridle is refused" with scenarios {
+  input = """
+    tolerance 25
+    stock steel length 4000 count 1 rating 2000
+    stock cord length 5001 count 1 rating 10
+    stock sling length 2510 count 2 rating 500
+    beam A at 0 0 10000
+    beam B at 3000 0 10000
+    bridle heavy at 0 0 6000 load 1001 from A B
+    bridle lighter at 0 0 6000 load 1000 from A B
+
+    """
+  stdout = """
+    Bridle lighter: 1000 kg, spread 36.9 degrees
+    Apex wanted at 0 0 6000, hangs at 0 0 6000, 0 mm away
+    Beam  Needed mm  Built mm  Tension kg  Upward kg  Rating kg  Pieces
+    A          4000      4000        1000       1000       2000  1 x steel
+    B          5000      5020   (slack) 0          0        500  2 x sling
+
+    Pull from stock
+    Piece  Length mm  Used  Left
+    steel       4000     1     0
+    sling       2510     2     0
+
+    """
+  stderr = "bridle: heavy is refused: its leg to B has a 501 kg share of the load, over the rating of the pieces left for it\n"
+  expect_run(input, CommandResult { exit_code: 1, stdout, stderr })
+}
+
 test "input that can't be read exits with 2, and prints no sheet" with scenarios {
   with_tool(() => {
     expect run_command("x")

@@ -11,27 +11,31 @@ pub const piece_cost = 3 * rig.max_amount + 1
 const impossible = 1 << 60
 
 // A leg should be `length` long, and may be from `shortest` to `longest`. Every piece has to be
-// rated for `tension`.
-pub data Need { length: Int, shortest: Int, longest: Int, tension: Int }
+// rated for `tension`, and for the leg's `share` of the load.
+pub data Need { length: Int, shortest: Int, longest: Int, tension: Int, share: Int = 0 }
+
+pub fn Need.least_rating(self) -> Int { max(@tension, @share) }
 
 // No two points are this far apart, even with the tolerance, so no real cost is `impossible`.
 pub spec fn Need.is_in_range(self) -> Bool { 0 <= @length <= @longest <= 100 * rig.max_reach }
 
-pub fn Need.allows(self, kind: Kind) -> Bool { kind.length <= @longest and kind.rating >= @tension }
+pub fn Need.allows(self, kind: Kind) -> Bool {
+  kind.length <= @longest and kind.rating >= @least_rating()
+}
 
 // The total length of `counts[at]` pieces of each kind.
 pub spec fn length_of(counts: [Int], stock: [Kind]) -> Int {
   range_list(0, stock.size).sum(at => (counts.get(at) else 0) * stock[at].length)
 }
 
-// Whether there's a count for each kind, and every piece is rated for `tension`.
-pub spec fn is_rated(counts: [Int], stock: [Kind], tension: Int) -> Bool {
+// Whether there's a count for each kind, and every piece is rated for `weight`.
+pub spec fn is_rated(counts: [Int], stock: [Kind], weight: Int) -> Bool {
   counts.size == stock.size
-    and every at, count in counts { count == 0 or (count > 0 and stock[at].rating >= tension) }
+    and every at, count in counts { count == 0 or (count > 0 and stock[at].rating >= weight) }
 }
 
 pub spec fn is_makeup(counts: [Int], stock: [Kind], need: Need) -> Bool {
-  is_rated(counts, stock, need.tension)
+  is_rated(counts, stock, need.least_rating())
     and need.shortest <= length_of(counts, stock) <= need.longest
 }
 
@@ -70,7 +74,7 @@ pub spec fn Table.is_for(self, stock: [Kind], need: Need) -> Bool {
 spec fn is_row_for(row: Row, stock: [Kind], need: Need) -> Bool {
   0 <= row.kind < stock.size
     and row.length == stock[row.kind].length
-    and stock[row.kind].rating >= need.tension
+    and stock[row.kind].rating >= need.least_rating()
 }
 
 // `left` says how many pieces of each kind are free.

@@ -26,7 +26,10 @@ fn score(stock: [Kind], needs: [Need], counts: Counts) -> (Int, Int)? {
   for leg, need in needs {
     var length = 0
     for at, kind in stock {
-      if counts[leg][at] > 0 and kind.rating < need.tension { return none }
+      if counts[leg][at] > 0 and (kind.rating < need.tension or kind.rating < need.share) {
+        return none
+      }
+
       if counts.sum(taken => taken[at]) > kind.count { return none }
       length += counts[leg][at] * kind.length
       pieces += counts[leg][at]
@@ -66,6 +69,7 @@ test "agrees with trying every way to share out the pieces" {
         shortest: length - rng.below(3),
         longest: length + rng.below(3),
         tension: rng.below(3),
+        share: rng.below(3),
       }
     })
 

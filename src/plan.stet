@@ -24,6 +24,7 @@ pub spec fn is_sound(
       is_distance(leg.needed, bridle.apex, bridle.beams[at].at)
         and is_made_of(leg, stock)
         and (leg.length - leg.needed).abs() <= tolerance
+        and leg.rating * bridle.beams.size >= bridle.load
     }
 }
 
@@ -57,9 +58,14 @@ spec fn is_wrong_with_stock(
   match refusal {
     :no_makeup(leg, length) => needs.get(leg) is some(need)
       and length == need.length
-      and not can_make(stock, left, Need { ..need, tension: 0 })
-    :over_rating(leg, tension) =>
-      needs.get(leg) is some(need) and tension == need.tension and not can_make(stock, left, need)
+      and not can_make(stock, left, Need { ..need, tension: 0, share: 0 })
+    :over_rating(leg, tension) => needs.get(leg) is some(need)
+      and tension == need.tension
+      and not can_make(stock, left, Need { ..need, share: 0 })
+    :under_share(leg, share) => needs.get(leg) is some(need)
+      and share == need.share
+      and share > need.tension
+      and not can_make(stock, left, need)
     :too_few_pieces => not can_pick(stock, left, needs)
     :gave_up => search_gives_up(supply, needs)
     :as_built(fault) => can_happen(fault, bridle, supply, needs)
@@ -203,12 +209,13 @@ fn fit(bridle: Bridle, supply: Supply, drawn: [Need]) -> Built {
   }
 }
 
-// Whether these legs are made of free pieces, and have the lengths that are needed.
+// Whether these legs are made of free pieces, and have the lengths and shares that are needed.
 spec fn meet(legs: [Leg], needs: [Need], supply: Supply) -> Bool {
   legs.size == needs.size and are_free(legs, supply.left) and every at, leg in legs {
     leg.needed == needs[at].length
       and is_made_of(leg, supply.stock)
       and needs[at].shortest <= leg.length <= needs[at].longest
+      and leg.rating >= needs[at].share
   }
 }
 
@@ -224,21 +231,30 @@ fn legs_of(counts: Counts, needs: [Need], supply: Supply) -> List<Leg> {
 fn explain(shortage: Shortage, supply: Supply, needs: [Need]) -> Refusal {
   proved require every need in needs { need.is_in_range() }
   claim if result is :no_makeup(leg, _) {
-    not can_make(supply.stock, supply.left, Need { ..needs[leg], tension: 0 })
+    not can_make(supply.stock, supply.left, Need { ..needs[leg], tension: 0, share: 0 })
   }
 
   match shortage {
     :no_makeup(leg) => {
-      unloaded = Need { ..needs[leg], tension: 0 }
-      table = Table(supply.stock, supply.left, unloaded)
-      proof makeup.misses_no_makeup(table, supply.stock, supply.left, unloaded)
-      if table.least_cost() is none {
-        :no_makeup(leg, needs[leg].length)
+      need = needs[leg]
+      if has_no_makeup(supply, Need { ..need, tension: 0, share: 0 }) {
+        :no_makeup(leg, need.length)
+      } else if need.tension >= need.share or has_no_makeup(supply, Need { ..need, share: 0 }) {
+        :over_rating(leg, need.tension)
       } else {
-        :over_rating(leg, needs[leg].tension)
+        :under_share(leg, need.share)
       }
     }
     :too_few => :too_few_pieces
     :gave_up => :gave_up
   }
+}
+
+fn has_no_makeup(supply: Supply, need: Need) -> Bool {
+  proved require need.is_in_range()
+  claim if result { not can_make(supply.stock, supply.left, need) }
+
+  table = Table(supply.stock, supply.left, need)
+  proof makeup.misses_no_makeup(table, supply.stock, supply.left, need)
+  table.least_cost() is none
 }

@@ -86,9 +86,19 @@ test "three legs that are nearly flat are refused for their tension" {
 
 test "a long piece can leave a lightly loaded leg slack" {
   bridle = bridle_to([(-3000, -10, 4000), (3000, -10, 4000), (0, 3000, 4000)])
-  built = plan_with(bridle, [(5000, 2, 700), (5040, 1, 100)])
+  built = plan_with(bridle, [(5000, 2, 700), (5040, 1, 334)])
   expect built.apex == point(0, -10, 0)
   expect built.forces.map(force => force.tension) == [625, 625, 0]
+}
+
+// As drawn, its third leg is 8544 mm long and carries 8 kg. Its share is 334 kg.
+test "a lightly loaded leg needs pieces that are rated for its share" {
+  bridle = bridle_to([(-3000, -10, 4000), (3000, -10, 4000), (0, 3000, 8000)])
+  steel = (5000, 2, 700)
+  expect plan_with(bridle, [steel]) fails Refusal.no_makeup(2, 8544)
+  expect plan_with(bridle, [steel, (8544, 1, 7)]) fails Refusal.over_rating(2, 8)
+  expect plan_with(bridle, [steel, (8544, 1, each(8, 333))]) fails Refusal.under_share(2, 334)
+  expect counts_with(bridle, [steel, (8544, 1, 333), (4272, 2, 334)])[2] == [0, 0, 2]
 }
 
 // The beam points surround the apex, and no leg leans more than 45 degrees.

@@ -102,6 +102,7 @@ pub fn expect_to_keep_rules(page: Page, rig: Rig) {
     for at, leg in section.legs {
       expect F64(leg.needed) == distance(bridle.apex, bridle.beams[at].at).round()
       expect_good_pieces(leg, rig)
+      expect leg.rating * section.legs.size >= section.load
       for pieces in leg.pieces { used.get_or_insert(pieces.name, 0) += pieces.count }
     }
   }

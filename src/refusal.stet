@@ -8,6 +8,7 @@ pub type Refusal =
   | swings(to: Point)
   | no_makeup(leg: Int, length: Int)
   | over_rating(leg: Int, tension: Int)
+  | under_share(leg: Int, share: Int)
   | too_few_pieces
   | gave_up
   | unsolved
@@ -32,6 +33,7 @@ pub fn Refusal.message(self, beams: [Beam]) -> Text {
     :no_makeup(leg, length) =>
       "the stock that's left can't make the {length} mm leg to {beams[leg].name}"
     :over_rating(leg, tension) => rating_message(beams[leg], tension)
+    :under_share(leg, share) => "its leg to {beams[leg].name} has a {share} kg share of the load, over the rating of the pieces left for it"
     :too_few_pieces => "too few pieces of the right length and rating are left for all its legs"
     :gave_up => "its legs compete for the stock that's left, and the search for pieces gave up"
     :unsolved => unsolved_message

@@ -13,7 +13,7 @@ spec fn Job.is_ready(self) -> Bool {
 spec fn Search.has_every_piece(self, job: Job) -> Bool {
   is_part_of(@left, job.stock)
     and @counts.size == job.needs.size
-    and (every leg, need in job.needs { is_rated(@counts[leg], job.stock, need.tension) })
+    and (every leg, need in job.needs { is_rated(@counts[leg], job.stock, need.least_rating()) })
     and every kind, free in job.left { @left.get(kind) == free - taken(@counts, kind) }
 }
 
