@@ -40,8 +40,8 @@ None.
 - Those retries don't try every mix of long and short legs, so one that would pass can be missed. If
   one of them gives up, the refusal names the fault of the pieces that were tried, and doesn't say
   that it gave up.
-- A refusal gives one fault, of the first leg that has it. As built, too flat comes before over its
-  rating, and hanging too far away comes last.
+- A refusal gives one fault, of the first leg that has it. As built, a leg that's over its rating
+  comes first, and is called too flat if it's that too. Hanging too far away comes last.
 - If a bridle's legs compete for scarce pieces, the search stops after 20 million steps, and then
   tries making the legs one at a time, in each order. It uses the best pieces that it has found, or
   refuses the bridle and says that it gave up. Legs that don't compete get their pieces however many

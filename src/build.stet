@@ -53,6 +53,7 @@ pub spec fn is_safe(built: Built, bridle: Bridle, apex_limit: Int) -> Bool {
     and is_nearest(built.apex, built.balance.apex)
     and not is_farther_than(apex_limit, bridle.apex, built.apex)
     and are_forces_in(built.forces, built.balance.strands, bridle.load)
+    and (bridle.beams.size == 2 or every force in built.forces { force.tension <= bridle.load })
     and every at, leg in built.legs { built.forces[at].tension <= leg.rating }
 }
 
@@ -66,6 +67,8 @@ pub spec fn is_fault_of(fault: Fault, bridle: Bridle, legs: [Leg], apex_limit: I
     :too_wide(_) => lengths_are_over_120(legs.map(leg => leg.length), beams)
       or (as_built(bridle, legs) returns rest
         and (rest.spread > 120.0 or is_over_120(rest.apex.nearest_point(), beams)))
+    :too_flat(at, tension) => as_built(bridle, legs) returns rest
+      and forces.is_too_flat(rest.strands, at, tension, bridle.load)
     :over_rating(at, tension) => legs.get(at) is some(leg)
       and tension > leg.rating
       and as_built(bridle, legs) returns rest
@@ -113,11 +116,18 @@ pub fn hang_up(bridle: Bridle, legs: [Leg], apex_limit: Int) -> Built {
   if beams.any(beam => beam.at.z <= apex.z) { fail Fault.too_short }
 
   pulls = forces.in_legs(rest.strands, bridle.load)
+
+  // An overloaded leg comes first, so that stronger pieces get tried whatever else is wrong.
   for at, force in pulls {
-    if force.tension > legs[at].rating { fail Fault.over_rating(at, force.tension) }
+    if force.tension <= legs[at].rating { continue }
+    if force.is_too_flat_for(bridle) { fail Fault.too_flat(at, force.tension) }
+    fail Fault.over_rating(at, force.tension)
   }
 
-  // This comes after the ratings, so that an overload still gets stronger pieces tried.
+  if pulls.find_where(force => force.is_too_flat_for(bridle)) is some(at) {
+    fail Fault.too_flat(at, pulls[at].tension)
+  }
+
   away = geometry.distance(bridle.apex, apex)
   if away > apex_limit { fail Fault.too_far(away, apex_limit) }
 

@@ -79,6 +79,13 @@ pub fn Contents.new(rig: Rig, show: Show) -> Contents {
     }
   }
 
+  // No leg of a three-leg bridle carries more than the load.
+  claim every section in result.sections {
+    if section.bridle.beams.size == 3 {
+      every force in section.built.forces { force.tension <= section.bridle.load }
+    }
+  }
+
   // The pull list has each kind that the sections use, and no more of it than there is.
   claim result.pulls.map(pull => pull.kind)
     == range_list(0, rig.stock.size).filter(kind => used_in(result.sections, kind) > 0)

@@ -32,6 +32,8 @@ pub spec fn is_wrong_with(refusal: Refusal, bridle: Bridle, tolerance: Int) -> B
     :swings(to) => as_drawn(bridle) returns rest
       and is_nearest(to, rest.apex)
       and is_far(rest.apex, bridle.apex, tolerance)
+    :too_flat(leg, tension) =>
+      as_drawn(bridle) returns rest and forces.is_too_flat(rest.strands, leg, tension, bridle.load)
     :unsolved => as_drawn(bridle) fails _
     else => false
   }
@@ -59,6 +61,10 @@ pub fn needs(bridle: Bridle, tolerance: Tolerance) -> List<Need> {
     as_drawn(bridle) returns rest
       and not is_far(rest.apex, bridle.apex, tolerance)
       and every leg, need in result { forces.carries(rest.strands, leg, need.tension, bridle.load) }
+  }
+
+  claim if succeeds and bridle.beams.size == 3 {
+    every need in result { need.tension <= bridle.load }
   }
 
   // The share is the least whole weight that would hold up the load if every leg carried it.
@@ -92,6 +98,10 @@ pub fn needs(bridle: Bridle, tolerance: Tolerance) -> List<Need> {
   }
 
   pulls = forces.in_legs(rest.strands, bridle.load)
+  if pulls.find_where(force => force.is_too_flat_for(bridle)) is some(leg) {
+    fail Refusal.too_flat(leg, pulls[leg].tension)
+  }
+
   List.filled_by(beams.size, leg => {
     length = geometry.distance(apex, beams[leg].at)
     Need {

@@ -46,6 +46,23 @@ test "a two-leg apex may be beside its beam points by the tolerance, or by a mil
   expect needs(bridle_to([(-3000, 0, 4000), (3000, 1, 4000)]), 0).size == 2
 }
 
+test "a leg of three may carry the whole load, and no more" {
+  load = each(1, 1000, 1_000_000)
+  under = bridle_to([(3000, 0, 4000), (0, 3000, 4000), (0, 0, 4000)], load)
+  expect needs(under, 0).map(need => need.tension) == [0, 0, load]
+
+  // Each leg is a hair more than three times as long as its drop.
+  flat = bridle_to([(2830, 0, 1000), (-1415, 2450, 1000), (-1415, -2450, 1000)])
+  expect needs(flat, 0) fails Refusal.too_flat(0, 1001)
+}
+
+test "names the leg that makes a bridle too flat, wherever it's listed" {
+  var points: List<(Int, Int, Int)> = [(-4000, 500, 900), (-4000, -500, 900)]
+  at = each(0..3)
+  points.insert(at, (900, 0, 1200))
+  expect needs(bridle_to(points), 0) fails Refusal.too_flat(at, 1070)
+}
+
 // Returns a distance of any order of magnitude.
 fn any_distance(edit rng: random.Rng) -> Int { 1 + rng.below([3, 30, 3000, 500_000][rng.below(4)]) }
 

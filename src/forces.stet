@@ -1,6 +1,6 @@
 // What each leg carries, in whole kilograms.
 import ./balance { Strand }
-import ./rig { Weight }
+import ./rig { Bridle, Weight }
 
 // A tension is rounded up, but not by the solver's rounding alone: 500.0000001 kg is 500 kg.
 const milligrams_per_kg = 1_000_000
@@ -33,12 +33,22 @@ pub spec fn carries(strands: [Strand], leg: Int, tension: Int, load: Int) -> Boo
   strands.get(leg) is some(strand) and is_tension_in(tension, strand, lift_of(strands), load)
 }
 
+// Whether a bridle with these strands is too flat, because one leg carries `tension`.
+pub spec fn is_too_flat(strands: [Strand], leg: Int, tension: Int, load: Int) -> Bool {
+  strands.size == 3 and tension > load and carries(strands, leg, tension, load)
+}
+
 pub spec fn are_forces_in(forces: [Force], strands: [Strand], load: Int) -> Bool {
   lift = lift_of(strands)
   lift > 0
     and forces.size == strands.size
     and hold_up(forces, load)
     and every at, force in forces { is_force_in(force, strands[at], lift, load) }
+}
+
+// Three legs can be nearly flat with no two of them 120 degrees apart, so their tensions tell.
+pub fn Force.is_too_flat_for(self, bridle: Bridle) -> Bool {
+  bridle.beams.size == 3 and @tension > bridle.load
 }
 
 // Returns the force in each leg.

@@ -96,6 +96,10 @@ test "a refusal gives its reason, and prints no sheet" with scenarios {
       "built from the stock that's left, its leg to A would carry 2003 kg, over the rating of the pieces left for it",
     )
     expect_refusal(
+      "stock flat length 2995 count 3 rating 2000\nbeam D at 2828 0 1002\nbeam E at -1414 2449 1002\nbeam F at -1414 -2449 1002\nbridle M at 0 0 0 load 1000 from D E F",
+      "built from the stock that's left, it's too flat: its leg to D would carry 1013 kg, more than the whole load",
+    )
+    expect_refusal(
       "stock link length 25 count 2 rating 2000\nbeam D at -2940 0 4000\nbridle M at -2970 0 3960 load 10 from A D",
       "built from the stock that's left, its legs are too short to meet below the beams",
     )
@@ -241,6 +245,63 @@ test "a slack leg is rated for its share, or the bridle is refused" with scenari
     """
   stderr = "bridle: heavy is refused: its leg to B has a 501 kg share of the load, over the rating of the pieces left for it\n"
   expect_run(input, CommandResult { exit_code: 1, stdout, stderr })
+}
+
+test "three legs that are too flat are refused, and one may carry exactly the load" with scenarios {
+  input = """
+    tolerance 25
+    stock steel length 5292 count 3 rating 2000
+    stock drop length 4000 count 1 rating 2000
+    stock tail length 9860 count 2 rating 2000
+    beam A at 0 0 24000
+    beam B at 9000 0 24000
+    beam C at 4500 7794 24000
+    bridle high at 4500 2598 23000 load 500 from A B C
+    bridle under at 0 0 20000 load 500 from A B C
+
+    """
+  stdout = """
+    Bridle under: 500 kg, spread 66.0 degrees
+    Apex wanted at 0 0 20000, hangs at 0 0 20000, 0 mm away
+    Beam  Needed mm  Built mm  Tension kg  Upward kg  Rating kg  Pieces
+    A          4000      4000         500        500       2000  1 x drop
+    B          9849      9860   (slack) 0          0       2000  1 x tail
+    C          9849      9860   (slack) 0          0       2000  1 x tail
+
+    Pull from stock
+    Piece  Length mm  Used  Left
+    drop        4000     1     0
+    tail        9860     2     0
+
+    """
+  stderr = "bridle: high is refused: it's too flat: its leg to A would carry 882 kg, more than the whole load\n"
+  expect_run(input, CommandResult { exit_code: 1, stdout, stderr })
+}
+
+test "a leg of a two-leg bridle may carry more than the load" with scenarios {
+  input = """
+    tolerance 25
+    stock near length 1500 count 1 rating 2000
+    stock far length 4100 count 1 rating 2000
+    beam A at 0 0 10000
+    beam B at 4900 0 9700
+    bridle lopsided at 900 0 8800 load 1000 from A B
+
+    """
+  stdout = """
+    Bridle lopsided: 1000 kg, spread 114.2 degrees
+    Apex wanted at 900 0 8800, hangs at 900 0 8800, 0 mm away
+    Beam  Needed mm  Built mm  Tension kg  Upward kg  Rating kg  Pieces
+    A          1500      1500        1070        856       2000  1 x near
+    B          4100      4100         658        144       2000  1 x far
+
+    Pull from stock
+    Piece  Length mm  Used  Left
+    near        1500     1     0
+    far         4100     1     0
+
+    """
+  expect_run(input, CommandResult { stdout })
 }
 
 test "input that can't be read exits with 2, and prints no sheet" with scenarios {

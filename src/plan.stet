@@ -199,7 +199,8 @@ fn fit(bridle: Bridle, supply: Supply, drawn: [Need]) -> Built {
 
     legs = legs_of(counts, needs, supply)
     return build.hang_up(bridle, legs, supply.apex_limit) catch fault {
-      :over_rating(leg, tension) = fault else fail Refusal.as_built(fault)
+      :over_rating(leg, tension) | :too_flat(leg, tension) = fault else fail Refusal.as_built(fault)
+      if tension <= legs[leg].rating { fail Refusal.as_built(fault) }
 
       // This rules out the leg's weakest kind of piece, so the loop ends.
       needs[leg].tension = tension

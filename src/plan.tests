@@ -79,9 +79,26 @@ test "a bridle that's drawn too wide is refused, even if long pieces would narro
   expect plan_with(bridle, [(2050, 2, 2000)]) fails Refusal.too_wide(_)
 }
 
-test "three legs that are nearly flat are refused for their tension" {
+test "three legs that are nearly flat are refused, whatever the stock" {
   bridle = bridle_to([(5000, 0, 100), (-2500, 4330, 100), (-2500, -4330, 100)])
-  expect plan_with(bridle, [(5001, 3, 5000)]) fails Refusal.over_rating(0, 16_670)
+  expect plan_with(bridle, [(5001, each(0, 3), each(5000, 1_000_000))]) fails Refusal.too_flat(
+    0,
+    16_670,
+  )
+}
+
+// As drawn, its legs are 3000 mm long, and each carries just under the load.
+test "a bridle that's too flat only as built gets longer pieces, or is refused" {
+  bridle = bridle_to([(2828, 0, 1002), (-1414, 2449, 1002), (-1414, -2449, 1002)])
+  short = (2995, 3, each(1000, 9000))
+  expect plan_with(bridle, [short]) fails Refusal.as_built(:too_flat(0, 1013))
+  expect counts_with(bridle, [short, (1505, 6, 1000)]) == [[0, 2], [0, 2], [0, 2]]
+}
+
+test "pieces that are both overloaded and too flat still get stronger ones tried" {
+  bridle = bridle_to([(2828, 0, 1002), (-1414, 2449, 1002), (-1414, -2449, 1002)])
+  counts = counts_with(bridle, [(2998, 2, 2000), (3000, 1, 1000), (3020, 1, 2000)])
+  expect counts.sorted() == [[0, 0, 1], [1, 0, 0], [1, 0, 0]]
 }
 
 test "a long piece can leave a lightly loaded leg slack" {

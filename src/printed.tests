@@ -103,6 +103,7 @@ pub fn expect_to_keep_rules(page: Page, rig: Rig) {
       expect F64(leg.needed) == distance(bridle.apex, bridle.beams[at].at).round()
       expect_good_pieces(leg, rig)
       expect leg.rating * section.legs.size >= section.load
+      if section.legs.size == 3 { expect leg.tension <= section.load }
       for pieces in leg.pieces { used.get_or_insert(pieces.name, 0) += pieces.count }
     }
   }

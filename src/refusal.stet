@@ -6,6 +6,7 @@ pub type Refusal =
   | too_wide(degrees: F64)
   | in_line
   | swings(to: Point)
+  | too_flat(leg: Int, tension: Int)
   | no_makeup(leg: Int, length: Int)
   | over_rating(leg: Int, tension: Int)
   | under_share(leg: Int, share: Int)
@@ -18,6 +19,7 @@ pub type Refusal =
 pub type Fault =
   | too_short
   | too_wide(degrees: F64)
+  | too_flat(leg: Int, tension: Int)
   | over_rating(leg: Int, tension: Int)
   | too_far(away: Int, limit: Int)
   | unsolved
@@ -30,6 +32,7 @@ pub fn Refusal.message(self, beams: [Beam]) -> Text {
     :too_wide(degrees) => spread_message(degrees)
     :in_line => "seen from above, its beam points are in one {if beams.size == 2 { "spot" } else { "line" }}, so the legs' tensions can't be known"
     :swings(to) => "its apex isn't between its beam points, and would swing to {to}"
+    :too_flat(leg, tension) => flat_message(beams[leg], tension)
     :no_makeup(leg, length) =>
       "the stock that's left can't make the {length} mm leg to {beams[leg].name}"
     :over_rating(leg, tension) => rating_message(beams[leg], tension)
@@ -40,6 +43,7 @@ pub fn Refusal.message(self, beams: [Beam]) -> Text {
     :as_built(fault) => "built from the stock that's left, " + match fault {
       :too_short => "its legs are too short to meet below the beams"
       :too_wide(degrees) => spread_message(degrees)
+      :too_flat(leg, tension) => flat_message(beams[leg], tension)
       :over_rating(leg, tension) => rating_message(beams[leg], tension)
       :too_far(away, limit) => "its apex would hang {away} mm away, past the limit of {limit} mm"
       :unsolved => unsolved_message
@@ -50,6 +54,10 @@ pub fn Refusal.message(self, beams: [Beam]) -> Text {
 fn spread_message(degrees: F64) -> Text {
   if degrees < 120.05 { return "its legs spread just past 120 degrees" }
   "its legs spread {degrees.to_fixed(1)} degrees, past the limit of 120"
+}
+
+fn flat_message(beam: Beam, tension: Int) -> Text {
+  "it's too flat: its leg to {beam.name} would carry {tension} kg, more than the whole load"
 }
 
 fn rating_message(beam: Beam, tension: Int) -> Text {
