@@ -25,6 +25,7 @@ spec fn length_in(list: [Pieces], stock: [Kind]) -> Int {
 // Whether a rigger who takes the pieces in `list` has exactly those of the leg.
 spec fn is_list_of(list: [Pieces], leg: Leg, stock: [Kind]) -> Bool {
   (every pieces in list { 0 <= pieces.kind < stock.size and pieces.count > 0 })
+    and (every pieces in list { stock[pieces.kind].rating >= leg.rating })
     and (every kind, count in leg.counts { count_in(list, kind) == count })
     and length_in(list, stock) == leg.length
 }

@@ -2,7 +2,7 @@
 import ./build { Built, Leg, is_fault_of, is_made_of, is_safe }
 import ./drawing
 import ./geometry { is_distance, is_over_120 }
-import ./makeup { Need, Table, can_make }
+import ./makeup { Need, Table, can_make, is_rated }
 import ./picker { Counts, Shortage, can_pick, is_part_of, is_pick }
 import ./refusal { Fault, Refusal }
 import ./rig { Bridle, Kind, Tolerance }
@@ -216,7 +216,7 @@ spec fn meet(legs: [Leg], needs: [Need], supply: Supply) -> Bool {
     leg.needed == needs[at].length
       and is_made_of(leg, supply.stock)
       and needs[at].shortest <= leg.length <= needs[at].longest
-      and leg.rating >= needs[at].share
+      and is_rated(leg.counts, supply.stock, needs[at].share)
   }
 }
 
