@@ -84,9 +84,13 @@ pub fn find(beams: Beams, squares: [Int]) -> Balance fails Failure {
   apex = Offset { x: span(rest.apex.x), y: span(rest.apex.y), z: span(rest.apex.z) }
   var strands = List<Strand>()
   for at, beam in beams {
+    // A taut leg that hangs straight down is as long as its drop. If the two were rounded apart, it
+    // could seem to carry more than the whole load.
+    to_beam = apex.to(beam.at)
+    is_plumb = to_beam.x == 0 and to_beam.y == 0 and rest.weights[at] > 0.0
     strands.push(Strand {
-      to_beam: apex.to(beam.at),
-      length: span(legs[at].length),
+      to_beam,
+      length: if is_plumb { to_beam.z } else { span(legs[at].length) },
       share: (rest.weights[at] * F64(whole_share)).round().to_int(0, 2 * whole_share)
         else fail Failure.unsolved,
     })

@@ -56,6 +56,16 @@ test "a leg of three may carry the whole load, and no more" {
   expect needs(flat, 0) fails Refusal.too_flat(0, 1001)
 }
 
+// The apex swings under the first beam. Rounding that leg's length and its drop apart adds 1 kg.
+test "a leg that hangs straight down carries exactly the load, however short it is" {
+  for drop in 5..100 {
+    bridle = bridle_to([(1, 2, drop), (drop, 2, drop), (1, drop, drop)], load: 1_000_000)
+    beams = bridle.beams.map(beam => Beam { ..beam, at: Point { ..beam.at, z: 400_000 } })
+    raised = Bridle { ..bridle, apex: point(0, 0, 400_000 - drop), beams }
+    expect needs(raised, 25).map(need => need.tension) == [1_000_000, 0, 0]
+  }
+}
+
 test "names the leg that makes a bridle too flat, wherever it's listed" {
   var points: List<(Int, Int, Int)> = [(-4000, 500, 900), (-4000, -500, 900)]
   at = each(0..3)
