@@ -199,6 +199,7 @@ fn fit(bridle: Bridle, supply: Supply, drawn: [Need]) -> Built {
 
     legs = legs_of(counts, needs, supply)
     return build.hang_up(bridle, legs, supply.apex_limit) catch fault {
+      // A leg that's too flat may be overloaded as well.
       :over_rating(leg, tension) | :too_flat(leg, tension) = fault else fail Refusal.as_built(fault)
       if tension <= legs[leg].rating { fail Refusal.as_built(fault) }
 
