@@ -16,8 +16,23 @@ None.
 10. No apex on the sheet hangs farther from where it's wanted than the limit.
 11. No leg on the sheet is rated for less than its share of the load.
 12. No leg of a three-leg bridle on the sheet carries more than the load.
+13. No beam carries more than its rating, over the whole show.
+14. Every leg goes to a spot on its beam, to the nearest millimeter.
+15. A beam's section lists exactly its legs on the sheet, and its total is their sum.
 
 ## Other rules
+- A leg's spot is found exactly, and only then is each coordinate rounded to the nearest millimeter,
+  halves upward (-2.5 to -2). So the line through a two-leg apex starts from the unrounded spot.
+- The spots are a bridle's beam points under every other rule. They never move to suit the stock or
+  a rating.
+- A bridle's legs go to different beams. Naming one twice is a mistake, even if it's straight.
+- A dead hang has a spread of 0.0, and its share is the whole load.
+- A beam's rating is checked as drawn, with pulls rounded as on the sheet, after the rest of the
+  drawing and before the stock. It's checked again as built, and other pieces are then tried as for
+  any fault. A refused bridle loads no beam.
+- An "overload" refusal's total is what the earlier bridles put on the beam, plus this one's pull.
+- In a beam's section, Along is measured to the rounded spot. Rows go by Along, and ties by the
+  order of the bridles. A slack leg has a row too. Sideways is rounded up as a tension is.
 - A bridle has to pass both as drawn and as built, so its pieces are rated for both tensions.
 - The apex's limit is the `apex-tolerance`, or without one twice the tolerance, but at least 25 mm.
   The distance is the "mm away" on the sheet, and exactly the limit is allowed. Pieces that hang
@@ -26,10 +41,10 @@ None.
   equals it is allowed. A refusal only gives the share if the leg could be made for its tension.
 - A leg may hang slack. It's marked on the sheet, and the others carry the load.
 - A three-leg bridle is too flat if a leg's tension is more than the load, as drawn or as built.
-  Exactly the load is allowed. As drawn, that's checked after the rest of the drawing and before the
-  stock. A leg of a two-leg bridle may carry more than the load.
+  Exactly the load is allowed. As drawn, that's checked after the drawing's shape and before the
+  beams' ratings. A leg of a two-leg bridle may carry more than the load.
 - The spread of three legs is the widest angle between any two of them.
-- A leg is as strong as its weakest piece. No safety factor is added, and beams have no rating.
+- A leg is as strong as its weakest piece. No safety factor is added.
 - The whole show shares one stock. Bridles are served in the file's order, so an early one may take
   pieces that a later one can't do without.
 - A bridle gets the fewest pieces, and of those the closest lengths. Between pieces of one length,
@@ -41,7 +56,8 @@ None.
   one of them gives up, the refusal names the fault of the pieces that were tried, and doesn't say
   that it gave up.
 - A refusal gives one fault, of the first leg that has it. As built, a leg that's over its rating
-  comes first, and is called too flat if it's that too. Hanging too far away comes last.
+  comes first, and is called too flat if it's that too. Hanging too far away comes next to last, and
+  overloading a beam last.
 - If a bridle's legs compete for scarce pieces, the search stops after 20 million steps, and then
   tries making the legs one at a time, in each order. It uses the best pieces that it has found, or
   refuses the bridle and says that it gave up. Legs that don't compete get their pieces however many
@@ -53,8 +69,8 @@ None.
   So legs of 1500 and 2500 mm on beams 3500 mm apart are refused as "just past" it.
 - A tension that equals the rating is allowed.
 - The apex has to be below all of its beam points.
-- Seen from above, the apex has to be between its beam points. It's refused if it would swing by
-  more than the tolerance, or by more than 1 mm if the tolerance is 0.
+- Seen from above, the apex has to be between its beam points, or under a dead hang's. It's refused
+  if it would swing by more than the tolerance, or by more than 1 mm if the tolerance is 0.
 - A bridle is refused if, seen from above, its two beam points are within 2 mm of each other, or its
   three are within 2 mm of one line. Only the steel's stretch would then decide the tensions.
 - Tensions are rounded up to a whole kilogram, unless they're only a milligram over one. Each upward
