@@ -3,7 +3,7 @@
 // exactly.
 import ./geometry { vector }
 import ./hang
-import ./rig { Beam, Beams, Point }
+import ./rig { Point, Spot, Spots }
 
 // Lengths here are in picometers, which keeps about as many digits as the solver has.
 pub const millimeter = 1_000_000_000
@@ -42,10 +42,10 @@ spec fn is_root(length: Int, squared: Int) -> Bool {
 }
 
 // Whether a leg of the right length reaches from the apex to its beam, and only pulls if it's taut.
-spec fn is_strung(strand: Strand, apex: Offset, beam: Point, squared_length: Int) -> Bool {
+spec fn is_strung(strand: Strand, apex: Offset, spot: Point, squared_length: Int) -> Bool {
   Offset { x, y, z } = strand.to_beam
   (apex.x + x, apex.y + y, apex.z + z)
-      == (beam.x * millimeter, beam.y * millimeter, beam.z * millimeter)
+      == (spot.x * millimeter, spot.y * millimeter, spot.z * millimeter)
     and is_root(strand.length, squared_length * millimeter * millimeter)
     and reaches(strand.length, x * x + y * y + z * z)
     and (strand.share == 0 or is_root(strand.length, x * x + y * y + z * z))
@@ -61,32 +61,32 @@ spec fn pulls_cancel(strands: [Strand]) -> Bool {
     and strands.sum(strand => strand.share * strand.to_beam.z) >= -shares * micron
 }
 
-// Whether this is how a load hangs from `beams`. `squares` has the square of each leg's length in
+// Whether this is how a load hangs from `spots`. `squares` has the square of each leg's length in
 // millimeters, since a leg as it's drawn isn't a whole number of them.
-pub spec fn Balance.is_at_rest(self, beams: [Beam], squares: [Int]) -> Bool {
-  @strands.size == beams.size
-    and squares.size == beams.size
-    and (every at, strand in @strands { is_strung(strand, @apex, beams[at].at, squares[at]) })
+pub spec fn Balance.is_at_rest(self, spots: [Spot], squares: [Int]) -> Bool {
+  @strands.size == spots.size
+    and squares.size == spots.size
+    and (every at, strand in @strands { is_strung(strand, @apex, spots[at].at, squares[at]) })
     and pulls_cancel(@strands)
 }
 
 // The beam points mustn't be in line, seen from above.
-pub fn find(beams: Beams, squares: [Int]) -> Balance fails Failure {
-  require squares.size == beams.size
-  claim if succeeds { result.is_at_rest(beams, squares) }
+pub fn find(spots: Spots, squares: [Int]) -> Balance fails Failure {
+  require squares.size == spots.size
+  claim if succeeds { result.is_at_rest(spots, squares) }
 
-  legs = List.filled_by(beams.size, at => hang.Leg {
-    anchor: vector(beams[at].at),
+  legs = List.filled_by(spots.size, at => hang.Leg {
+    anchor: vector(spots[at].at),
     length: F64(squares[at]).sqrt(),
   })
 
   rest = hang.settle(legs) else fail Failure.too_short
   apex = Offset { x: span(rest.apex.x), y: span(rest.apex.y), z: span(rest.apex.z) }
   var strands = List<Strand>()
-  for at, beam in beams {
+  for at, spot in spots {
     // A taut leg that hangs straight down is as long as its drop. If the two were rounded apart, it
     // could seem to carry more than the whole load.
-    to_beam = apex.to(beam.at)
+    to_beam = apex.to(spot.at)
     is_plumb = to_beam.x == 0 and to_beam.y == 0 and rest.weights[at] > 0.0
     strands.push(Strand {
       to_beam,
@@ -96,8 +96,8 @@ pub fn find(beams: Beams, squares: [Int]) -> Balance fails Failure {
     })
   }
 
-  balance = Balance { apex, spread: geometry.spread(rest.apex, beams), strands }
-  if not balance.passes_check(beams, squares) { fail Failure.unsolved }
+  balance = Balance { apex, spread: geometry.spread(rest.apex, spots), strands }
+  if not balance.passes_check(spots, squares) { fail Failure.unsolved }
   balance
 }
 
@@ -132,9 +132,9 @@ pub fn Offset.nearest_point(self) -> Point {
 
 fn nearest(span: Span) -> Int { (span + span.sign() * (millimeter / 2)) / millimeter }
 
-fn Balance.passes_check(self, beams: Beams, squares: [Int]) -> Bool {
-  require @strands.size == beams.size and squares.size == beams.size
-  claim result == @is_at_rest(beams, squares)
+fn Balance.passes_check(self, spots: Spots, squares: [Int]) -> Bool {
+  require @strands.size == spots.size and squares.size == spots.size
+  claim result == @is_at_rest(spots, squares)
 
   var shares: i128 = 0, x: i128 = 0, y: i128 = 0, z: i128 = 0
   for at, strand in @strands {
@@ -142,7 +142,7 @@ fn Balance.passes_check(self, beams: Beams, squares: [Int]) -> Bool {
     (most, least) = (longest * longest, shortest * shortest)
     wanted = i128(squares[at]) * millimeter * millimeter
     reach = strand.to_beam.squared()
-    if strand.to_beam != @apex.to(beams[at].at) or strand.length < 0 { return false }
+    if strand.to_beam != @apex.to(spots[at].at) or strand.length < 0 { return false }
     if not (least <= wanted <= most) { return false }
     if reach > most or (strand.share > 0 and reach < least) { return false }
 

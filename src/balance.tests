@@ -1,11 +1,11 @@
 import random
-import ./fixtures { beams_at, point }
+import ./fixtures { spots_at, point }
 
 // The third leg is a millimeter too long, so it's slack.
 const squares: List<Int> = [5000 * 5000, 5000 * 5000, 5001 * 5001]
 
-fn roof() -> Beams {
-  beams_at([(-3000, 0, 4000), (3000, 0, 4000), (0, 3000, 4000)])
+fn roof() -> Spots {
+  spots_at([(-3000, 0, 4000), (3000, 0, 4000), (0, 3000, 4000)])
 }
 
 // Returns a balance on the legs in `squares` that has this apex, in millimeters, and these shares.
@@ -57,7 +57,7 @@ test "the solver's answer passes the check, at any size and anywhere in the aren
   (height, spare) = (each(10, 10_000, 500_000), each(1, 3, 300, 1_000_000))
   for _ in 0..300 {
     (x, y, z) = (rng.below(500_000) - 250_000, rng.below(500_000) - 250_000, -rng.below(500_000))
-    beams = beams_at(List.filled_by(2 + rng.below(2), _ => {
+    spots = spots_at(List.filled_by(2 + rng.below(2), _ => {
       (
         x + rng.below(width) - width / 2,
         y + rng.below(depth) - depth / 2,
@@ -65,12 +65,12 @@ test "the solver's answer passes the check, at any size and anywhere in the aren
       )
     }))
 
-    if geometry.is_in_line(beams) { continue }
+    if geometry.is_in_line(spots) { continue }
 
-    drawn = beams.map(beam => Int(geometry.square(point(x, y, z), beam.at)))
+    drawn = spots.map(spot => Int(geometry.square(point(x, y, z), spot.at)))
     built = drawn.map(square => (square.isqrt() + 1 + rng.below(spare)).pow(2))
-    expect find(beams, drawn) succeeds
-    expect find(beams, built) succeeds
+    expect find(spots, drawn) succeeds
+    expect find(spots, built) succeeds
   }
 }
 

@@ -14,7 +14,7 @@ const spread_error = 1e-9
 // is that of the weakest.
 pub data Leg { needed: Int, counts: List<Int>, length: Int, rating: Int }
 
-// `apex` is where it really hangs. The legs and the forces are in the order of the bridle's beams.
+// `apex` is where it really hangs. The legs and the forces are in the order of the bridle's spots.
 // `balance` is what the apex and the forces were rounded from.
 pub data Built { apex: Point, spread: F64, legs: List<Leg>, forces: List<Force>, balance: Balance }
 
@@ -45,28 +45,28 @@ pub fn Leg.new(stock: [Kind], take counts: List<Int>, needed: Int) -> Leg {
 }
 
 pub spec fn is_safe(built: Built, bridle: Bridle, apex_limit: Int) -> Bool {
-  built.legs.size == bridle.beams.size
-    and built.forces.size == bridle.beams.size
-    and not is_over_120(built.apex, bridle.beams)
-    and not lengths_are_over_120(built.legs.map(leg => leg.length), bridle.beams)
-    and built.balance.is_at_rest(bridle.beams, built.legs.map(leg => leg.length * leg.length))
+  built.legs.size == bridle.spots.size
+    and built.forces.size == bridle.spots.size
+    and not is_over_120(built.apex, bridle.spots)
+    and not lengths_are_over_120(built.legs.map(leg => leg.length), bridle.spots)
+    and built.balance.is_at_rest(bridle.spots, built.legs.map(leg => leg.length * leg.length))
     and is_nearest(built.apex, built.balance.apex)
     and not is_farther_than(apex_limit, bridle.apex, built.apex)
     and are_forces_in(built.forces, built.balance.strands, bridle.load)
-    and (bridle.beams.size == 2 or every force in built.forces { force.tension <= bridle.load })
+    and (bridle.spots.size == 2 or every force in built.forces { force.tension <= bridle.load })
     and every at, leg in built.legs { built.forces[at].tension <= leg.rating }
 }
 
 // Whether a fault is true of the bridle when it's built from these legs.
 pub spec fn is_fault_of(fault: Fault, bridle: Bridle, legs: [Leg], apex_limit: Int) -> Bool {
-  beams = bridle.beams
+  spots = bridle.spots
   match fault {
     :too_short => as_built(bridle, legs) fails :too_short
       or (as_built(bridle, legs) returns rest
-        and any beam in beams { beam.at.z <= rest.apex.nearest_point().z })
-    :too_wide(_) => lengths_are_over_120(legs.map(leg => leg.length), beams)
+        and any spot in spots { spot.at.z <= rest.apex.nearest_point().z })
+    :too_wide(_) => lengths_are_over_120(legs.map(leg => leg.length), spots)
       or (as_built(bridle, legs) returns rest
-        and (rest.spread > 120.0 or is_over_120(rest.apex.nearest_point(), beams)))
+        and (rest.spread > 120.0 or is_over_120(rest.apex.nearest_point(), spots)))
     :too_flat(at, tension) => as_built(bridle, legs) returns rest
       and forces.is_too_flat(rest.strands, at, tension, bridle.load)
     :over_rating(at, tension) => legs.get(at) is some(leg)
@@ -83,19 +83,19 @@ pub spec fn is_fault_of(fault: Fault, bridle: Bridle, legs: [Leg], apex_limit: I
 
 fn as_built(bridle: Bridle, legs: [Leg]) -> Balance {
   claim if succeeds {
-    result.is_at_rest(bridle.beams, legs.map(leg => leg.length * leg.length))
+    result.is_at_rest(bridle.spots, legs.map(leg => leg.length * leg.length))
   }
 
-  balance.find(bridle.beams, legs.map(leg => leg.length * leg.length))
+  balance.find(bridle.spots, legs.map(leg => leg.length * leg.length))
 }
 
 // Hangs the load on these legs, and fails with a Fault if that isn't safe.
 pub fn hang_up(bridle: Bridle, legs: [Leg], apex_limit: Int) -> Built {
-  require legs.size == bridle.beams.size
+  require legs.size == bridle.spots.size
   claim if succeeds { is_safe(result, bridle, apex_limit) and result.legs == legs }
   claim if fails fault { is_fault_of(fault, bridle, legs, apex_limit) }
 
-  beams = bridle.beams
+  spots = bridle.spots
   rest = as_built(bridle, legs) catch failure {
     fail match failure {
       :too_short => Fault.too_short
@@ -107,13 +107,13 @@ pub fn hang_up(bridle: Bridle, legs: [Leg], apex_limit: Int) -> Built {
 
   // The lengths give the exact angles of taut legs, but a slack leg's has to be measured. The
   // rounded apex is what a reader of the sheet would check.
-  if geometry.are_lengths_too_wide(legs.map(leg => leg.length), beams)
+  if geometry.are_lengths_too_wide(legs.map(leg => leg.length), spots)
       or spread > 120.0 + spread_error
-      or geometry.is_too_wide(apex, beams) {
+      or geometry.is_too_wide(apex, spots) {
     fail Fault.too_wide(spread)
   }
 
-  if beams.any(beam => beam.at.z <= apex.z) { fail Fault.too_short }
+  if spots.any(spot => spot.at.z <= apex.z) { fail Fault.too_short }
 
   pulls = forces.in_legs(rest.strands, bridle.load)
 

@@ -42,7 +42,7 @@ test "legs that are built at exactly 120 degrees are allowed" {
 
 test "legs that only just meet are too wide, though they hold nothing up" {
   bridle = bridle_to([(-3000, 0, 100), (3000, 0, each(100, 2600))])
-  half = geometry.distance(bridle.beams[0].at, bridle.beams[1].at) / 2
+  half = geometry.distance(bridle.spots[0].at, bridle.spots[1].at) / 2
   expect hang_anywhere(bridle, legs_of([half, half])) fails Fault.too_wide(_)
 }
 

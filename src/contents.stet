@@ -55,8 +55,8 @@ pub fn Contents.new(rig: Rig, show: Show) -> Contents {
 
   // A rigger is never handed a bridle that's too wide.
   claim every section in result.sections {
-    not is_over_120(section.bridle.apex, section.bridle.beams)
-      and not is_over_120(section.built.apex, section.bridle.beams)
+    not is_over_120(section.bridle.apex, section.bridle.spots)
+      and not is_over_120(section.built.apex, section.bridle.spots)
   }
 
   // No apex hangs too far off. The limit is spelled out, so that a slip in `apex_limit` is caught.
@@ -75,14 +75,14 @@ pub fn Contents.new(rig: Rig, show: Show) -> Contents {
     every list in section.pieces {
       every pieces in list {
         rig.stock.get(pieces.kind) is some(kind)
-          and kind.rating * section.bridle.beams.size >= section.bridle.load
+          and kind.rating * section.bridle.spots.size >= section.bridle.load
       }
     }
   }
 
   // No leg of a three-leg bridle carries more than the load.
   claim every section in result.sections {
-    if section.bridle.beams.size == 3 {
+    if section.bridle.spots.size == 3 {
       every force in section.built.forces { force.tension <= section.bridle.load }
     }
   }

@@ -4,11 +4,11 @@ import ./forces
 import ./geometry { are_in_line, is_distance, is_over_120, squared_distance, vector }
 import ./makeup { Need }
 import ./refusal { Refusal }
-import ./rig { Beam, Bridle, Point, Tolerance }
+import ./rig { Bridle, Point, Spot, Tolerance }
 
 // Whether `need` is for the leg to this beam, and allows just the lengths within the tolerance.
-pub spec fn is_need_of(need: Need, apex: Point, beam: Beam, tolerance: Int) -> Bool {
-  is_distance(need.length, apex, beam.at)
+pub spec fn is_need_of(need: Need, apex: Point, spot: Spot, tolerance: Int) -> Bool {
+  is_distance(need.length, apex, spot.at)
     and need.shortest == max(need.length - tolerance, 1)
     and need.longest == need.length + tolerance
     and need.is_in_range()
@@ -26,9 +26,9 @@ spec fn is_far(apex: Offset, wanted: Point, tolerance: Int) -> Bool {
 // Whether a refusal's reason is true of the drawing.
 pub spec fn is_wrong_with(refusal: Refusal, bridle: Bridle, tolerance: Int) -> Bool {
   match refusal {
-    :not_below(leg) => bridle.beams.get(leg) is some(beam) and beam.at.z <= bridle.apex.z
-    :too_wide(_) => is_over_120(bridle.apex, bridle.beams)
-    :in_line => are_in_line(bridle.beams)
+    :not_below(leg) => bridle.spots.get(leg) is some(spot) and spot.at.z <= bridle.apex.z
+    :too_wide(_) => is_over_120(bridle.apex, bridle.spots)
+    :in_line => are_in_line(bridle.spots)
     :swings(to) => as_drawn(bridle) returns rest
       and is_nearest(to, rest.apex)
       and is_far(rest.apex, bridle.apex, tolerance)
@@ -42,19 +42,19 @@ pub spec fn is_wrong_with(refusal: Refusal, bridle: Bridle, tolerance: Int) -> B
 fn as_drawn(bridle: Bridle) -> Balance {
   claim if succeeds {
     result.is_at_rest(
-      bridle.beams,
-      bridle.beams.map(beam => squared_distance(bridle.apex, beam.at)),
+      bridle.spots,
+      bridle.spots.map(spot => squared_distance(bridle.apex, spot.at)),
     )
   }
 
-  balance.find(bridle.beams, bridle.beams.map(beam => geometry.square(bridle.apex, beam.at)))
+  balance.find(bridle.spots, bridle.spots.map(spot => geometry.square(bridle.apex, spot.at)))
 }
 
 pub fn needs(bridle: Bridle, tolerance: Tolerance) -> List<Need> {
-  claim if is_over_120(bridle.apex, bridle.beams) { fails }
+  claim if is_over_120(bridle.apex, bridle.spots) { fails }
   claim if succeeds {
-    result.size == bridle.beams.size
-      and every leg, need in result { is_need_of(need, bridle.apex, bridle.beams[leg], tolerance) }
+    result.size == bridle.spots.size
+      and every leg, need in result { is_need_of(need, bridle.apex, bridle.spots[leg], tolerance) }
   }
 
   claim if succeeds {
@@ -63,30 +63,30 @@ pub fn needs(bridle: Bridle, tolerance: Tolerance) -> List<Need> {
       and every leg, need in result { forces.carries(rest.strands, leg, need.tension, bridle.load) }
   }
 
-  claim if succeeds and bridle.beams.size == 3 {
+  claim if succeeds and bridle.spots.size == 3 {
     every need in result { need.tension <= bridle.load }
   }
 
   // The share is the least whole weight that would hold up the load if every leg carried it.
   claim if succeeds {
     every need in result {
-      (need.share - 1) * bridle.beams.size < bridle.load <= need.share * bridle.beams.size
+      (need.share - 1) * bridle.spots.size < bridle.load <= need.share * bridle.spots.size
     }
   }
 
   claim if succeeds {
-    not are_in_line(bridle.beams) and every beam in bridle.beams { beam.at.z > bridle.apex.z }
+    not are_in_line(bridle.spots) and every spot in bridle.spots { spot.at.z > bridle.apex.z }
   }
 
   claim if fails refusal { is_wrong_with(refusal, bridle, tolerance) }
 
-  (apex, beams) = (bridle.apex, bridle.beams)
-  if beams.find_where(beam => beam.at.z <= apex.z) is some(leg) { fail Refusal.not_below(leg) }
-  if geometry.is_too_wide(apex, beams) {
-    fail Refusal.too_wide(geometry.spread(vector(apex), beams))
+  (apex, spots) = (bridle.apex, bridle.spots)
+  if spots.find_where(spot => spot.at.z <= apex.z) is some(leg) { fail Refusal.not_below(leg) }
+  if geometry.is_too_wide(apex, spots) {
+    fail Refusal.too_wide(geometry.spread(vector(apex), spots))
   }
 
-  if geometry.is_in_line(beams) { fail Refusal.in_line }
+  if geometry.is_in_line(spots) { fail Refusal.in_line }
 
   rest = as_drawn(bridle) catch _ { fail Refusal.unsolved }
 
@@ -102,14 +102,14 @@ pub fn needs(bridle: Bridle, tolerance: Tolerance) -> List<Need> {
     fail Refusal.too_flat(leg, pulls[leg].tension)
   }
 
-  List.filled_by(beams.size, leg => {
-    length = geometry.distance(apex, beams[leg].at)
+  List.filled_by(spots.size, leg => {
+    length = geometry.distance(apex, spots[leg].at)
     Need {
       length,
       shortest: max(length - tolerance, 1),
       longest: length + tolerance,
       tension: pulls[leg].tension,
-      share: bridle.load.ceil_div(beams.size),  // Steel stretches, so even a slack leg may pull.
+      share: bridle.load.ceil_div(spots.size),  // Steel stretches, so even a slack leg may pull.
     }
   })
 }

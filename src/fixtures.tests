@@ -1,14 +1,14 @@
 // Short ways for tests to write the parts of a rig.
 import random
-import ./rig { Beam, Bridle, Kind, Point }
+import ./rig { Bridle, Kind, Point, Spot }
 
 pub fn point(x: Int, y: Int, z: Int) -> Point { Point { x, y, z } }
 
 // Returns beam points named A, B and C.
-pub fn beams_at(points: [(Int, Int, Int)]) -> List<Beam> {
+pub fn spots_at(points: [(Int, Int, Int)]) -> List<Spot> {
   List.filled_by(points.size, index => {
     (x, y, z) = points[index]
-    Beam { name: ["A", "B", "C"][index], at: point(x, y, z) }
+    Spot { name: ["A", "B", "C"][index], at: point(x, y, z) }
   })
 }
 
@@ -19,7 +19,7 @@ pub fn stock_of(kinds: [(Int, Int, Int)]) -> List<Kind> {
 
 // Returns a bridle whose apex is wanted at the origin.
 pub fn bridle_to(points: [(Int, Int, Int)], load: Int = 1000) -> Bridle {
-  Bridle { name: "M", apex: point(0, 0, 0), load, beams: beams_at(points) }
+  Bridle { name: "M", apex: point(0, 0, 0), load, spots: spots_at(points) }
 }
 
 // Returns a bridle of an arena's size. Some are too wide, or can't hang where they're wanted.

@@ -48,7 +48,7 @@ pub spec fn are_forces_in(forces: [Force], strands: [Strand], load: Int) -> Bool
 
 // Three legs can be nearly flat with no two of them 120 degrees apart, so their tensions tell.
 pub fn Force.is_too_flat_for(self, bridle: Bridle) -> Bool {
-  bridle.beams.size == 3 and @tension > bridle.load
+  bridle.spots.size == 3 and @tension > bridle.load
 }
 
 // Returns the force in each leg.

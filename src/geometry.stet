@@ -2,7 +2,7 @@
 // integers, so that float rounding can't let a bridle through.
 import vectors { Vec3, vec3 }
 import extra/space
-import ./rig { Beam, Point }
+import ./rig { Point, Spot }
 
 // Beam points that are this close to a line, in millimeters, may be on it but for their rounding.
 const rounding_width = 2
@@ -56,9 +56,9 @@ fn is_triangle_too_wide(p_squared: Size, q_squared: Size, r_squared: Size) -> Bo
   excess > 0 and excess * excess > i128(p_squared) * q_squared
 }
 
-pub spec fn is_over_120(apex: Point, beams: [Beam]) -> Bool {
-  any a in beams {
-    any b in beams {
+pub spec fn is_over_120(apex: Point, spots: [Spot]) -> Bool {
+  any a in spots {
+    any b in spots {
       opens_past_120(
         squared_distance(apex, a.at),
         squared_distance(apex, b.at),
@@ -69,32 +69,32 @@ pub spec fn is_over_120(apex: Point, beams: [Beam]) -> Bool {
 }
 
 // Whether any two of the legs from `apex` spread past 120 degrees.
-pub fn is_too_wide(apex: Point, beams: [Beam]) -> Bool {
-  claim result == is_over_120(apex, beams)
+pub fn is_too_wide(apex: Point, spots: [Spot]) -> Bool {
+  claim result == is_over_120(apex, spots)
 
-  beams.any(
-    a => beams.any(
+  spots.any(
+    a => spots.any(
       b => is_triangle_too_wide(square(apex, a.at), square(apex, b.at), square(a.at, b.at))
     )
   )
 }
 
-pub spec fn lengths_are_over_120(lengths: [Int], beams: [Beam]) -> Bool {
-  lengths.size == beams.size and any second, q in lengths {
+pub spec fn lengths_are_over_120(lengths: [Int], spots: [Spot]) -> Bool {
+  lengths.size == spots.size and any second, q in lengths {
     any first, p in lengths {
-      opens_past_120(p * p, q * q, squared_distance(beams[first].at, beams[second].at))
+      opens_past_120(p * p, q * q, squared_distance(spots[first].at, spots[second].at))
     }
   }
 }
 
 // Whether any two legs of these lengths would spread past 120 degrees when taut.
-pub fn are_lengths_too_wide(lengths: [Int], beams: [Beam]) -> Bool {
-  require lengths.size == beams.size
-  claim result == lengths_are_over_120(lengths, beams)
+pub fn are_lengths_too_wide(lengths: [Int], spots: [Spot]) -> Bool {
+  require lengths.size == spots.size
+  claim result == lengths_are_over_120(lengths, spots)
 
   for second, q in lengths {
     for first, p in lengths {
-      if is_triangle_too_wide(p * p, q * q, square(beams[first].at, beams[second].at)) {
+      if is_triangle_too_wide(p * p, q * q, square(spots[first].at, spots[second].at)) {
         return true
       }
     }
@@ -104,10 +104,10 @@ pub fn are_lengths_too_wide(lengths: [Int], beams: [Beam]) -> Bool {
 }
 
 // Returns the widest angle between two legs, in degrees.
-pub fn spread(apex: Vec3<F64>, beams: [Beam]) -> F64 {
+pub fn spread(apex: Vec3<F64>, spots: [Spot]) -> F64 {
   var widest = 0.0
-  for index, a in beams {
-    for b in beams[..index] {
+  for index, a in spots {
+    for b in spots[..index] {
       widest = max(widest, space.angle_between(vector(a.at) - apex, vector(b.at) - apex))
     }
   }
@@ -125,8 +125,8 @@ spec fn squared_in_plan(a: Point, b: Point) -> Int {
   (a.x - b.x) * (a.x - b.x) + (a.y - b.y) * (a.y - b.y)
 }
 
-pub spec fn are_in_line(beams: [Beam]) -> Bool {
-  match beams {
+pub spec fn are_in_line(spots: [Spot]) -> Bool {
+  match spots {
     [a, b] => squared_in_plan(a.at, b.at) <= 2 * 2
     [a, b, c] => is_near_line(c.at, a.at, b.at)
       or is_near_line(a.at, b.at, c.at)
@@ -137,10 +137,10 @@ pub spec fn are_in_line(beams: [Beam]) -> Bool {
 
 // Whether, seen from above, two beam points are in one spot or three are in one line. Only the
 // stretch of the steel then decides how the legs share the load.
-pub fn is_in_line(beams: rig.Beams) -> Bool {
-  claim result == are_in_line(beams)
+pub fn is_in_line(spots: rig.Spots) -> Bool {
+  claim result == are_in_line(spots)
 
-  corners = beams.map(beam => Point { ..beam.at, z: 0 })
+  corners = spots.map(spot => Point { ..spot.at, z: 0 })
   (a, b) = (corners[0], corners[1])
   c = corners.get(2) else return square(a, b) <= rounding_width * rounding_width
 

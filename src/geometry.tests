@@ -1,4 +1,4 @@
-import ./fixtures { beams_at, point }
+import ./fixtures { spots_at, point }
 
 const origin = Point { x: 0, y: 0, z: 0 }
 
@@ -11,38 +11,38 @@ test "a distance is rounded to the nearest millimeter" {
 }
 
 test "exactly 120 degrees is allowed, and a millimeter more isn't" {
-  exact = beams_at([(100_000, 100_000, 0), (-100_000, 0, 100_000)])
+  exact = spots_at([(100_000, 100_000, 0), (-100_000, 0, 100_000)])
   expect (spread(vector(origin), exact) - 120.0).abs() < 1e-9
   expect not is_too_wide(origin, exact)
-  expect is_too_wide(origin, beams_at([(100_000, 100_000, 0), (-100_000, 0, 99_999)]))
+  expect is_too_wide(origin, spots_at([(100_000, 100_000, 0), (-100_000, 0, 99_999)]))
 }
 
 test "legs of 3 and 5 across a span of 7 are at exactly 120 degrees" {
-  beams = beams_at([(0, 0, 0), (7000, 0, 0)])
-  expect not are_lengths_too_wide([3000, 5000], beams)
-  expect are_lengths_too_wide([3000, 4999], beams)
+  spots = spots_at([(0, 0, 0), (7000, 0, 0)])
+  expect not are_lengths_too_wide([3000, 5000], spots)
+  expect are_lengths_too_wide([3000, 4999], spots)
 }
 
 test "the spread of three legs is that of the widest pair" {
   left = (-2000, 0, 1000)
   right = (2000, 0, 1000)
   up = (0, 500, 1000)
-  beams = beams_at(each([left, right, up], [left, up, right], [up, left, right]))
-  expect spread(vector(origin), beams).to_fixed(1) == "126.9"
-  expect is_too_wide(origin, beams)
+  spots = spots_at(each([left, right, up], [left, up, right], [up, left, right]))
+  expect spread(vector(origin), spots).to_fixed(1) == "126.9"
+  expect is_too_wide(origin, spots)
 }
 
 test "the exact test agrees with the measured angle" (apex: Point, a: rig.Site, b: rig.Site) {
-  beams = [Beam { name: "A", at: a }, Beam { name: "B", at: b }]
-  degrees = spread(vector(apex), beams)
+  spots = [Spot { name: "A", at: a }, Spot { name: "B", at: b }]
+  degrees = spread(vector(apex), spots)
   if apex != a and apex != b and (degrees - 120.0).abs() > 1e-9 {
-    expect is_too_wide(apex, beams) == (degrees > 120.0)
+    expect is_too_wide(apex, spots) == (degrees > 120.0)
   }
 }
 
 test "finds beam points that are in line, seen from above" {
-  expect is_in_line(beams_at([(5, 5, 9000), (5, 5, 7000)]))
-  expect not is_in_line(beams_at([(5, 5, 9000), (8, 5, 9000)]))
-  expect is_in_line(beams_at([(0, 0, 9000), (1000, 333, 8000), (3000, 1000, 9000)]))
-  expect not is_in_line(beams_at([(0, 0, 9000), (1000, 3, 9000), (3000, 0, 9000)]))
+  expect is_in_line(spots_at([(5, 5, 9000), (5, 5, 7000)]))
+  expect not is_in_line(spots_at([(5, 5, 9000), (8, 5, 9000)]))
+  expect is_in_line(spots_at([(0, 0, 9000), (1000, 333, 8000), (3000, 1000, 9000)]))
+  expect not is_in_line(spots_at([(0, 0, 9000), (1000, 3, 9000), (3000, 0, 9000)]))
 }

@@ -59,7 +59,7 @@ fn main() -> u8 {
   for at, outcome in planned.outcomes {
     :refused(refusal) = outcome else continue
     bridle = rig.bridles[at]
-    exit_code = report(some_refused, "{bridle.name} is refused: {refusal.message(bridle.beams)}")
+    exit_code = report(some_refused, "{bridle.name} is refused: {refusal.message(bridle.spots)}")
   }
 
   exit_code

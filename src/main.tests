@@ -3,7 +3,7 @@ import random
 import server/scenarios { CommandResult, run_command, start_command }
 import ./fixtures { point, random_bridle }
 import ./printed
-import ./rig { Beam, Bridle, Kind, Rig, Tolerance }
+import ./rig { Bridle, Kind, Rig, Spot, Tolerance }
 
 const roof = """
   tolerance 25
@@ -338,11 +338,11 @@ fn random_rig(edit rng: random.Rng) -> Rig {
 
   bridles = List.filled_by(25, at => {
     bridle = random_bridle(edit rng)
-    beams = bridle.beams.map(beam => Beam { ..beam, name: "{beam.name}{at}" })
+    spots = bridle.spots.map(spot => Spot { ..spot, name: "{spot.name}{at}" })
 
     // An apex that's close under its beams is usually too wide.
-    apex = point(rng.below(5), -rng.below(5), if at % 5 == 0 { beams[1].at.z - 500 } else { -7 })
-    Bridle { name: "M{at}", apex, load: bridle.load, beams }
+    apex = point(rng.below(5), -rng.below(5), if at % 5 == 0 { spots[1].at.z - 500 } else { -7 })
+    Bridle { name: "M{at}", apex, load: bridle.load, spots }
   })
 
   apex_tolerance: Tolerance? = if rng.below(3) == 0 { rng.below(200) } else { none }
@@ -356,8 +356,8 @@ fn rig_text(rig: Rig) -> Text {
   }
 
   for bridle in rig.bridles {
-    for beam in bridle.beams { text.add("beam {beam.name} at {beam.at}\n") }
-    from = bridle.beams.map(beam => beam.name).join(" ")
+    for spot in bridle.spots { text.add("beam {spot.name} at {spot.at}\n") }
+    from = bridle.spots.map(spot => spot.name).join(" ")
     text.add("bridle {bridle.name} at {bridle.apex} load {bridle.load} from {from}\n")
   }
 
@@ -381,7 +381,7 @@ test "a rigger who builds from the printed sheet keeps every rule" with scenario
         == refused.map(bridle => bridle.name)
       expect run.exit_code == if refused.is_empty() { 0 } else { 1 }
       hung += page.sections.size
-      too_wide += refused.count(bridle => printed.degrees(bridle.apex, bridle.beams) > 120.0)
+      too_wide += refused.count(bridle => printed.degrees(bridle.apex, bridle.spots) > 120.0)
     }
 
     expect hung > 250 and too_wide > 30

@@ -18,13 +18,13 @@ pub spec fn is_sound(
   tolerance: Int,
   apex_limit: Int,
 ) -> Bool {
-  not is_over_120(bridle.apex, bridle.beams)
+  not is_over_120(bridle.apex, bridle.spots)
     and is_safe(built, bridle, apex_limit)
     and every at, leg in built.legs {
-      is_distance(leg.needed, bridle.apex, bridle.beams[at].at)
+      is_distance(leg.needed, bridle.apex, bridle.spots[at].at)
         and is_made_of(leg, stock)
         and (leg.length - leg.needed).abs() <= tolerance
-        and leg.rating * bridle.beams.size >= bridle.load
+        and leg.rating * bridle.spots.size >= bridle.load
     }
 }
 

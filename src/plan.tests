@@ -132,7 +132,7 @@ test "a sound bridle is hung if the stock has a piece for each leg" {
     }
 
     lengths =
-      bridle.beams.map(beam => geometry.distance(bridle.apex, beam.at) + rng.below(101) - 50)
+      bridle.spots.map(spot => geometry.distance(bridle.apex, spot.at) + rng.below(101) - 50)
     expect plan_with(bridle, lengths.map(length => (length, 1, 1500))) succeeds
   }
 }
@@ -142,7 +142,7 @@ test "a bridle that's hung on exact lengths isn't refused for more stock or a wi
   var rng = random.new(11), tried = 0
   for _ in 0..300 {
     bridle = random_bridle(edit rng)
-    lengths = bridle.beams.map(beam => geometry.distance(bridle.apex, beam.at))
+    lengths = bridle.spots.map(spot => geometry.distance(bridle.apex, spot.at))
     halves = lengths.flat_map(length => [length / 2, length - length / 2])
     exact = plan_with(bridle, halves.map(half => (half, 1, 9000)), tolerance: 0) catch _ {
       continue
@@ -173,7 +173,7 @@ test "a bridle that's drawn as wide as it may be is hung, if there are longer pi
     drop = 500 + rng.below(5000)
     reach = (3 * drop * drop).isqrt()
     bridle = bridle_to([(-reach, 0, drop), (reach, 0, drop)])
-    length = geometry.distance(bridle.apex, bridle.beams[0].at)
+    length = geometry.distance(bridle.apex, bridle.spots[0].at)
     offsets: List<Int> = [-rng.below(50), 0, 1 + rng.below(50)]
     expect plan_with(bridle, offsets.map(offset => (length + offset, 2, 2000))) succeeds
   }

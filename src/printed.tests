@@ -1,5 +1,5 @@
 // Reads a cut sheet back from its text, as a rigger would, and judges what it says.
-import ./rig { Beam, Bridle, Kind, Point, Rig }
+import ./rig { Bridle, Kind, Point, Rig, Spot }
 import ./show
 
 data Pieces { count: Int, name: Text }
@@ -92,15 +92,15 @@ pub fn expect_to_keep_rules(page: Page, rig: Rig) {
   for section in page.sections {
     bridle = rig.bridles.first_where(it => it.name == section.name) else panic("no such bridle")
     expect section.load == bridle.load and section.wanted == bridle.apex
-    expect section.legs.map(leg => leg.beam) == bridle.beams.map(beam => beam.name)
+    expect section.legs.map(leg => leg.beam) == bridle.spots.map(spot => spot.name)
     expect section.legs.sum(leg => leg.upward) == bridle.load
     expect F64(section.away) == distance(section.wanted, section.hangs).round()
     expect section.away <= (rig.apex_tolerance else max(25, 2 * rig.tolerance))
-    expect (section.spread - degrees(section.hangs, bridle.beams)).abs() < 0.2
-    expect max(degrees(section.wanted, bridle.beams), degrees(section.hangs, bridle.beams)) <= 120.0
+    expect (section.spread - degrees(section.hangs, bridle.spots)).abs() < 0.2
+    expect max(degrees(section.wanted, bridle.spots), degrees(section.hangs, bridle.spots)) <= 120.0
 
     for at, leg in section.legs {
-      expect F64(leg.needed) == distance(bridle.apex, bridle.beams[at].at).round()
+      expect F64(leg.needed) == distance(bridle.apex, bridle.spots[at].at).round()
       expect_good_pieces(leg, rig)
       expect leg.rating * section.legs.size >= section.load
       if section.legs.size == 3 { expect leg.tension <= section.load }
@@ -147,10 +147,10 @@ fn distance(a: Point, b: Point) -> F64 {
 }
 
 // Returns the widest angle between two legs, by the law of cosines.
-pub fn degrees(apex: Point, beams: [Beam]) -> F64 {
+pub fn degrees(apex: Point, spots: [Spot]) -> F64 {
   var widest = 0.0
-  for index, a in beams {
-    for b in beams[..index] {
+  for index, a in spots {
+    for b in spots[..index] {
       (p, q, r) = (distance(apex, a.at), distance(apex, b.at), distance(a.at, b.at))
       widest = max(widest, ((p * p + q * q - r * r) / (2.0 * p * q)).acos().to_degrees())
     }

@@ -1,5 +1,5 @@
-// Why a bridle can't be hung. A `leg` is a position in the bridle's beams.
-import ./rig { Beam, Point }
+// Why a bridle can't be hung. A `leg` is a position in the bridle's spots.
+import ./rig { Point, Spot }
 
 pub type Refusal =
   | not_below(leg: Int)
@@ -26,25 +26,25 @@ pub type Fault =
 
 const unsolved_message = "where its apex would hang couldn't be worked out"
 
-pub fn Refusal.message(self, beams: [Beam]) -> Text {
+pub fn Refusal.message(self, spots: [Spot]) -> Text {
   match self {
-    :not_below(leg) => "its apex isn't below beam {beams[leg].name}"
+    :not_below(leg) => "its apex isn't below beam {spots[leg].name}"
     :too_wide(degrees) => spread_message(degrees)
-    :in_line => "seen from above, its beam points are in one {if beams.size == 2 { "spot" } else { "line" }}, so the legs' tensions can't be known"
+    :in_line => "seen from above, its beam points are in one {if spots.size == 2 { "spot" } else { "line" }}, so the legs' tensions can't be known"
     :swings(to) => "its apex isn't between its beam points, and would swing to {to}"
-    :too_flat(leg, tension) => flat_message(beams[leg], tension)
+    :too_flat(leg, tension) => flat_message(spots[leg], tension)
     :no_makeup(leg, length) =>
-      "the stock that's left can't make the {length} mm leg to {beams[leg].name}"
-    :over_rating(leg, tension) => rating_message(beams[leg], tension)
-    :under_share(leg, share) => "its leg to {beams[leg].name} has a {share} kg share of the load, over the rating of the pieces left for it"
+      "the stock that's left can't make the {length} mm leg to {spots[leg].name}"
+    :over_rating(leg, tension) => rating_message(spots[leg], tension)
+    :under_share(leg, share) => "its leg to {spots[leg].name} has a {share} kg share of the load, over the rating of the pieces left for it"
     :too_few_pieces => "too few pieces of the right length and rating are left for all its legs"
     :gave_up => "its legs compete for the stock that's left, and the search for pieces gave up"
     :unsolved => unsolved_message
     :as_built(fault) => "built from the stock that's left, " + match fault {
       :too_short => "its legs are too short to meet below the beams"
       :too_wide(degrees) => spread_message(degrees)
-      :too_flat(leg, tension) => flat_message(beams[leg], tension)
-      :over_rating(leg, tension) => rating_message(beams[leg], tension)
+      :too_flat(leg, tension) => flat_message(spots[leg], tension)
+      :over_rating(leg, tension) => rating_message(spots[leg], tension)
       :too_far(away, limit) => "its apex would hang {away} mm away, past the limit of {limit} mm"
       :unsolved => unsolved_message
     }
@@ -56,10 +56,10 @@ fn spread_message(degrees: F64) -> Text {
   "its legs spread {degrees.to_fixed(1)} degrees, past the limit of 120"
 }
 
-fn flat_message(beam: Beam, tension: Int) -> Text {
-  "it's too flat: its leg to {beam.name} would carry {tension} kg, more than the whole load"
+fn flat_message(spot: Spot, tension: Int) -> Text {
+  "it's too flat: its leg to {spot.name} would carry {tension} kg, more than the whole load"
 }
 
-fn rating_message(beam: Beam, tension: Int) -> Text {
-  "its leg to {beam.name} would carry {tension} kg, over the rating of the pieces left for it"
+fn rating_message(spot: Spot, tension: Int) -> Text {
+  "its leg to {spot.name} would carry {tension} kg, over the rating of the pieces left for it"
 }

@@ -22,12 +22,13 @@ pub type Count = Int where 0 <= it <= max_amount
 // One kind of steel or sling. `rating` is its working load limit.
 pub data Kind { name: Text, length: Length, count: Count, rating: Weight }
 
-pub data Beam { name: Text, at: Site }
+// Where a leg meets the roof, which is also called its beam point.
+pub data Spot { name: Text, at: Site }
 
-// A bridle has one leg for each of its beam points.
-pub type Beams = List<Beam> where 2 <= it.size <= 3
+// A bridle has one leg for each of its spots.
+pub type Spots = List<Spot> where 2 <= it.size <= 3
 
-pub data Bridle { name: Text, apex: Site, load: Weight, beams: Beams }
+pub data Bridle { name: Text, apex: Site, load: Weight, spots: Spots }
 
 pub data Rig {
   tolerance: Tolerance,

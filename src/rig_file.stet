@@ -1,5 +1,5 @@
 // Reads a rig file, which has one statement on each line. README.md describes it.
-import ./rig { Beam, Bridle, Kind, Point, Rig, Site, Tolerance, max_amount, max_reach }
+import ./rig { Bridle, Kind, Point, Rig, Site, Spot, Tolerance, max_amount, max_reach }
 
 // `line` is none if the mistake is in the file as a whole.
 pub data Mistake { line: Int?, message: Text }
@@ -19,7 +19,7 @@ type Draft {
   tolerance: Tolerance? = none,
   apex_tolerance: Tolerance? = none,
   stock: Map<Text, Kind> = Map(),
-  beams: Map<Text, Beam> = Map(),
+  beams: Map<Text, Spot> = Map(),
   bridles: Map<Text, Bridle> = Map(),
 }
 
@@ -72,7 +72,7 @@ fn Draft.add(edit self, words: [Str]) {
     }
     ["beam", name, "at", x, y, z] => {
       check_name(:beam, name, is_taken: @beams.has(name))
-      @beams[name] = Beam { name, at: site(x, y, z) }
+      @beams[name] = Spot { name, at: site(x, y, z) }
     }
     ["bridle", name, "at", x, y, z, "load", load, "from", ..] => {
       check_name(:bridle, name, is_taken: @bridles.has(name))
@@ -80,7 +80,7 @@ fn Draft.add(edit self, words: [Str]) {
         name,
         apex: site(x, y, z),
         load: number("a load", load, 1, max_amount),
-        beams: @find_beams(words[9..]),
+        spots: @find_spots(words[9..]),
       }
     }
     [first, ..] => {
@@ -94,16 +94,16 @@ fn Draft.add(edit self, words: [Str]) {
   }
 }
 
-fn Draft.find_beams(self, names: [Str]) -> rig.Beams {
-  var beams = List<Beam>()
+fn Draft.find_spots(self, names: [Str]) -> rig.Spots {
+  var spots = List<Spot>()
   for name in names {
-    beam = @beams.get(name) else fail BadLine { message: "no line above defines beam {name}" }
-    if beams.has(beam) { fail BadLine { message: "two legs go to beam {name}" } }
-    beams.push(beam)
+    spot = @beams.get(name) else fail BadLine { message: "no line above defines beam {name}" }
+    if spots.has(spot) { fail BadLine { message: "two legs go to beam {name}" } }
+    spots.push(spot)
   }
 
-  if not (2 <= beams.size <= 3) { fail BadLine { message: "a bridle has two or three legs" } }
-  beams
+  if not (2 <= spots.size <= 3) { fail BadLine { message: "a bridle has two or three legs" } }
+  spots
 }
 
 fn check_name(statement: Statement, name: Str, is_taken: Bool) {

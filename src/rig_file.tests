@@ -9,13 +9,13 @@ const sample = """
   """
 
 test "reads each kind of line, with either line ending" {
-  a = Beam { name: "A", at: Point { x: 0, y: 0, z: 20000 } }
-  b = Beam { name: "B", at: Point { x: 6000, y: -5, z: 20000 } }
+  a = Spot { name: "A", at: Point { x: 0, y: 0, z: 20000 } }
+  b = Spot { name: "B", at: Point { x: 6000, y: -5, z: 20000 } }
   apex = Point { x: 3000, y: 0, z: 16000 }
   expect parse(sample.replace("\n", each("\n", "\r\n"))) == Rig {
     tolerance: 25,
     stock: [Kind { name: "steel", length: 3000, count: 4, rating: 2000 }],
-    bridles: [Bridle { name: "M1", apex, load: 1000, beams: [b, a] }],
+    bridles: [Bridle { name: "M1", apex, load: 1000, spots: [b, a] }],
   }
 }
 

@@ -51,7 +51,7 @@ pub fn plan_show(rig: Rig) -> Show {
   }
 
   claim every at, bridle in rig.bridles {
-    if is_over_120(bridle.apex, bridle.beams) { result.outcomes[at] is :refused(_) }
+    if is_over_120(bridle.apex, bridle.spots) { result.outcomes[at] is :refused(_) }
   }
 
   // A bridle is only refused for a reason that's true of it.

@@ -21,7 +21,7 @@ test "bridles are served in order, and one that's refused takes nothing" {
 // The apex is rounded to a millimeter, and the forces to a kilogram.
 fn expect_to_hang(bridle: Bridle, built: Built, stock: [Kind], tolerance: Int) {
   var directions = List<List<F64>>(), pull = [0.0, 0.0, 0.0], error = 0.0
-  for at, beam in bridle.beams {
+  for at, spot in bridle.spots {
     (leg, force) = (built.legs[at], built.forces[at])
     var length = 0
     for kind, count in leg.counts {
@@ -29,13 +29,13 @@ fn expect_to_hang(bridle: Bridle, built: Built, stock: [Kind], tolerance: Int) {
       if count > 0 { expect force.tension <= stock[kind].rating }
     }
 
-    expect (F64(length) - size_of(offset(bridle.apex, beam.at))).abs() <= F64(tolerance) + 0.5
+    expect (F64(length) - size_of(offset(bridle.apex, spot.at))).abs() <= F64(tolerance) + 0.5
 
-    reach = size_of(offset(built.apex, beam.at))
+    reach = size_of(offset(built.apex, spot.at))
     expect reach < F64(length) + 1.0 and force.tension >= 0
     if force.tension > 0 { expect reach > F64(length) - 1.0 }
 
-    direction = offset(built.apex, beam.at).map(part => part / reach)
+    direction = offset(built.apex, spot.at).map(part => part / reach)
     leg_error = 1.0 + F64(force.tension) / reach
     expect (F64(force.tension) * direction[2] - F64(force.upward)).abs() < 1.0 + leg_error
     for axis in 0..3 { pull[axis] += F64(force.tension) * direction[axis] }
