@@ -53,7 +53,7 @@ pub spec fn is_safe(built: Built, bridle: Bridle, apex_limit: Int) -> Bool {
     and is_nearest(built.apex, built.balance.apex)
     and not is_farther_than(apex_limit, bridle.apex, built.apex)
     and are_forces_in(built.forces, built.balance.strands, bridle.load)
-    and (bridle.spots.size == 2 or every force in built.forces { force.tension <= bridle.load })
+    and (bridle.spots.size < 3 or every force in built.forces { force.tension <= bridle.load })
     and every at, leg in built.legs { built.forces[at].tension <= leg.rating }
 }
 

@@ -46,6 +46,19 @@ test "a two-leg apex may be beside its beam points by the tolerance, or by a mil
   expect needs(bridle_to([(-3000, 0, 4000), (3000, 1, 4000)]), 0).size == 2
 }
 
+test "a dead hang's tension and share are the whole load" {
+  (drop, load) = (each(1, 4000, 500_000), each(1, 999, 1_000_000))
+  expect needs(bridle_to([(0, 0, drop)], load), 0)
+    == [Need { length: drop, shortest: drop, longest: drop, tension: load, share: load }]
+}
+
+test "a dead hang may be beside its beam point by the tolerance, or by a millimeter" {
+  expect needs(bridle_to([(0, 25, 4000)]), 25)[0].tension == 1000
+  expect needs(bridle_to([(0, 26, 4000)]), 25) fails Refusal.swings(point(0, 26, 0))
+  expect needs(bridle_to([(1, 0, 4000)]), 0)[0].tension == 1000
+  expect needs(bridle_to([(2, 0, 4000)]), 0) fails Refusal.swings(point(2, 0, 0))
+}
+
 test "a leg of three may carry the whole load, and no more" {
   load = each(1, 1000, 1_000_000)
   under = bridle_to([(3000, 0, 4000), (0, 3000, 4000), (0, 0, 4000)], load)

@@ -140,6 +140,8 @@ pub spec fn are_in_line(spots: [Spot]) -> Bool {
 pub fn is_in_line(spots: rig.Spots) -> Bool {
   claim result == are_in_line(spots)
 
+  if spots.size == 1 { return false }
+
   corners = spots.map(spot => Point { ..spot.at, z: 0 })
   (a, b) = (corners[0], corners[1])
   c = corners.get(2) else return square(a, b) <= rounding_width * rounding_width

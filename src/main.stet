@@ -15,7 +15,7 @@ import ./show
 //     apex-tolerance MM  (optional)
 //     stock NAME length MM count N rating KG
 //     beam NAME at X Y Z
-//     bridle NAME at X Y Z load KG from BEAM BEAM [BEAM]
+//     bridle NAME at X Y Z load KG from BEAM [BEAM [BEAM]]
 data Options { file: cli.FileOrDash? }
 
 Options is cli.Cli { file as "FILE" }

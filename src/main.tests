@@ -72,6 +72,10 @@ test "a refusal gives its reason, and prints no sheet" with scenarios {
       "its apex isn't between its beam points, and would swing to 0 0 -1000",
     )
     expect_refusal(
+      "bridle M at 0 0 0 load 10 from A",
+      "its apex isn't under beam A, and would swing to -3000 0 -1000",
+    )
+    expect_refusal(
       "bridle M at 0 0 -500 load 10 from A B",
       "the stock that's left can't make the 5408 mm leg to A",
     )

@@ -118,6 +118,14 @@ test "a lightly loaded leg needs pieces that are rated for its share" {
   expect counts_with(bridle, [steel, (8544, 1, 333), (4272, 2, 334)])[2] == [0, 0, 2]
 }
 
+test "a dead hang gets pieces that are rated for its load, and hang it close enough" {
+  bridle = bridle_to([(0, 0, 4000)])
+  expect plan_with(bridle, [(4000, 1, 999)]) fails Refusal.over_rating(0, 1000)
+  expect counts_with(bridle, [(4000, 1, 999), (4040, 1, 1000)]) == [[0, 1]]
+  expect plan_with(bridle, [(4040, 1, 1000), (2000, 2, 1000)], apex_limit: 39).apex
+    == point(0, 0, 0)
+}
+
 // The beam points surround the apex, and no leg leans more than 45 degrees.
 test "a sound bridle is hung if the stock has a piece for each leg" {
   var rng = random.new(9)

@@ -25,8 +25,8 @@ pub data Kind { name: Text, length: Length, count: Count, rating: Weight }
 // Where a leg meets the roof, which is also called its beam point.
 pub data Spot { name: Text, at: Site }
 
-// A bridle has one leg for each of its spots.
-pub type Spots = List<Spot> where 2 <= it.size <= 3
+// A bridle has one leg for each of its spots. With just one, it's a dead hang.
+pub type Spots = List<Spot> where 1 <= it.size <= 3
 
 pub data Bridle { name: Text, apex: Site, load: Weight, spots: Spots }
 

@@ -11,7 +11,7 @@ table Statement  | form: Str {
   apex_tolerance | "apex-tolerance MM"
   stock          | "stock NAME length MM count N rating KG"
   beam           | "beam NAME at X Y Z"
-  bridle         | "bridle NAME at X Y Z load KG from BEAM BEAM [BEAM]"
+  bridle         | "bridle NAME at X Y Z load KG from BEAM [BEAM [BEAM]]"
 }
 
 // What the lines so far have said.
@@ -102,7 +102,10 @@ fn Draft.find_spots(self, names: [Str]) -> rig.Spots {
     spots.push(spot)
   }
 
-  if not (2 <= spots.size <= 3) { fail BadLine { message: "a bridle has two or three legs" } }
+  if not (1 <= spots.size <= 3) {
+    fail BadLine { message: "a bridle has one, two or three legs" }
+  }
+
   spots
 }
 

@@ -75,13 +75,14 @@ test "refuses anything that's defined twice" {
   }
 }
 
-test "a bridle needs two or three different beam points" {
-  expect complaint("bridle M2 at 0 0 0 load 1 from A") == "a bridle has two or three legs"
+test "a bridle needs one, two or three different beams" {
+  expect complaint("bridle M2 at 0 0 0 load 1 from A") == "nothing"
+  expect complaint("bridle M2 at 0 0 0 load 1 from") == "a bridle has one, two or three legs"
   expect complaint("bridle M2 at 0 0 0 load 1 from A A") == "two legs go to beam A"
   expect complaint("bridle M2 at 0 0 0 load 1 from A C") == "no line above defines beam C"
   expect parse(
     "{sample}\nbeam C at 1 1 1\nbeam D at 2 2 2\nbridle M at 0 0 0 load 1 from A B C D"
-  ) fails Mistake { line: 10, message: "a bridle has two or three legs" }
+  ) fails Mistake { line: 10, message: "a bridle has one, two or three legs" }
 }
 
 test "a file needs a tolerance and a bridle, in UTF-8" {

@@ -28,6 +28,11 @@ test "marks a slack leg" {
     == "B          5000      5010   (slack) 0          0       1500  1 x s3010 + 2 x s1000"
 }
 
+test "a dead hang has no spread" {
+  expect sheet_for([bridle_to([(0, 0, 4000)])]).lines()[0]
+    == "Bridle M: 1000 kg, spread 0.0 degrees"
+}
+
 test "a bridle over 120 degrees leaves no trace on the sheet" {
   wide = bridle_to([(-1740, 0, 1000), (1740, 0, 1000)])
   sound = bridle_to([(-3000, 0, 4000), (3000, 0, 4000)])
