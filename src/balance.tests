@@ -1,5 +1,5 @@
 import random
-import ./fixtures { spots_at, point }
+import ./fixtures { point, spots_at }
 
 // The third leg is a millimeter too long, so it's slack.
 const squares: List<Int> = [5000 * 5000, 5000 * 5000, 5001 * 5001]

@@ -1,5 +1,5 @@
 import random
-import ./fixtures { bridle_to, point }
+import ./fixtures { bridle_to, point, spot_at }
 
 test "gives each leg's length, tolerance, tension and share" {
   expect needs(bridle_to([(-3000, 0, 4000), (8000, 0, 6000)]), 25) == [
@@ -73,7 +73,7 @@ test "a leg of three may carry the whole load, and no more" {
 test "a leg that hangs straight down carries exactly the load, however short it is" {
   for drop in 5..100 {
     bridle = bridle_to([(1, 2, drop), (drop, 2, drop), (1, drop, drop)], load: 1_000_000)
-    spots = bridle.spots.map(spot => Spot { ..spot, at: Point { ..spot.at, z: 400_000 } })
+    spots = bridle.spots.map(spot => spot_at(spot.beam.name, Point { ..spot.at, z: 400_000 }))
     raised = Bridle { ..bridle, apex: point(0, 0, 400_000 - drop), spots }
     expect needs(raised, 25).map(need => need.tension) == [1_000_000, 0, 0]
   }

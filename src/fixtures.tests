@@ -1,14 +1,25 @@
 // Short ways for tests to write the parts of a rig.
 import random
-import ./rig { Bridle, Kind, Point, Spot }
+import ./rig { Beam, Bridle, Fraction, Kind, Point, Spot }
 
 pub fn point(x: Int, y: Int, z: Int) -> Point { Point { x, y, z } }
+
+pub fn point_beam(name: Str, at: Point) -> Beam { Beam { name, from: at, to: at } }
+
+pub fn straight_beam(from: (Int, Int, Int), to: (Int, Int, Int)) -> Beam {
+  Beam { name: "S", from: point(from.0, from.1, from.2), to: point(to.0, to.1, to.2) }
+}
+
+// Returns the one spot of a beam that's a point.
+pub fn spot_at(name: Str, at: Point) -> Spot {
+  Spot(point_beam(name, at), Fraction { part: 0, whole: 1 })
+}
 
 // Returns beam points named A, B and C.
 pub fn spots_at(points: [(Int, Int, Int)]) -> List<Spot> {
   List.filled_by(points.size, index => {
     (x, y, z) = points[index]
-    Spot { name: ["A", "B", "C"][index], at: point(x, y, z) }
+    spot_at(["A", "B", "C"][index], point(x, y, z))
   })
 }
 

@@ -1,4 +1,4 @@
-import ./fixtures { spots_at, point }
+import ./fixtures { point, spot_at, spots_at }
 
 const origin = Point { x: 0, y: 0, z: 0 }
 
@@ -33,7 +33,7 @@ test "the spread of three legs is that of the widest pair" {
 }
 
 test "the exact test agrees with the measured angle" (apex: Point, a: rig.Site, b: rig.Site) {
-  spots = [Spot { name: "A", at: a }, Spot { name: "B", at: b }]
+  spots = [spot_at("A", a), spot_at("B", b)]
   degrees = spread(vector(apex), spots)
   if apex != a and apex != b and (degrees - 120.0).abs() > 1e-9 {
     expect is_too_wide(apex, spots) == (degrees > 120.0)

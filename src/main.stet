@@ -15,6 +15,7 @@ import ./show
 //     apex-tolerance MM  (optional)
 //     stock NAME length MM count N rating KG
 //     beam NAME at X Y Z
+//     beam NAME from X Y Z to X Y Z
 //     bridle NAME at X Y Z load KG from BEAM [BEAM [BEAM]]
 data Options { file: cli.FileOrDash? }
 

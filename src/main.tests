@@ -1,9 +1,9 @@
 // These tests run the real main on a simulated machine.
 import random
 import server/scenarios { CommandResult, run_command, start_command }
-import ./fixtures { point, random_bridle }
+import ./fixtures { point, random_bridle, spot_at }
 import ./printed
-import ./rig { Bridle, Kind, Rig, Spot, Tolerance }
+import ./rig { Bridle, Kind, Rig, Tolerance }
 
 const roof = """
   tolerance 25
@@ -308,12 +308,27 @@ test "a leg of a two-leg bridle may carry more than the load" with scenarios {
   expect_run(input, CommandResult { stdout })
 }
 
+test "a beam whose ends coincide from above is a mistake" with scenarios {
+  input = """
+    tolerance 50
+    stock s length 4000 count 1 rating 2000
+    beam post from 0 0 20000 to 0 0 24000
+    bridle m at 0 0 16000 load 500 from post
+
+    """
+  stderr = "bridle: line 3: seen from above, the ends of beam post are in one spot\n"
+  expect_run(input, CommandResult { exit_code: 2, stderr })
+}
+
 test "input that can't be read exits with 2, and prints no sheet" with scenarios {
   with_tool(() => {
     expect run_command("x")
       == CommandResult { exit_code: 2, stderr: "bridle: \"x\": no such file or folder\n" }
-    expect run_command("", input: "{roof}{three_legs}beam D")
-      == CommandResult { exit_code: 2, stderr: "bridle: line 8: expected: beam NAME at X Y Z\n" }
+    expect run_command("", input: "{roof}{three_legs}beam D") == CommandResult {
+      exit_code: 2,
+      stderr: "bridle: line 8: expected: beam NAME at X Y Z, or beam NAME from X Y Z to X Y Z\n",
+    }
+
     expect run_command("", input: "") == CommandResult {
       exit_code: 2,
       stderr: "bridle: the file needs a line like: tolerance MM\n",
@@ -342,7 +357,7 @@ fn random_rig(edit rng: random.Rng) -> Rig {
 
   bridles = List.filled_by(25, at => {
     bridle = random_bridle(edit rng)
-    spots = bridle.spots.map(spot => Spot { ..spot, name: "{spot.name}{at}" })
+    spots = bridle.spots.map(spot => spot_at("{spot.beam.name}{at}", spot.at))
 
     // An apex that's close under its beams is usually too wide.
     apex = point(rng.below(5), -rng.below(5), if at % 5 == 0 { spots[1].at.z - 500 } else { -7 })
@@ -360,8 +375,8 @@ fn rig_text(rig: Rig) -> Text {
   }
 
   for bridle in rig.bridles {
-    for spot in bridle.spots { text.add("beam {spot.name} at {spot.at}\n") }
-    from = bridle.spots.map(spot => spot.name).join(" ")
+    for spot in bridle.spots { text.add("beam {spot.beam.name} at {spot.at}\n") }
+    from = bridle.spots.map(spot => spot.beam.name).join(" ")
     text.add("bridle {bridle.name} at {bridle.apex} load {bridle.load} from {from}\n")
   }
 

@@ -92,7 +92,7 @@ pub fn expect_to_keep_rules(page: Page, rig: Rig) {
   for section in page.sections {
     bridle = rig.bridles.first_where(it => it.name == section.name) else panic("no such bridle")
     expect section.load == bridle.load and section.wanted == bridle.apex
-    expect section.legs.map(leg => leg.beam) == bridle.spots.map(spot => spot.name)
+    expect section.legs.map(leg => leg.beam) == bridle.spots.map(spot => spot.beam.name)
     expect section.legs.sum(leg => leg.upward) == bridle.load
     expect F64(section.away) == distance(section.wanted, section.hangs).round()
     expect section.away <= (rig.apex_tolerance else max(25, 2 * rig.tolerance))

@@ -1,4 +1,4 @@
-// What a rigger enters: the stock, the beam points and the bridles to hang from them. Lengths are
+// What a rigger enters: the stock, the beams and the bridles to hang from them. Lengths are
 // whole millimeters, weights are whole kilograms, and z points up.
 
 // The ranges are far beyond any arena. They keep the arithmetic on angles exact.
@@ -22,8 +22,49 @@ pub type Count = Int where 0 <= it <= max_amount
 // One kind of steel or sling. `rating` is its working load limit.
 pub data Kind { name: Text, length: Length, count: Count, rating: Weight }
 
-// Where a leg meets the roof, which is also called its beam point.
-pub data Spot { name: Text, at: Site }
+// A straight beam, or a point, whose ends are the same.
+pub data Beam { name: Text, from: Site, to: Site }
+
+// How much of the way from a beam's first end to its second.
+pub data Fraction { part: i128, whole: i128 } where 0 <= part <= whole and whole > 0
+
+// Where a leg meets its beam, which is also called its beam point.
+pub type Spot { pub readonly beam: Beam, pub readonly at: Site }
+  // No leg can go anywhere but to its beam, to the nearest millimeter.
+  claim any way: Fraction { is_along(@at, @beam, way) }
+
+Spot is Equal
+
+spec fn is_along(at: Point, beam: Beam, way: Fraction) -> Bool {
+  is_rounded(at.x, beam.from.x, beam.to.x, way)
+    and is_rounded(at.y, beam.from.y, beam.to.y, way)
+    and is_rounded(at.z, beam.from.z, beam.to.z, way)
+}
+
+// Whether `value` is the nearest whole number to the one that's `way` from `from` to `to`. Halves
+// go upward.
+spec fn is_rounded(value: Int, from: Int, to: Int, way: Fraction) -> Bool {
+  exact = from * (way.whole - way.part) + to * way.part
+  -way.whole < 2 * (value * way.whole - exact) <= way.whole
+}
+
+pub fn Spot.new(take beam: Beam, way: Fraction) -> Spot {
+  claim result.beam == old beam and is_along(result.at, result.beam, way)
+
+  at = Point {
+    x: between(beam.from.x, beam.to.x, way),
+    y: between(beam.from.y, beam.to.y, way),
+    z: between(beam.from.z, beam.to.z, way),
+  }
+
+  Spot { beam, at }
+}
+
+fn between(from: Coordinate, to: Coordinate, way: Fraction) -> Int {
+  claim is_rounded(result, from, to, way)
+
+  from + Int((2 * way.part * (to - from) + way.whole).floor_div(2 * way.whole))
+}
 
 // A bridle has one leg for each of its spots. With just one, it's a dead hang.
 pub type Spots = List<Spot> where 1 <= it.size <= 3

@@ -1,5 +1,6 @@
 // Reads a rig file, which has one statement on each line. README.md describes it.
-import ./rig { Bridle, Kind, Point, Rig, Site, Spot, Tolerance, max_amount, max_reach }
+import ./placement
+import ./rig { Beam, Bridle, Kind, Point, Rig, Site, Tolerance, max_amount, max_reach }
 
 // `line` is none if the mistake is in the file as a whole.
 pub data Mistake { line: Int?, message: Text }
@@ -10,7 +11,7 @@ table Statement  | form: Str {
   tolerance      | "tolerance MM"
   apex_tolerance | "apex-tolerance MM"
   stock          | "stock NAME length MM count N rating KG"
-  beam           | "beam NAME at X Y Z"
+  beam           | "beam NAME at X Y Z, or beam NAME from X Y Z to X Y Z"
   bridle         | "bridle NAME at X Y Z load KG from BEAM [BEAM [BEAM]]"
 }
 
@@ -19,7 +20,7 @@ type Draft {
   tolerance: Tolerance? = none,
   apex_tolerance: Tolerance? = none,
   stock: Map<Text, Kind> = Map(),
-  beams: Map<Text, Spot> = Map(),
+  beams: Map<Text, Beam> = Map(),
   bridles: Map<Text, Bridle> = Map(),
 }
 
@@ -72,15 +73,26 @@ fn Draft.add(edit self, words: [Str]) {
     }
     ["beam", name, "at", x, y, z] => {
       check_name(:beam, name, is_taken: @beams.has(name))
-      @beams[name] = Spot { name, at: site(x, y, z) }
+      at = site(x, y, z)
+      @beams[name] = Beam { name, from: at, to: at }
+    }
+    ["beam", name, "from", x, y, z, "to", to_x, to_y, to_z] => {
+      check_name(:beam, name, is_taken: @beams.has(name))
+      (from, to) = (site(x, y, z), site(to_x, to_y, to_z))
+      if from.x == to.x and from.y == to.y {
+        fail BadLine { message: "seen from above, the ends of beam {name} are in one spot" }
+      }
+
+      @beams[name] = Beam { name, from, to }
     }
     ["bridle", name, "at", x, y, z, "load", load, "from", ..] => {
       check_name(:bridle, name, is_taken: @bridles.has(name))
+      apex = site(x, y, z)
       @bridles[name] = Bridle {
         name,
-        apex: site(x, y, z),
+        apex,
         load: number("a load", load, 1, max_amount),
-        spots: @find_spots(words[9..]),
+        spots: placement.find_spots(apex, @find_beams(words[9..])),
       }
     }
     [first, ..] => {
@@ -94,19 +106,19 @@ fn Draft.add(edit self, words: [Str]) {
   }
 }
 
-fn Draft.find_spots(self, names: [Str]) -> rig.Spots {
-  var spots = List<Spot>()
+fn Draft.find_beams(self, names: [Str]) -> List<Beam> {
+  var beams = List<Beam>()
   for name in names {
-    spot = @beams.get(name) else fail BadLine { message: "no line above defines beam {name}" }
-    if spots.has(spot) { fail BadLine { message: "two legs go to beam {name}" } }
-    spots.push(spot)
+    beam = @beams.get(name) else fail BadLine { message: "no line above defines beam {name}" }
+    if beams.has(beam) { fail BadLine { message: "two legs go to beam {name}" } }
+    beams.push(beam)
   }
 
-  if not (1 <= spots.size <= 3) {
+  if not (1 <= beams.size <= 3) {
     fail BadLine { message: "a bridle has one, two or three legs" }
   }
 
-  spots
+  beams
 }
 
 fn check_name(statement: Statement, name: Str, is_taken: Bool) {

@@ -1,3 +1,5 @@
+import ./fixtures { point, spot_at }
+
 const sample = """
   # A comment
   tolerance 25
@@ -9,14 +11,21 @@ const sample = """
   """
 
 test "reads each kind of line, with either line ending" {
-  a = Spot { name: "A", at: Point { x: 0, y: 0, z: 20000 } }
-  b = Spot { name: "B", at: Point { x: 6000, y: -5, z: 20000 } }
+  a = spot_at("A", point(0, 0, 20000))
+  b = spot_at("B", point(6000, -5, 20000))
   apex = Point { x: 3000, y: 0, z: 16000 }
   expect parse(sample.replace("\n", each("\n", "\r\n"))) == Rig {
     tolerance: 25,
     stock: [Kind { name: "steel", length: 3000, count: 4, rating: 2000 }],
     bridles: [Bridle { name: "M1", apex, load: 1000, spots: [b, a] }],
   }
+}
+
+test "reads a straight beam, and finds a leg's spot on it" {
+  rig = parse("{sample}\nbeam S from 0 1 2 to 10 1 22\nbridle M2 at 4 0 -9 load 1 from S")
+  spot = rig.bridles[1].spots[0]
+  expect spot.beam == Beam { name: "S", from: point(0, 1, 2), to: point(10, 1, 22) }
+  expect spot.at == point(4, 1, 10)
 }
 
 test "the apex tolerance is optional, and may be on any line" {
@@ -41,10 +50,17 @@ test "refuses a line in the wrong form" {
   expect complaint(each("truss T", "apex 5", "apex_tolerance 5"))
     == "a line begins with tolerance, apex-tolerance, stock, beam or bridle"
   expect complaint("apex-tolerance") == "expected: apex-tolerance MM"
-  expect complaint("beam C at 1 2") == "expected: beam NAME at X Y Z"
+  expect complaint("beam C at 1 2")
+    == "expected: beam NAME at X Y Z, or beam NAME from X Y Z to X Y Z"
   expect complaint("stock s count 1 length 1 rating 1")
     == "expected: stock NAME length MM count N rating KG"
   expect complaint("beam C\u{1b} at 1 2 3") == "a name can't have a control character"
+}
+
+test "a straight beam's ends have to be apart, seen from above" {
+  expect complaint("beam C from 1 2 3 to 1 2 {each(3, 9000)}")
+    == "seen from above, the ends of beam C are in one spot"
+  expect complaint("beam C from 1 2 3 to {each("2 2", "1 3")} 3") == "nothing"
 }
 
 test "refuses a number that isn't whole or is out of range" {
@@ -67,7 +83,8 @@ test "refuses a number that isn't whole or is out of range" {
 test "refuses anything that's defined twice" {
   expect complaint("tolerance 25") == "the tolerance is given twice"
   expect complaint("stock steel length 1 count 1 rating 1") == "stock steel is defined twice"
-  expect complaint("beam A at 1 2 3") == "beam A is defined twice"
+  expect complaint(each("beam A at 1 2 3", "beam A from 1 2 3 to 4 5 6"))
+    == "beam A is defined twice"
   expect complaint("bridle M1 at 0 0 0 load 1 from A B") == "bridle M1 is defined twice"
   expect parse("apex-tolerance 0\n{sample}\napex-tolerance 0") fails Mistake {
     line: 9,

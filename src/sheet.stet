@@ -32,7 +32,7 @@ fn bridle_section(section: Section, stock: [Kind]) -> Text {
   for at, leg in built.legs {
     force = built.forces[at]
     rows.push([
-      bridle.spots[at].name,
+      bridle.spots[at].beam.name,
       "{leg.needed}",
       "{leg.length}",
       if force.tension == 0 { "(slack) 0" } else { "{force.tension}" },
