@@ -1,4 +1,6 @@
+import random
 import ./fixtures { point, point_beam, straight_beam }
+import ./placement_model
 
 fn places(apex: (Int, Int), beams: [Beam]) -> List<(Int, Int, Int)> {
   find_spots(point(apex.0, apex.1, 0), beams).map(spot => (spot.at.x, spot.at.y, spot.at.z))
@@ -32,4 +34,51 @@ test "each of three legs takes its nearest spot" {
     straight_beam((0, 4000, 5000), (-4000, 0, 5000)),
   ]
   expect places((0, 0), beams) == [(0, -3000, 5000), (2000, 2000, 5000), (-2000, 2000, 5000)]
+}
+
+test "the second of two legs goes where the line through the apex crosses its beam" {
+  first = point_beam("A", point(0, 0, 5000))
+  second = straight_beam((6000, 0, 5000), (6000, 3000, 8000))
+  expect places((4000, 1000), [first, second]) == [(0, 0, 5000), (6000, 1500, 6500)]
+  expect places((4000, 1000), [second, first]) == [(6000, 1500, 6500), (0, 0, 5000)]
+
+  // An end counts, but a crossing that's just past it or behind the apex doesn't.
+  expect places((4000, 2000), [first, second])[1] == (6000, 3000, 8000)
+  expect places((4000, 2001), [first, second])[1] == (6000, 2001, 7001)
+  expect places((8000, 2000), [first, second])[1] == (6000, 2000, 7000)
+}
+
+test "both legs take their nearest spots if the line runs along the beam" {
+  beams = [
+    straight_beam((-9000, 0, 5000), (-2000, 0, 5000)),
+    straight_beam((9000, 0, 5000), (3000, 0, 5000)),
+  ]
+  expect places((0, 0), beams) == [(-2000, 0, 5000), (3000, 0, 5000)]
+}
+
+// From the rounded spot, the line would cross at -1995 3000.
+test "the line starts from the first leg's exact spot" {
+  beams = [straight_beam((0, 0, 9), (10, 10, 9)), straight_beam((-9000, 3000, 9), (9000, 3000, 9))]
+  expect places((0, 5), beams) == [(3, 3, 9), (-2995, 3000, 9)]
+}
+
+// A small grid is full of ties, ends and parallels. A step of 250,000 reaches the arena's corners.
+test "the spots are those of a model in exact fractions" {
+  var rng = random.new(21)
+  (reach, step) = each((2, 1), (6, 1), (2, 250_000), (500_000, 1))
+  for _ in 0..3000 {
+    sites = List.filled_by(7, _ => {
+      [x, y, z] = List.filled_by(3, _ => (rng.below(2 * reach + 1) - reach) * step) else never
+      point(x, y, z)
+    })
+
+    beams = List.filled_by([1, 2, 2, 2, 3][rng.below(5)], at => {
+      (from, to) = (sites[2 * at], sites[2 * at + 1])
+      is_point = rng.below(5) == 0 or (from.x == to.x and from.y == to.y)
+      Beam { name: "B{at}", from, to: if is_point { from } else { to } }
+    })
+
+    expect find_spots(sites[6], beams).map(spot => spot.at)
+      == placement_model.spots(sites[6], beams)
+  }
 }
