@@ -3,6 +3,7 @@
 import ./balance { Balance, is_nearest }
 import ./forces { Force, are_forces_in }
 import ./geometry { is_distance, is_farther_than, is_over_120, lengths_are_over_120 }
+import ./loads { Loads }
 import ./makeup { is_rated, length_of }
 import ./refusal { Fault }
 import ./rig { Bridle, Kind, Point }
@@ -58,7 +59,13 @@ pub spec fn is_safe(built: Built, bridle: Bridle, apex_limit: Int) -> Bool {
 }
 
 // Whether a fault is true of the bridle when it's built from these legs.
-pub spec fn is_fault_of(fault: Fault, bridle: Bridle, legs: [Leg], apex_limit: Int) -> Bool {
+pub spec fn is_fault_of(
+  fault: Fault,
+  bridle: Bridle,
+  legs: [Leg],
+  apex_limit: Int,
+  loads: Loads,
+) -> Bool {
   spots = bridle.spots
   match fault {
     :too_short => as_built(bridle, legs) fails :too_short
@@ -77,6 +84,9 @@ pub spec fn is_fault_of(fault: Fault, bridle: Bridle, legs: [Leg], apex_limit: I
       and away > limit
       and as_built(bridle, legs) returns rest
       and is_distance(away, bridle.apex, rest.apex.nearest_point())
+    :overloads(overload) => as_built(bridle, legs) returns rest and any pulls: List<Force> {
+      are_forces_in(pulls, rest.strands, bridle.load) and loads.would_have(overload, spots, pulls)
+    }
     :unsolved => as_built(bridle, legs) fails :unsolved
   }
 }
@@ -89,11 +99,13 @@ fn as_built(bridle: Bridle, legs: [Leg]) -> Balance {
   balance.find(bridle.spots, legs.map(leg => leg.length * leg.length))
 }
 
-// Hangs the load on these legs, and fails with a Fault if that isn't safe.
-pub fn hang_up(bridle: Bridle, legs: [Leg], apex_limit: Int) -> Built {
+// Hangs the load on these legs, and fails with a Fault if that isn't safe. `loads` is what the
+// beams already carry.
+pub fn hang_up(bridle: Bridle, legs: [Leg], apex_limit: Int, loads: Loads = Loads {}) -> Built {
   require legs.size == bridle.spots.size
   claim if succeeds { is_safe(result, bridle, apex_limit) and result.legs == legs }
-  claim if fails fault { is_fault_of(fault, bridle, legs, apex_limit) }
+  claim if succeeds { loads.has_room_for(bridle.spots, result.forces) }
+  claim if fails fault { is_fault_of(fault, bridle, legs, apex_limit, loads) }
 
   spots = bridle.spots
   rest = as_built(bridle, legs) catch failure {
@@ -130,6 +142,7 @@ pub fn hang_up(bridle: Bridle, legs: [Leg], apex_limit: Int) -> Built {
 
   away = geometry.distance(bridle.apex, apex)
   if away > apex_limit { fail Fault.too_far(away, apex_limit) }
+  if loads.find_overload(spots, pulls) is some(overload) { fail Fault.overloads(overload) }
 
   Built { apex, spread, legs: copy legs, forces: pulls, balance: rest }
 }

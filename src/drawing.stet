@@ -1,7 +1,8 @@
 // Checks a bridle as it's drawn, with legs of exactly the right length, and says what each needs.
 import ./balance { Balance, Offset, is_nearest, millimeter }
-import ./forces
+import ./forces { Force, are_forces_in }
 import ./geometry { are_in_line, is_distance, is_over_120, squared_distance, vector }
+import ./loads { Loads }
 import ./makeup { Need }
 import ./refusal { Refusal }
 import ./rig { Bridle, Point, Spot, Tolerance }
@@ -24,7 +25,7 @@ spec fn is_far(apex: Offset, wanted: Point, tolerance: Int) -> Bool {
 }
 
 // Whether a refusal's reason is true of the drawing.
-pub spec fn is_wrong_with(refusal: Refusal, bridle: Bridle, tolerance: Int) -> Bool {
+pub spec fn is_wrong_with(refusal: Refusal, bridle: Bridle, tolerance: Int, loads: Loads) -> Bool {
   match refusal {
     :not_below(leg) => bridle.spots.get(leg) is some(spot) and spot.at.z <= bridle.apex.z
     :too_wide(_) => is_over_120(bridle.apex, bridle.spots)
@@ -34,6 +35,10 @@ pub spec fn is_wrong_with(refusal: Refusal, bridle: Bridle, tolerance: Int) -> B
       and is_far(rest.apex, bridle.apex, tolerance)
     :too_flat(leg, tension) =>
       as_drawn(bridle) returns rest and forces.is_too_flat(rest.strands, leg, tension, bridle.load)
+    :overloads(overload) => as_drawn(bridle) returns rest and any pulls: List<Force> {
+      are_forces_in(pulls, rest.strands, bridle.load)
+        and loads.would_have(overload, bridle.spots, pulls)
+    }
     :unsolved => as_drawn(bridle) fails _
     else => false
   }
@@ -50,7 +55,8 @@ fn as_drawn(bridle: Bridle) -> Balance {
   balance.find(bridle.spots, bridle.spots.map(spot => geometry.square(bridle.apex, spot.at)))
 }
 
-pub fn needs(bridle: Bridle, tolerance: Tolerance) -> List<Need> {
+// `loads` is what the beams already carry.
+pub fn needs(bridle: Bridle, tolerance: Tolerance, loads: Loads = Loads {}) -> List<Need> {
   claim if is_over_120(bridle.apex, bridle.spots) { fails }
   claim if succeeds {
     result.size == bridle.spots.size
@@ -78,7 +84,7 @@ pub fn needs(bridle: Bridle, tolerance: Tolerance) -> List<Need> {
     not are_in_line(bridle.spots) and every spot in bridle.spots { spot.at.z > bridle.apex.z }
   }
 
-  claim if fails refusal { is_wrong_with(refusal, bridle, tolerance) }
+  claim if fails refusal { is_wrong_with(refusal, bridle, tolerance, loads) }
 
   (apex, spots) = (bridle.apex, bridle.spots)
   if spots.find_where(spot => spot.at.z <= apex.z) is some(leg) { fail Refusal.not_below(leg) }
@@ -101,6 +107,8 @@ pub fn needs(bridle: Bridle, tolerance: Tolerance) -> List<Need> {
   if pulls.find_where(force => force.is_too_flat_for(bridle)) is some(leg) {
     fail Refusal.too_flat(leg, pulls[leg].tension)
   }
+
+  if loads.find_overload(spots, pulls) is some(overload) { fail Refusal.overloads(overload) }
 
   List.filled_by(spots.size, leg => {
     length = geometry.distance(apex, spots[leg].at)

@@ -1,6 +1,6 @@
 // Short ways for tests to write the parts of a rig.
 import random
-import ./rig { Beam, Bridle, Fraction, Kind, Point, Spot }
+import ./rig { Beam, Bridle, Fraction, Kind, Point, Spot, Weight }
 
 pub fn point(x: Int, y: Int, z: Int) -> Point { Point { x, y, z } }
 
@@ -31,6 +31,16 @@ pub fn stock_of(kinds: [(Int, Int, Int)]) -> List<Kind> {
 // Returns a bridle whose apex is wanted at the origin.
 pub fn bridle_to(points: [(Int, Int, Int)], load: Int = 1000) -> Bridle {
   Bridle { name: "M", apex: point(0, 0, 0), load, spots: spots_at(points) }
+}
+
+// Returns the bridle with these ratings on its first beams, which have to be points.
+pub fn with_ratings(bridle: Bridle, ratings: [Weight]) -> Bridle {
+  var spots = copy bridle.spots
+  for leg, rating in ratings {
+    spots[leg] = Spot(Beam { ..spots[leg].beam, rating }, Fraction { part: 0, whole: 1 })
+  }
+
+  Bridle { ..bridle, spots }
 }
 
 // Returns a bridle of an arena's size. Some are too wide, or can't hang where they're wanted.

@@ -14,8 +14,8 @@ import ./show
 //     tolerance MM
 //     apex-tolerance MM  (optional)
 //     stock NAME length MM count N rating KG
-//     beam NAME at X Y Z
-//     beam NAME from X Y Z to X Y Z
+//     beam NAME at X Y Z [rating KG]
+//     beam NAME from X Y Z to X Y Z [rating KG]
 //     bridle NAME at X Y Z load KG from BEAM [BEAM [BEAM]]
 data Options { file: cli.FileOrDash? }
 

@@ -76,6 +76,14 @@ test "a refusal gives its reason, and prints no sheet" with scenarios {
       "its apex isn't under beam A, and would swing to -3000 0 -1000",
     )
     expect_refusal(
+      "beam D at 3000 0 4000 rating 499\nbridle M at 0 0 0 load 1000 from A D",
+      "it would overload beam D with 500 kg in all, past its rating of 499 kg",
+    )
+    expect_refusal(
+      "beam D at 3030 0 4000 rating 498\nbridle M at 0 0 0 load 1000 from A D",
+      "built from the stock that's left, it would overload beam D with 500 kg in all, past its rating of 498 kg",
+    )
+    expect_refusal(
       "bridle M at 0 0 -500 load 10 from A B",
       "the stock that's left can't make the 5408 mm leg to A",
     )
@@ -326,7 +334,7 @@ test "input that can't be read exits with 2, and prints no sheet" with scenarios
       == CommandResult { exit_code: 2, stderr: "bridle: \"x\": no such file or folder\n" }
     expect run_command("", input: "{roof}{three_legs}beam D") == CommandResult {
       exit_code: 2,
-      stderr: "bridle: line 8: expected: beam NAME at X Y Z, or beam NAME from X Y Z to X Y Z\n",
+      stderr: "bridle: line 8: expected: beam NAME at X Y Z [rating KG], or beam NAME from X Y Z to X Y Z [rating KG]\n",
     }
 
     expect run_command("", input: "") == CommandResult {

@@ -2,13 +2,21 @@
 import ./build { Built, Leg, is_fault_of, is_made_of, is_safe }
 import ./drawing
 import ./geometry { is_distance, is_over_120 }
+import ./loads { Loads }
 import ./makeup { Need, Table, can_make, is_rated }
 import ./picker { Counts, Shortage, can_pick, is_part_of, is_pick }
 import ./refusal { Fault, Refusal }
 import ./rig { Bridle, Kind, Tolerance }
 
-// The stock, how many of each kind are still free, and how far off a leg and the apex may be.
-pub data Supply { stock: [Kind], left: [Int], tolerance: Tolerance, apex_limit: Int }
+// The stock, how many of each kind are still free, what the beams already carry, and how far off a
+// leg and the apex may be.
+pub data Supply {
+  stock: [Kind],
+  left: [Int],
+  loads: read Loads,
+  tolerance: Tolerance,
+  apex_limit: Int,
+}
 
 // Every rule about a single bridle.
 pub spec fn is_sound(
@@ -39,8 +47,8 @@ pub spec fn are_free(legs: [Leg], left: [Int]) -> Bool {
 
 // Whether a refusal's reason is true of the bridle, and of the stock that's free.
 pub spec fn is_true_of(refusal: Refusal, bridle: Bridle, supply: Supply) -> Bool {
-  drawing.is_wrong_with(refusal, bridle, supply.tolerance)
-    or (drawing.needs(bridle, supply.tolerance) returns needs
+  drawing.is_wrong_with(refusal, bridle, supply.tolerance, supply.loads)
+    or (drawing.needs(bridle, supply.tolerance, supply.loads) returns needs
       and if refusal is :as_built(fault) {
         closest_have(fault, bridle, supply, needs)
       } else {
@@ -106,7 +114,7 @@ fn tightened(needs: [Need], margin: Int) -> List<Need> {
 // Whether some free pieces of the right lengths have this fault. Others might not.
 spec fn can_happen(fault: Fault, bridle: Bridle, supply: Supply, needs: [Need]) -> Bool {
   any legs: List<Leg> {
-    meet(legs, needs, supply) and is_fault_of(fault, bridle, legs, supply.apex_limit)
+    meet(legs, needs, supply) and is_fault_of(fault, bridle, legs, supply.apex_limit, supply.loads)
   }
 }
 
@@ -117,9 +125,10 @@ pub fn plan_bridle(bridle: Bridle, supply: Supply) -> Built {
   }
 
   claim if succeeds { are_free(result.legs, supply.left) }
+  claim if succeeds { supply.loads.has_room_for(bridle.spots, result.forces) }
   claim if fails refusal { is_true_of(refusal, bridle, supply) }
 
-  needs = drawing.needs(bridle, supply.tolerance)
+  needs = drawing.needs(bridle, supply.tolerance, supply.loads)
   fit(bridle, supply, needs) catch Refusal.as_built(fault) {
     // Short pieces flatten a bridle, so it may be sound if no leg is short. A needed length may
     // have been rounded down, so it can take a millimeter more.
@@ -144,6 +153,7 @@ fn fit_closer(bridle: Bridle, supply: Supply, needs: [Need], first_fault: Fault)
     is_safe(result, bridle, supply.apex_limit) and meet(result.legs, needs, supply)
   }
 
+  claim if succeeds { supply.loads.has_room_for(bridle.spots, result.forces) }
   claim if fails refusal {
     refusal is :as_built(fault) and closest_have(fault, bridle, supply, needs)
   }
@@ -178,6 +188,7 @@ fn fit(bridle: Bridle, supply: Supply, drawn: [Need]) -> Built {
     is_safe(result, bridle, supply.apex_limit) and meet(result.legs, drawn, supply)
   }
 
+  claim if succeeds { supply.loads.has_room_for(bridle.spots, result.forces) }
   claim if fails refusal { is_wrong_with_stock(refusal, bridle, supply, drawn) }
   claim if fails refusal { refusal is :as_built(_) or is_out_of_reach(supply, drawn) }
 
@@ -198,7 +209,7 @@ fn fit(bridle: Bridle, supply: Supply, drawn: [Need]) -> Built {
     }
 
     legs = legs_of(counts, needs, supply)
-    return build.hang_up(bridle, legs, supply.apex_limit) catch fault {
+    return build.hang_up(bridle, legs, supply.apex_limit, supply.loads) catch fault {
       // A leg that's too flat may be overloaded as well.
       :over_rating(leg, tension) | :too_flat(leg, tension) = fault else fail Refusal.as_built(fault)
       if tension <= legs[leg].rating { fail Refusal.as_built(fault) }

@@ -1,5 +1,6 @@
 import random
-import ./fixtures { bridle_to, point, random_bridle, stock_of }
+import ./fixtures { bridle_to, point, random_bridle, stock_of, with_ratings }
+import ./refusal { Overload }
 
 // Its legs are 5000 mm long, and carry 625 kg.
 fn even_bridle() -> Bridle { bridle_to([(-3000, 0, 4000), (3000, 0, 4000)]) }
@@ -13,7 +14,8 @@ fn plan_with(
 ) -> Built {
   stock = stock_of(kinds)
   left = stock.map(kind => Int(kind.count))
-  plan_bridle(bridle, Supply { stock, left, tolerance, apex_limit })
+  loads = Loads {}
+  plan_bridle(bridle, Supply { stock, left, loads, tolerance, apex_limit })
 }
 
 fn counts_with(bridle: Bridle, kinds: [(Int, Int, Int)]) -> Counts {
@@ -116,6 +118,49 @@ test "a lightly loaded leg needs pieces that are rated for its share" {
   expect plan_with(bridle, [steel, (8544, 1, 7)]) fails Refusal.over_rating(2, 8)
   expect plan_with(bridle, [steel, (8544, 1, each(8, 333))]) fails Refusal.under_share(2, 334)
   expect counts_with(bridle, [steel, (8544, 1, 333), (4272, 2, 334)])[2] == [0, 0, 2]
+}
+
+test "a beam that's overloaded as drawn is refused after the drawing's faults, and before the stock" {
+  expect plan_with(with_ratings(even_bridle(), [500, 499]), []) fails Refusal.overloads(Overload {
+    leg: 1,
+    total: 500,
+    rating: 499,
+  })
+
+  expect plan_with(with_ratings(even_bridle(), [1, 1]), []) fails Refusal.overloads(Overload {
+    leg: 0,
+    ..,
+  })
+
+  expect plan_with(with_ratings(even_bridle(), [500, 500]), []) fails Refusal.no_makeup(0, 5000)
+
+  flat = bridle_to([(5000, 0, 100), (-2500, 4330, 100), (-2500, -4330, 100)])
+  expect plan_with(with_ratings(flat, [1]), []) fails Refusal.too_flat(_, _)
+}
+
+test "pulls are rounded as on the sheet before they're held against a rating" {
+  bridle = Bridle { ..even_bridle(), load: 1001 }
+  steel = (5000, 2, 1000)
+  expect plan_with(with_ratings(bridle, [501, 500]), [steel]).forces.map(force => force.upward)
+    == [501, 500]
+  expect plan_with(with_ratings(bridle, [500, 501]), [steel]) fails Refusal.overloads(Overload {
+    leg: 0,
+    total: 501,
+    ..,
+  })
+}
+
+test "a beam that's overloaded only as built gets other pieces, or is refused after other faults" {
+  bridle = with_ratings(even_bridle(), [500, 500])
+  uneven: List<(Int, Int, Int)> = [(5000, 1, 2000), (5040, 1, 2000)]
+  expect plan_with(bridle, uneven) fails Refusal.as_built(:overloads(Overload {
+    total: 506,
+    rating: 500,
+    ..,
+  }))
+
+  expect plan_with(bridle, uneven, apex_limit: 10) fails Refusal.as_built(:too_far(_, _))
+  expect plan_with(bridle, uneven + [(2500, 2, 2000)]).legs.map(leg => leg.length) == [5000, 5000]
 }
 
 test "a dead hang gets pieces that are rated for its load, and hang it close enough" {

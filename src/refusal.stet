@@ -7,6 +7,7 @@ pub type Refusal =
   | in_line
   | swings(to: Point)
   | too_flat(leg: Int, tension: Int)
+  | overloads(Overload)
   | no_makeup(leg: Int, length: Int)
   | over_rating(leg: Int, tension: Int)
   | under_share(leg: Int, share: Int)
@@ -22,7 +23,11 @@ pub type Fault =
   | too_flat(leg: Int, tension: Int)
   | over_rating(leg: Int, tension: Int)
   | too_far(away: Int, limit: Int)
+  | overloads(Overload)
   | unsolved
+
+// A leg's beam would carry `total`, counting the earlier bridles, and that's past its rating.
+pub data Overload { leg: Int, total: Int, rating: Int }
 
 const unsolved_message = "where its apex would hang couldn't be worked out"
 
@@ -35,6 +40,7 @@ pub fn Refusal.message(self, spots: [Spot]) -> Text {
       "its apex isn't under beam {spots[0].beam.name}, and would swing to {to}"
     :swings(to) => "its apex isn't between its beam points, and would swing to {to}"
     :too_flat(leg, tension) => flat_message(spots[leg], tension)
+    :overloads(overload) => overload_message(spots[overload.leg], overload)
     :no_makeup(leg, length) =>
       "the stock that's left can't make the {length} mm leg to {spots[leg].beam.name}"
     :over_rating(leg, tension) => rating_message(spots[leg], tension)
@@ -48,6 +54,7 @@ pub fn Refusal.message(self, spots: [Spot]) -> Text {
       :too_flat(leg, tension) => flat_message(spots[leg], tension)
       :over_rating(leg, tension) => rating_message(spots[leg], tension)
       :too_far(away, limit) => "its apex would hang {away} mm away, past the limit of {limit} mm"
+      :overloads(overload) => overload_message(spots[overload.leg], overload)
       :unsolved => unsolved_message
     }
   }
@@ -64,4 +71,8 @@ fn flat_message(spot: Spot, tension: Int) -> Text {
 
 fn rating_message(spot: Spot, tension: Int) -> Text {
   "its leg to {spot.beam.name} would carry {tension} kg, over the rating of the pieces left for it"
+}
+
+fn overload_message(spot: Spot, overload: Overload) -> Text {
+  "it would overload beam {spot.beam.name} with {overload.total} kg in all, past its rating of {overload.rating} kg"
 }

@@ -22,8 +22,8 @@ pub type Count = Int where 0 <= it <= max_amount
 // One kind of steel or sling. `rating` is its working load limit.
 pub data Kind { name: Text, length: Length, count: Count, rating: Weight }
 
-// A straight beam, or a point, whose ends are the same.
-pub data Beam { name: Text, from: Site, to: Site }
+// A straight beam, or a point, whose ends are the same. `rating` is the most that it may carry.
+pub data Beam { name: Text, from: Site, to: Site, rating: Weight? = none }
 
 // How much of the way from a beam's first end to its second.
 pub data Fraction { part: i128, whole: i128 } where 0 <= part <= whole and whole > 0

@@ -1,6 +1,6 @@
 // Reads a rig file, which has one statement on each line. README.md describes it.
 import ./placement
-import ./rig { Beam, Bridle, Kind, Point, Rig, Site, Tolerance, max_amount, max_reach }
+import ./rig { Beam, Bridle, Kind, Point, Rig, Site, Tolerance, Weight, max_amount, max_reach }
 
 // `line` is none if the mistake is in the file as a whole.
 pub data Mistake { line: Int?, message: Text }
@@ -11,7 +11,7 @@ table Statement  | form: Str {
   tolerance      | "tolerance MM"
   apex_tolerance | "apex-tolerance MM"
   stock          | "stock NAME length MM count N rating KG"
-  beam           | "beam NAME at X Y Z, or beam NAME from X Y Z to X Y Z"
+  beam           | "beam NAME at X Y Z [rating KG], or beam NAME from X Y Z to X Y Z [rating KG]"
   bridle         | "bridle NAME at X Y Z load KG from BEAM [BEAM [BEAM]]"
 }
 
@@ -71,19 +71,19 @@ fn Draft.add(edit self, words: [Str]) {
         rating: number("a rating", rating, 1, max_amount),
       }
     }
-    ["beam", name, "at", x, y, z] => {
+    ["beam", name, "at", x, y, z, ..] => {
       check_name(:beam, name, is_taken: @beams.has(name))
       at = site(x, y, z)
-      @beams[name] = Beam { name, from: at, to: at }
+      @beams[name] = Beam { name, from: at, to: at, rating: beam_rating(words[6..]) }
     }
-    ["beam", name, "from", x, y, z, "to", to_x, to_y, to_z] => {
+    ["beam", name, "from", x, y, z, "to", to_x, to_y, to_z, ..] => {
       check_name(:beam, name, is_taken: @beams.has(name))
       (from, to) = (site(x, y, z), site(to_x, to_y, to_z))
       if from.x == to.x and from.y == to.y {
         fail BadLine { message: "seen from above, the ends of beam {name} are in one spot" }
       }
 
-      @beams[name] = Beam { name, from, to }
+      @beams[name] = Beam { name, from, to, rating: beam_rating(words[10..]) }
     }
     ["bridle", name, "at", x, y, z, "load", load, "from", ..] => {
       check_name(:bridle, name, is_taken: @bridles.has(name))
@@ -101,8 +101,19 @@ fn Draft.add(edit self, words: [Str]) {
           message: "a line begins with tolerance, apex-tolerance, stock, beam or bridle",
         }
 
-      fail BadLine { message: "expected: {statement.form}" }
+      fail wrong_form(statement)
     }
+  }
+}
+
+fn wrong_form(statement: Statement) -> BadLine { BadLine { message: "expected: {statement.form}" } }
+
+// Reads the words that are left at the end of a beam's line.
+fn beam_rating(words: [Str]) -> Weight? {
+  match words {
+    [] => none
+    ["rating", rating] => number("a rating", rating, 1, max_amount)
+    else => fail wrong_form(:beam)
   }
 }
 

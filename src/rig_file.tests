@@ -51,10 +51,27 @@ test "refuses a line in the wrong form" {
     == "a line begins with tolerance, apex-tolerance, stock, beam or bridle"
   expect complaint("apex-tolerance") == "expected: apex-tolerance MM"
   expect complaint("beam C at 1 2")
-    == "expected: beam NAME at X Y Z, or beam NAME from X Y Z to X Y Z"
+    == "expected: beam NAME at X Y Z [rating KG], or beam NAME from X Y Z to X Y Z [rating KG]"
   expect complaint("stock s count 1 length 1 rating 1")
     == "expected: stock NAME length MM count N rating KG"
   expect complaint("beam C\u{1b} at 1 2 3") == "a name can't have a control character"
+}
+
+test "either kind of beam may end with a rating" {
+  beam = each("beam C at 1 2 3", "beam C from 1 2 3 to 4 5 6")
+  for (ending, rating) in [("", none), ("rating 1", 1), ("rating 1000000", 1_000_000)] {
+    rig = parse("{sample}\n{beam} {ending}\nbridle M2 at 0 0 0 load 1 from C")
+    expect rig.bridles[1].spots[0].beam.rating == rating
+  }
+
+  for word in ["0", "1000001", "1.5"] {
+    expect complaint("{beam} rating {word}")
+      == "a rating is a whole number from 1 to 1000000, not {word}"
+  }
+
+  for ending in ["rating", "5", "load 5", "rating 5 6"] {
+    expect complaint("{beam} {ending}") == "expected: {Statement.beam.form}"
+  }
 }
 
 test "a straight beam's ends have to be apart, seen from above" {

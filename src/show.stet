@@ -1,9 +1,10 @@
-// Plans all the bridles of a show, in order, from one stock.
+// Plans all the bridles of a show, in order, from one stock and under one roof.
 import ./build { Built, Leg }
 import ./geometry { is_over_120 }
+import ./loads { Loads, can_carry, pull_on }
 import ./plan { Supply, is_sound, is_true_of, used_by_legs }
 import ./refusal { Refusal }
-import ./rig { Bridle, Rig }
+import ./rig { Beam, Bridle, Rig }
 
 pub type Outcome = hung(Built) | refused(Refusal)
 
@@ -12,6 +13,17 @@ pub data Show { outcomes: List<Outcome>, left: List<Int> }
 
 pub spec fn used_by(outcomes: [Outcome], kind: Int) -> Int {
   outcomes.sum(outcome => if outcome is :hung(built) { used_by_legs(built.legs, kind) } else { 0 })
+}
+
+// What the bridles that are hung put on a beam.
+pub spec fn carried_by(beam: Beam, bridles: [Bridle], outcomes: [Outcome]) -> Int {
+  range_list(0, outcomes.size).sum(at => {
+    if outcomes[at] is :hung(built) and bridles.get(at) is some(bridle) {
+      pull_on(beam, bridle.spots, built.forces)
+    } else {
+      0
+    }
+  })
 }
 
 // What the sheet relies on, of the claims on `plan_show`.
@@ -28,17 +40,22 @@ pub spec fn Show.is_plan_of(self, rig: Rig) -> Bool {
     }
 }
 
-// Whether a refusal's reason is true of a bridle, given the stock that the `earlier` ones left.
+// Whether a refusal's reason is true of a bridle, given the stock that the `earlier` ones left,
+// and what they put on the beams.
 spec fn is_fair(refusal: Refusal, bridle: Bridle, rig: Rig, earlier: [Outcome]) -> Bool {
   any left: List<Int> {
     left.size == rig.stock.size
       and (every at, kind in rig.stock { left[at] == kind.count - used_by(earlier, at) })
-      and is_true_of(refusal, bridle, Supply {
-        stock: rig.stock,
-        left,
-        tolerance: rig.tolerance,
-        apex_limit: rig.apex_limit(),
-      })
+      and any loads: Loads {
+        (every beam: Beam { loads.on(beam) == carried_by(beam, rig.bridles, earlier) })
+          and is_true_of(refusal, bridle, Supply {
+            stock: rig.stock,
+            left,
+            loads,
+            tolerance: rig.tolerance,
+            apex_limit: rig.apex_limit(),
+          })
+      }
   }
 }
 
@@ -67,16 +84,26 @@ pub fn plan_show(rig: Rig) -> Show {
       and result.left[at] == kind.count - used_by(result.outcomes, at)
   }
 
-  var outcomes = List<Outcome>(), left = rig.stock.map(kind => Int(kind.count))
+  // No beam carries more than its rating, over the whole show.
+  claim every beam: Beam {
+    can_carry(beam, carried_by(beam, rig.bridles, result.outcomes))
+  }
+
+  var outcomes = List<Outcome>(), left = rig.stock.map(kind => Int(kind.count)), loads = Loads {}
   for bridle in rig.bridles {
     // Each piece is either still free or in a bridle that's been hung.
     invariant every at, kind in rig.stock {
       at < left.size and left[at] >= 0 and left[at] == kind.count - used_by(outcomes, at)
     }
 
+    invariant every beam: Beam {
+      loads.on(beam) == carried_by(beam, rig.bridles, outcomes) and can_carry(beam, loads.on(beam))
+    }
+
     supply = Supply {
       stock: rig.stock,
       left,
+      loads,
       tolerance: rig.tolerance,
       apex_limit: rig.apex_limit(),
     }
@@ -88,6 +115,7 @@ pub fn plan_show(rig: Rig) -> Show {
     }
 
     left = left_after(built.legs, left)
+    loads.add(bridle.spots, built.forces)
     outcomes.push(:hung(built))
   }
 

@@ -1,5 +1,6 @@
 import random
-import ./fixtures { bridle_to, random_bridle, stock_of }
+import ./fixtures { bridle_to, random_bridle, stock_of, with_ratings }
+import ./refusal { Overload }
 import ./rig { Bridle, Kind, Point }
 
 test "bridles are served in order, and one that's refused takes nothing" {
@@ -15,6 +16,22 @@ test "bridles are served in order, and one that's refused takes nothing" {
   expect show.outcomes[1] == :refused(:no_makeup(1, 13_000))
   expect show.outcomes[3] == :refused(:too_few_pieces)
   expect show.left == [1]
+}
+
+test "a beam's load adds up over the show, and a bridle that's refused adds nothing" {
+  even = with_ratings(bridle_to([(-3000, 0, 4000), (3000, 0, 4000)]), [900, 800])
+  loads: List<Int> = [1000, 602, 600, 2]
+  too_long = Bridle { ..even, apex: Point { x: 0, y: 0, z: -2000 } }
+  show = plan_show(Rig {
+    tolerance: 0,
+    stock: stock_of([(5000, 9, 1000)]),
+    bridles: [too_long] + loads.map(load => Bridle { ..even, load }),
+  })
+
+  expect show.outcomes[0] is :refused(:no_makeup(_, _))
+  expect show.outcomes[1] is :hung(_) and show.outcomes[3] is :hung(_)
+  expect show.outcomes[each(2, 4)]
+    == :refused(:overloads(Overload { leg: 1, total: 801, rating: 800 }))
 }
 
 // Judges a bridle from the numbers that go on its sheet, with none of the program's own geometry.
