@@ -1,5 +1,5 @@
 // What each leg carries, in whole kilograms.
-import ./balance { Strand }
+import ./balance { Offset, Strand }
 import ./rig { Bridle, Weight }
 
 // A tension is rounded up, but not by the solver's rounding alone: 500.0000001 kg is 500 kg.
@@ -86,9 +86,53 @@ fn force_in(strand: Strand, upward: Int, lift: i128, load: Weight) -> Force {
   proved require (upward * lift - load * strand.share * strand.to_beam.z).abs() < lift
   claim is_force_in(result, strand, lift, load) and upward == result.upward <= result.tension
 
-  pull = i128(load) * strand.share * strand.length
-  tension = Int(pull / lift) + if pull % lift * milligrams_per_kg > lift { 1 } else { 0 }
+  tension = rounded_up(i128(load) * strand.share * strand.length, lift)
 
   // On a leg that's straight up, the upward pull may be rounded up when the tension isn't.
   Force { tension: max(tension, upward), upward }
+}
+
+fn rounded_up(pull: i128, lift: i128) -> Int {
+  Int(pull / lift) + if pull % lift * milligrams_per_kg > lift { 1 } else { 0 }
+}
+
+// Whether `force` is the horizontal part of one leg's pull, rounded up as a tension is. `reach` is
+// the leg's length as it's seen from above.
+pub spec fn pulls_sideways(strands: [Strand], leg: Int, force: Int, load: Int) -> Bool {
+  lift = lift_of(strands)
+  strands.get(leg) is some(strand) and any reach: Int {
+    pull = load * strand.share * reach
+    is_root_of(reach, strand.to_beam.x * strand.to_beam.x + strand.to_beam.y * strand.to_beam.y)
+      and (force * milligrams_per_kg + 1) * lift >= pull * milligrams_per_kg
+      and ((force - 1) * milligrams_per_kg + 1) * lift < pull * milligrams_per_kg
+  }
+}
+
+spec fn is_root_of(root: Int, squared: Int) -> Bool {
+  root >= 0 and root * root <= squared < (root + 1) * (root + 1)
+}
+
+// Returns the horizontal part of one leg's pull.
+pub fn sideways(strands: [Strand], leg: Int, load: Weight) -> Int {
+  proved require 0 <= leg < strands.size and lift_of(strands) > 0
+  claim pulls_sideways(strands, leg, result, load)
+
+  lift = strands.sum(strand => i128(strand.share) * strand.to_beam.z)
+  rounded_up(i128(load) * strands[leg].share * length_from_above(strands[leg].to_beam), lift)
+}
+
+// The square is too large for `isqrt`, so this searches for its root.
+fn length_from_above(offset: Offset) -> Int {
+  claim is_root_of(result, offset.x * offset.x + offset.y * offset.y)
+
+  squared = Offset { ..offset, z: 0 }.squared()
+  var low = 0, high = offset.x.abs() + offset.y.abs() + 1
+  while high - low > 1 {
+    invariant 0 <= low < high and low * low <= squared < high * high
+
+    middle = (low + high) / 2
+    if i128(middle) * middle <= squared { low = middle } else { high = middle }
+  }
+
+  low
 }

@@ -1,17 +1,17 @@
 import vectors { vec3 }
-import ./balance { Offset, millimeter, whole_share }
+import ./balance { millimeter, whole_share }
 import ./hang
 
 fn scaled(number: F64, scale: Int) -> Int {
   (number * F64(scale)).round().to_int() else panic("it's finite")
 }
 
-// Returns each leg's tension and upward pull, for an apex at the origin.
-fn forces_to(anchors: [(F64, F64, F64)], load: Weight) -> List<(Int, Int)> {
+// Returns the legs from an apex at the origin.
+fn strands_to(anchors: [(F64, F64, F64)]) -> List<Strand> {
   legs =
     anchors.map(((x, y, z)) => hang.Leg { anchor: vec3(x, y, z), length: vec3(x, y, z).length() })
   rest = hang.settle(legs) else panic("the legs meet at the origin")
-  strands = List.filled_by(legs.size, at => {
+  List.filled_by(legs.size, at => {
     (x, y, z) = anchors[at]
     Strand {
       to_beam: Offset {
@@ -23,8 +23,15 @@ fn forces_to(anchors: [(F64, F64, F64)], load: Weight) -> List<(Int, Int)> {
       share: scaled(rest.weights[at], whole_share),
     }
   })
+}
 
-  in_legs(strands, load).map(force => (force.tension, force.upward))
+// Returns each leg's tension and upward pull.
+fn forces_to(anchors: [(F64, F64, F64)], load: Weight) -> List<(Int, Int)> {
+  in_legs(strands_to(anchors), load).map(force => (force.tension, force.upward))
+}
+
+fn sideways_to(anchors: [(F64, F64, F64)], load: Weight) -> List<Int> {
+  List.filled_by(anchors.size, leg => sideways(strands_to(anchors), leg, load))
 }
 
 test "an even bridle matches the rigger's table" {
@@ -47,4 +54,17 @@ test "a leg that's straight up carries it all" {
 test "three legs share a load that doesn't divide evenly" {
   expect forces_to([(3.0, 0.0, 4.0), (-3.0, 4.0, 4.0), (0.0, -4.0, 4.0)], 1000)
     == [(417, 333), (534, 334), (472, 333)]
+}
+
+test "a sideways pull is rounded up, unless it's a whole number" {
+  size = each(1.0, 1000.0, 100_000.0)
+  anchors = [(-3.0 * size, 0.0, 4.0 * size), (3.0 * size, 0.0, 4.0 * size)]
+  expect sideways_to(anchors, 1000) == [375, 375]
+  expect sideways_to(anchors, 1001) == [376, 376]
+  expect sideways_to(anchors, 1_000_000) == [375_000, 375_000]
+}
+
+test "a sideways pull counts both directions, and a leg that's slack or straight up has none" {
+  expect sideways_to([(3.0, 0.0, 4.0), (-3.0, 4.0, 4.0), (0.0, -4.0, 4.0)], 1000) == [250, 417, 334]
+  expect sideways_to([(0.0, 0.0, 4.0), (4.0, 0.0, 3.0)], 1000) == [0, 0]
 }
