@@ -1,9 +1,11 @@
 // What goes on the cut sheet. sheet.stet lays it out, and never sees a refused bridle.
+import ./beam_sections { BeamSection, carried_in, needs_section }
 import ./build { Built, Leg }
+import ./forces { are_forces_in }
 import ./geometry { is_farther_than, is_over_120 }
 import ./plan { is_sound, used_by_legs }
-import ./rig { Bridle, Kind, Rig }
-import ./show { Show, used_by }
+import ./rig { Beam, Bridle, Kind, Rig }
+import ./show { Show, carried_by, used_by }
 
 // `kind` is a position in the stock.
 pub data Pieces { kind: Int, count: Int }
@@ -12,7 +14,7 @@ pub data Pull { kind: Int, used: Int, left: Int }
 // `at` is the bridle's position in the show. `pieces` has a list for each leg.
 pub data Section { at: Int, bridle: read Bridle, built: read Built, pieces: List<List<Pieces>> }
 
-pub data Contents { sections: List<Section>, pulls: List<Pull> }
+pub data Contents { sections: List<Section>, beams: List<BeamSection>, pulls: List<Pull> }
 
 spec fn count_in(list: [Pieces], kind: Int) -> Int {
   list.sum(pieces => if pieces.kind == kind { pieces.count } else { 0 })
@@ -38,6 +40,11 @@ spec fn Section.is_right(self, rig: Rig, show: Show) -> Bool {
     and is_sound(@built, @bridle, rig.stock, rig.tolerance, rig.apex_limit())
     and @pieces.size == @built.legs.size
     and every at, leg in @built.legs { is_list_of(@pieces[at], leg, rig.stock) }
+}
+
+pub spec fn Section.has_forces(self) -> Bool {
+  @built.forces.size == @bridle.spots.size
+    and are_forces_in(@built.forces, @built.balance.strands, @bridle.load)
 }
 
 // How many of one kind the sections' legs take.
@@ -87,6 +94,16 @@ pub fn Contents.new(rig: Rig, show: Show) -> Contents {
     }
   }
 
+  // The legs on the sheet take no beam past its rating.
+  claim every beam: Beam {
+    if beam.rating is some(rating) { carried_in(result.sections, beam) <= rating }
+  }
+
+  // Each beam that's straight or rated, and has a leg, has a section with exactly its legs.
+  claim result.beams.map(listed => listed.beam)
+    == rig.beams.filter(beam => needs_section(beam, result.sections))
+  claim every listed in result.beams { listed.is_right(result.sections) }
+
   // The pull list has each kind that the sections use, and no more of it than there is.
   claim result.pulls.map(pull => pull.kind)
     == range_list(0, rig.stock.size).filter(kind => used_in(result.sections, kind) > 0)
@@ -106,6 +123,10 @@ pub fn Contents.new(rig: Rig, show: Show) -> Contents {
       used_in(sections, kind) == used_by(show.outcomes[..at], kind)
     }
 
+    invariant every beam: Beam {
+      carried_in(sections, beam) == carried_by(beam, rig.bridles, show.outcomes[..at])
+    }
+
     :hung(built) = outcome else continue
     pieces = built.legs.map(leg => list_pieces(leg, rig.stock))
     sections.push(Section { at, bridle: rig.bridles[at], built, pieces })
@@ -120,7 +141,8 @@ pub fn Contents.new(rig: Rig, show: Show) -> Contents {
     if used > 0 { pulls.push(Pull { kind, used, left }) }
   }
 
-  Contents { sections, pulls }
+  beams = beam_sections.for_beams(rig.beams, sections)
+  Contents { sections, beams, pulls }
 }
 
 // Lists a leg's pieces, longest first.

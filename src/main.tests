@@ -328,6 +328,65 @@ test "a beam whose ends coincide from above is a mistake" with scenarios {
   expect_run(input, CommandResult { exit_code: 2, stderr })
 }
 
+test "each beam that has a leg gets a section, with its rows in order along it" with scenarios {
+  input = """
+    tolerance 50
+    stock s20 length 6096 count 5 rating 2000
+    stock s10 length 3048 count 2 rating 2000
+    stock s5 length 1524 count 2 rating 2000
+    stock s2 length 610 count 4 rating 2000
+    beam west from 0 0 24000 to 0 30000 24000 rating 3000
+    beam middle from 9000 30000 24000 to 9000 0 24000 rating 3000
+    beam east from 18000 0 24000 to 18000 30000 24000
+    beam spare from 27000 0 24000 to 27000 30000 24000 rating 3000
+    bridle truss at 3350 8000 18900 load 1000 from west middle
+    bridle screen at 14450 12500 19100 load 750 from east middle
+    bridle cable at 9000 8000 20950 load 250 from middle
+
+    """
+  stdout = """
+    Bridle truss: 1000 kg, spread 81.2 degrees
+    Apex wanted at 3350 8000 18900, hangs at 3339 8000 18900, 11 mm away
+    Beam    Needed mm  Built mm  Tension kg  Upward kg  Rating kg  Pieces
+    west         6102      6096         752        629       2000  1 x s20
+    middle       7611      7620         555        371       2000  1 x s20 + 1 x s5
+
+    Bridle screen: 750 kg, spread 83.8 degrees
+    Apex wanted at 14450 12500 19100, hangs at 14409 12500 19074, 49 mm away
+    Beam    Needed mm  Built mm  Tension kg  Upward kg  Rating kg  Pieces
+    east         6051      6096         558        451       2000  1 x s20
+    middle       7329      7316         445        299       2000  1 x s20 + 2 x s2
+
+    Bridle cable: 250 kg, spread 0.0 degrees
+    Apex wanted at 9000 8000 20950, hangs at 9000 8000 20952, 2 mm away
+    Beam    Needed mm  Built mm  Tension kg  Upward kg  Rating kg  Pieces
+    middle       3050      3048         250        250       2000  1 x s10
+
+    Beam west: 629 kg down, rated 3000 kg
+    Bridle  Along mm  Down kg  Sideways kg  At
+    truss       8000      629          412  0 8000 24000
+
+    Beam middle: 920 kg down, rated 3000 kg
+    Bridle  Along mm  Down kg  Sideways kg  At
+    screen     17500      299          329  9000 12500 24000
+    truss      22000      371          412  9000 8000 24000
+    cable      22000      250            0  9000 8000 24000
+
+    Beam east: 451 kg down
+    Bridle  Along mm  Down kg  Sideways kg  At
+    screen     12500      451          329  18000 12500 24000
+
+    Pull from stock
+    Piece  Length mm  Used  Left
+    s20         6096     4     1
+    s10         3048     1     1
+    s5          1524     1     1
+    s2           610     2     2
+
+    """
+  expect_run(input, CommandResult { stdout })
+}
+
 test "input that can't be read exits with 2, and prints no sheet" with scenarios {
   with_tool(() => {
     expect run_command("x")

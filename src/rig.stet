@@ -25,6 +25,8 @@ pub data Kind { name: Text, length: Length, count: Count, rating: Weight }
 // A straight beam, or a point, whose ends are the same. `rating` is the most that it may carry.
 pub data Beam { name: Text, from: Site, to: Site, rating: Weight? = none }
 
+pub fn Beam.is_straight(self) -> Bool { @from != @to }
+
 // How much of the way from a beam's first end to its second.
 pub data Fraction { part: i128, whole: i128 } where 0 <= part <= whole and whole > 0
 
@@ -75,6 +77,7 @@ pub data Rig {
   tolerance: Tolerance,
   apex_tolerance: Tolerance? = none,
   stock: List<Kind>,
+  beams: List<Beam> = [],
   bridles: List<Bridle>,
 }
 

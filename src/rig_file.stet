@@ -40,6 +40,7 @@ pub fn parse(bytes: [u8]) -> Rig {
     tolerance,
     apex_tolerance: draft.apex_tolerance,
     stock: draft.stock.values(),
+    beams: draft.beams.values(),
     bridles: draft.bridles.values(),
   }
 }

@@ -17,6 +17,7 @@ test "reads each kind of line, with either line ending" {
   expect parse(sample.replace("\n", each("\n", "\r\n"))) == Rig {
     tolerance: 25,
     stock: [Kind { name: "steel", length: 3000, count: 4, rating: 2000 }],
+    beams: [a.beam, b.beam],
     bridles: [Bridle { name: "M1", apex, load: 1000, spots: [b, a] }],
   }
 }

@@ -1,5 +1,7 @@
-// The cut sheet: how to build each bridle that can be hung, and what to pull from the stock.
+// The cut sheet: how to build each bridle that can be hung, what the beams then carry, and what to
+// pull from the stock.
 import unicode
+import ./beam_sections { BeamSection }
 import ./contents { Contents, Pull, Section }
 import ./geometry
 import ./rig { Kind, Rig }
@@ -20,6 +22,7 @@ fn lay_out(contents: Contents, stock: [Kind]) -> Text {
   if contents.sections.is_empty() { return "" }
 
   var blocks = contents.sections.map(section => bridle_section(section, stock))
+  for listed in contents.beams { blocks.push(beam_section(listed, contents.sections)) }
   blocks.push(pull_list(contents.pulls, stock))
   blocks.join("\n")
 }
@@ -46,6 +49,18 @@ fn bridle_section(section: Section, stock: [Kind]) -> Text {
   "Bridle {bridle.name}: {bridle.load} kg, spread {built.spread.to_fixed(1)} degrees\n"
     + "Apex wanted at {bridle.apex}, hangs at {built.apex}, {off} mm away\n"
     + unicode.format_table(rows, [:left, :right, :right, :right, :right, :right])
+}
+
+fn beam_section(listed: BeamSection, sections: [Section]) -> Text {
+  var rows: List<List<Text>> = [["Bridle", "Along mm", "Down kg", "Sideways kg", "At"]]
+  for row in listed.rows {
+    name = sections[row.section].bridle.name
+    rows.push([name, "{row.along}", "{row.down}", "{row.sideways}", "{row.spot.at}"])
+  }
+
+  rated = if listed.beam.rating is some(rating) { ", rated {rating} kg" } else { "" }
+  "Beam {listed.beam.name}: {listed.total} kg down{rated}\n"
+    + unicode.format_table(rows, [:left, :right, :right, :right])
 }
 
 fn pull_list(pulls: [Pull], stock: [Kind]) -> Text {

@@ -35,6 +35,7 @@ pub spec fn Show.is_plan_of(self, rig: Rig) -> Bool {
         is_sound(built, rig.bridles[at], rig.stock, rig.tolerance, rig.apex_limit())
       }
     })
+    and (every beam: Beam { can_carry(beam, carried_by(beam, rig.bridles, @outcomes)) })
     and every at, kind in rig.stock {
       0 <= @left[at] and @left[at] == kind.count - used_by(@outcomes, at)
     }
