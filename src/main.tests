@@ -387,6 +387,258 @@ test "each beam that has a leg gets a section, with its rows in order along it" 
   expect_run(input, CommandResult { stdout })
 }
 
+test "the order of two legs on skewed beams decides their spots" with scenarios {
+  input = """
+    tolerance 30
+    stock a length 7220 count 1 rating 2000
+    stock b length 7130 count 1 rating 2000
+    stock c length 6590 count 1 rating 2000
+    stock d length 6500 count 1 rating 2000
+    beam A from 0 0 20000 to 1000 20000 21000
+    beam B from 7000 0 20000 to 12000 20000 20000
+    bridle one at 4000 9000 15000 load 1000 from A B
+    bridle two at 4000 9000 15000 load 1000 from B A
+
+    """
+  stdout = """
+    Bridle one: 1000 kg, spread 79.0 degrees
+    Apex wanted at 4000 9000 15000, hangs at 3983 9001 15000, 17 mm away
+    Beam  Needed mm  Built mm  Tension kg  Upward kg  Rating kg  Pieces
+    A          6509      6500         735        617       2000  1 x d
+    B          7208      7220         553        383       2000  1 x a
+
+    Bridle two: 1000 kg, spread 78.8 degrees
+    Apex wanted at 4000 9000 15000, hangs at 4016 8996 14994, 18 mm away
+    Beam  Needed mm  Built mm  Tension kg  Upward kg  Rating kg  Pieces
+    B          7137      7130         562        394       2000  1 x b
+    A          6576      6590         726        606       2000  1 x c
+
+    Beam A: 1223 kg down
+    Bridle  Along mm  Down kg  Sideways kg  At
+    one         9200      617          399  459 9177 20459
+    two         9902      606          400  494 9877 20494
+
+    Beam B: 777 kg down
+    Bridle  Along mm  Down kg  Sideways kg  At
+    two         8004      394          400  8941 7765 20000
+    one         9010      383          399  9185 8741 20000
+
+    Pull from stock
+    Piece  Length mm  Used  Left
+    a           7220     1     0
+    b           7130     1     0
+    c           6590     1     0
+    d           6500     1     0
+
+    """
+  expect_run(input, CommandResult { stdout })
+}
+
+test "two legs swap roles if the line misses the second beam, or that's a point" with scenarios {
+  input = """
+    tolerance 50
+    stock a length 5850 count 1 rating 2000
+    stock b length 5500 count 1 rating 2000
+    stock c length 4800 count 1 rating 2000
+    stock d length 4550 count 1 rating 2000
+    beam long from 0 -20000 20000 to 0 20000 20000
+    beam short from 6000 0 20000 to 6000 10000 20000
+    beam eye at 6000 -3000 20000 rating 800
+    bridle past at 3500 11000 16000 load 1000 from long short
+    bridle mixed at 2000 -4501 16000 load 600 from long eye
+
+    """
+  stdout = """
+    Bridle past: 1000 kg, spread 77.4 degrees
+    Apex wanted at 3500 11000 16000, hangs at 3518 10993 16013, 23 mm away
+    Beam   Needed mm  Built mm  Tension kg  Upward kg  Rating kg  Pieces
+    long        5496      5500         571        414       2000  1 x b
+    short       4822      4800         706        586       2000  1 x c
+
+    Bridle mixed: 600 kg, spread 74.9 degrees
+    Apex wanted at 2000 -4501 16000, hangs at 2012 -4496 15990, 16 mm away
+    Beam  Needed mm  Built mm  Tension kg  Upward kg  Rating kg  Pieces
+    long       4535      4550         453        399       2000  1 x d
+    eye        5853      5850         294        201       2000  1 x a
+
+    Beam long: 813 kg down
+    Bridle  Along mm  Down kg  Sideways kg  At
+    mixed      14749      399          214  0 -5251 20000
+    past       32400      414          394  0 12400 20000
+
+    Beam short: 586 kg down
+    Bridle  Along mm  Down kg  Sideways kg  At
+    past       10000      586          394  6000 10000 20000
+
+    Beam eye: 201 kg down, rated 800 kg
+    Bridle  Along mm  Down kg  Sideways kg  At
+    mixed          0      201          214  6000 -3000 20000
+
+    Pull from stock
+    Piece  Length mm  Used  Left
+    a           5850     1     0
+    b           5500     1     0
+    c           4800     1     0
+    d           4550     1     0
+
+    """
+  expect_run(input, CommandResult { stdout })
+}
+
+test "three legs take their nearest spots, and an unrated point has no section" with scenarios {
+  input = """
+    tolerance 50
+    stock a length 8000 count 1 rating 2000
+    stock b length 7450 count 1 rating 2000
+    stock c length 6950 count 1 rating 2000
+    beam A from 0 0 20000 to 12000 0 20000 rating 2000
+    beam B from 0 2000 20000 to 3000 5001 21001
+    beam C at 9000 7000 20000
+    bridle speakers at 5000 3500 14000 load 1400 from A B C
+
+    """
+  stdout = """
+    Bridle speakers: 1400 kg, spread 64.8 degrees
+    Apex wanted at 5000 3500 14000, hangs at 5040 3499 13995, 40 mm away
+    Beam  Needed mm  Built mm  Tension kg  Upward kg  Rating kg  Pieces
+    A          6946      6950         585        505       2000  1 x c
+    B          7434      7450         657        617       2000  1 x b
+    C          8016      8000         370        278       2000  1 x a
+
+    Beam A: 505 kg down, rated 2000 kg
+    Bridle    Along mm  Down kg  Sideways kg  At
+    speakers      5000      505          295  5000 0 20000
+
+    Beam B: 617 kg down
+    Bridle    Along mm  Down kg  Sideways kg  At
+    speakers      4360      617          224  3000 5001 21001
+
+    Pull from stock
+    Piece  Length mm  Used  Left
+    a           8000     1     0
+    b           7450     1     0
+    c           6950     1     0
+
+    """
+  expect_run(input, CommandResult { stdout })
+}
+
+test "a bridle that would overload a beam is refused, and a later one may fill it" with scenarios {
+  input = """
+    tolerance 0
+    stock s length 5000 count 4 rating 2000
+    beam A from 0 0 20000 to 0 20000 20000
+    beam B from 6000 0 20000 to 6000 20000 20000 rating 800
+    bridle first at 3000 9000 16000 load 1000 from A B
+    bridle heavy at 3000 6000 16000 load 602 from A B
+    bridle last at 3000 3000 16000 load 600 from A B
+
+    """
+  stdout = """
+    Bridle first: 1000 kg, spread 73.7 degrees
+    Apex wanted at 3000 9000 16000, hangs at 3000 9000 16000, 0 mm away
+    Beam  Needed mm  Built mm  Tension kg  Upward kg  Rating kg  Pieces
+    A          5000      5000         625        500       2000  1 x s
+    B          5000      5000         625        500       2000  1 x s
+
+    Bridle last: 600 kg, spread 73.7 degrees
+    Apex wanted at 3000 3000 16000, hangs at 3000 3000 16000, 0 mm away
+    Beam  Needed mm  Built mm  Tension kg  Upward kg  Rating kg  Pieces
+    A          5000      5000         375        300       2000  1 x s
+    B          5000      5000         375        300       2000  1 x s
+
+    Beam A: 800 kg down
+    Bridle  Along mm  Down kg  Sideways kg  At
+    last        3000      300          225  0 3000 20000
+    first       9000      500          375  0 9000 20000
+
+    Beam B: 800 kg down, rated 800 kg
+    Bridle  Along mm  Down kg  Sideways kg  At
+    last        3000      300          225  6000 3000 20000
+    first       9000      500          375  6000 9000 20000
+
+    Pull from stock
+    Piece  Length mm  Used  Left
+    s           5000     4     0
+
+    """
+  stderr = "bridle: heavy is refused: it would overload beam B with 801 kg in all, past its rating of 800 kg\n"
+  expect_run(input, CommandResult { exit_code: 1, stdout, stderr })
+}
+
+test "pieces that would overload a beam give way to others" with scenarios {
+  input = """
+    tolerance 50
+    stock long length 5040 count 1 rating 2000
+    stock half length 2500 count 4 rating 2000
+    beam A at 0 0 20000 rating 500
+    beam B at 6000 0 20000 rating 500
+    bridle even at 3000 0 16000 load 1000 from A B
+
+    """
+  stdout = """
+    Bridle even: 1000 kg, spread 73.7 degrees
+    Apex wanted at 3000 0 16000, hangs at 3000 0 16000, 0 mm away
+    Beam  Needed mm  Built mm  Tension kg  Upward kg  Rating kg  Pieces
+    A          5000      5000         625        500       2000  2 x half
+    B          5000      5000         625        500       2000  2 x half
+
+    Beam A: 500 kg down, rated 500 kg
+    Bridle  Along mm  Down kg  Sideways kg  At
+    even           0      500          375  0 0 20000
+
+    Beam B: 500 kg down, rated 500 kg
+    Bridle  Along mm  Down kg  Sideways kg  At
+    even           0      500          375  6000 0 20000
+
+    Pull from stock
+    Piece  Length mm  Used  Left
+    half        2500     4     0
+
+    """
+  expect_run(input, CommandResult { stdout })
+}
+
+test "a dead hang goes under either kind of beam, unless it would swing too far" with scenarios {
+  input = """
+    tolerance 50
+    stock s length 4000 count 3 rating 2000
+    stock light length 4010 count 1 rating 999
+    beam A from 0 0 20000 to 10000 0 20000
+    beam B at 0 9000 20000 rating 1000
+    bridle near at 2000 50 15990 load 1000 from A
+    bridle off at 4000 60 16000 load 500 from A
+    bridle under at 0 9000 16000 load 1000 from B
+
+    """
+  stdout = """
+    Bridle near: 1000 kg, spread 0.0 degrees
+    Apex wanted at 2000 50 15990, hangs at 2000 0 16000, 51 mm away
+    Beam  Needed mm  Built mm  Tension kg  Upward kg  Rating kg  Pieces
+    A          4010      4000        1000       1000       2000  1 x s
+
+    Bridle under: 1000 kg, spread 0.0 degrees
+    Apex wanted at 0 9000 16000, hangs at 0 9000 16000, 0 mm away
+    Beam  Needed mm  Built mm  Tension kg  Upward kg  Rating kg  Pieces
+    B          4000      4000        1000       1000       2000  1 x s
+
+    Beam A: 1000 kg down
+    Bridle  Along mm  Down kg  Sideways kg  At
+    near        2000     1000            0  2000 0 20000
+
+    Beam B: 1000 kg down, rated 1000 kg
+    Bridle  Along mm  Down kg  Sideways kg  At
+    under          0     1000            0  0 9000 20000
+
+    Pull from stock
+    Piece  Length mm  Used  Left
+    s           4000     2     1
+
+    """
+  stderr = "bridle: off is refused: its apex isn't under beam A, and would swing to 4000 0 16000\n"
+  expect_run(input, CommandResult { exit_code: 1, stdout, stderr })
+}
+
 test "input that can't be read exits with 2, and prints no sheet" with scenarios {
   with_tool(() => {
     expect run_command("x")
