@@ -2,8 +2,9 @@
 import random
 import server/scenarios { CommandResult, run_command, start_command }
 import ./fixtures { point, random_bridle, spot_at }
+import ./placement
 import ./printed
-import ./rig { Bridle, Kind, Rig, Tolerance }
+import ./rig { Beam, Bridle, Kind, Rig, Tolerance, Weight }
 
 const roof = """
   tolerance 25
@@ -684,7 +685,36 @@ fn random_rig(edit rng: random.Rng) -> Rig {
   })
 
   apex_tolerance: Tolerance? = if rng.below(3) == 0 { rng.below(200) } else { none }
-  Rig { tolerance: [10, 50, 400][rng.below(3)], apex_tolerance, stock, bridles }
+  beams = bridles.flat_map(bridle => bridle.spots.map(spot => spot.beam))
+  Rig { tolerance: [10, 50, 400][rng.below(3)], apex_tolerance, stock, beams, bridles }
+}
+
+// The bridles share a few beams, which are listed in no order. Some slope, and some are points.
+fn random_arena(edit rng: random.Rng) -> Rig {
+  var beams = List.filled_by(6, at => {
+    from = point(5000 * at - 12_000, -9000, 9000)
+    to = point(from.x + 1000 * rng.below(2), 9000, 9000 + 1500 * rng.below(2))
+    rating: Weight? = if rng.below(3) == 0 { none } else { 1 + rng.below(4000) }
+    ends = [(from, to), (to, from), (from, to), (from, from)][rng.below(4)]
+    Beam { name: "B{at}", from: ends.0, to: ends.1, rating }
+  })
+
+  bridles = List.filled_by(25, at => {
+    first = rng.below(4)
+    var named = copy beams[first..first + 1 + rng.below(3)]
+    x = named[0].from.x + if named.size == 1 { 0 } else { rng.below(5000) }
+    apex = point(x, 3000 * rng.below(7) - 9000, rng.below(3000))
+    rng.shuffle(edit named)
+    Bridle {
+      name: "M{at}",
+      apex,
+      load: 1 + rng.below(1500),
+      spots: placement.find_spots(apex, named),
+    }
+  })
+
+  rng.shuffle(edit beams)
+  Rig { ..random_rig(edit rng), beams, bridles }
 }
 
 fn rig_text(rig: Rig) -> Text {
@@ -693,8 +723,13 @@ fn rig_text(rig: Rig) -> Text {
     text.add("stock {kind.name} length {kind.length} count {kind.count} rating {kind.rating}\n")
   }
 
+  for beam in rig.beams {
+    place = if beam.from == beam.to { "at {beam.from}" } else { "from {beam.from} to {beam.to}" }
+    rated = if beam.rating is some(rating) { " rating {rating}" } else { "" }
+    text.add("beam {beam.name} {place}{rated}\n")
+  }
+
   for bridle in rig.bridles {
-    for spot in bridle.spots { text.add("beam {spot.beam.name} at {spot.at}\n") }
     from = bridle.spots.map(spot => spot.beam.name).join(" ")
     text.add("bridle {bridle.name} at {bridle.apex} load {bridle.load} from {from}\n")
   }
@@ -723,5 +758,23 @@ test "a rigger who builds from the printed sheet keeps every rule" with scenario
     }
 
     expect hung > 250 and too_wide > 30
+  })
+}
+
+test "a show on whole beams keeps each within its rating, and lists its legs" with scenarios {
+  with_tool(() => {
+    var rng = random.new(17), rows = 0, dead_hangs = 0, overloads = 0
+    for _ in 0..30 {
+      rig = random_arena(edit rng)
+      run = run_command("", input: rig_text(rig))
+      page = printed.read(run.stdout)
+      printed.expect_to_keep_rules(page, rig)
+      printed.expect_to_match_plan(page, rig)
+      rows += page.beams.sum(beam => beam.lines.size)
+      dead_hangs += page.sections.count(section => section.legs.size == 1)
+      overloads += run.stderr.count("overload")
+    }
+
+    expect rows > 300 and dead_hangs > 30 and overloads > 30
   })
 }

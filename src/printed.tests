@@ -1,4 +1,5 @@
 // Reads a cut sheet back from its text, as a rigger would, and judges what it says.
+import ./placement_model
 import ./rig { Bridle, Kind, Point, Rig, Spot }
 import ./show
 
@@ -26,17 +27,23 @@ pub data Section {
 
 data PullLine { name: Text, length: Int, used: Int, left: Int }
 
-pub data Page { sections: List<Section>, pulls: List<PullLine> }
+data BeamLine { bridle: Text, along: Int, down: Int, sideways: Int, at: Point }
+
+pub data BeamSection { heading: Text, lines: List<BeamLine> }
+
+pub data Page { sections: List<Section>, beams: List<BeamSection>, pulls: List<PullLine> }
 
 // Panics if the text has anything that doesn't belong on a sheet.
 pub fn read(text: Str) -> Page {
-  if text.is_empty() { return Page { sections: [], pulls: [] } }
+  if text.is_empty() { return Page { sections: [], beams: [], pulls: [] } }
 
   blocks = text.split_text("\n\n").list()
   pull_list = blocks[blocks.size - 1].lines()
   expect pull_list[0] == "Pull from stock"
+  bridles = blocks.count(block => block.starts_with("Bridle "))
   Page {
-    sections: blocks[..blocks.size - 1].map(block => read_section(block.lines())),
+    sections: blocks[..bridles].map(block => read_section(block.lines())),
+    beams: blocks[bridles..blocks.size - 1].map(block => read_beam(block.lines())),
     pulls: pull_list[2..].map(line => read_pull(line)),
   }
 }
@@ -77,6 +84,16 @@ fn read_leg(line: Str) -> LegLine {
   }
 }
 
+fn read_beam(lines: [Str]) -> BeamSection {
+  BeamSection { heading: lines[0], lines: lines[2..].map(line => read_beam_line(line)) }
+}
+
+fn read_beam_line(line: Str) -> BeamLine {
+  [bridle, along, down, sideways, x, y, z] = line.words().list() else panic("not a leg: {line}")
+  at = Point { x: number(x), y: number(y), z: number(z) }
+  BeamLine { bridle, along: number(along), down: number(down), sideways: number(sideways), at }
+}
+
 fn read_pull(line: Str) -> PullLine {
   [name, length, used, left] = line.words().list() else panic("not a kind of stock: {line}")
   PullLine { name, length: number(length), used: number(used), left: number(left) }
@@ -108,11 +125,50 @@ pub fn expect_to_keep_rules(page: Page, rig: Rig) {
     }
   }
 
+  expect_beams_to_match_legs(page, rig)
   expect page.pulls.all(pull => pull.left >= 0)
   expect page.pulls == rig.stock.filter_map(kind => {
     count = try used.get(kind.name)
     PullLine { name: kind.name, length: kind.length, used: count, left: kind.count - count }
   })
+}
+
+// Works out each beam's section from the bridles on the page.
+fn expect_beams_to_match_legs(page: Page, rig: Rig) {
+  var listed = page.beams[..]
+  for beam in rig.beams {
+    var legs = List<(Section, LegLine, Point)>()
+    for section in page.sections {
+      leg = section.legs.find_where(it => it.beam == beam.name) else continue
+      beams =
+        section.legs.map(it => rig.beams.first_where(named => named.name == it.beam) else never)
+      legs.push((section, section.legs[leg], placement_model.spots(section.wanted, beams)[leg]))
+    }
+
+    if legs.is_empty() or (beam.from == beam.to and beam.rating is none) { continue }
+
+    total = legs.sum(((_, leg, _)) => leg.upward)
+    expect total <= (beam.rating else total)
+    rated = if beam.rating is some(rating) { ", rated {rating} kg" } else { "" }
+    expect listed[0].heading == "Beam {beam.name}: {total} kg down{rated}"
+    expect listed[0].lines.size == legs.size
+    legs.sort_by(((_, _, at)) => distance(beam.from, at).round())
+    for row, (section, leg, at) in legs {
+      line = listed[0].lines[row]
+      expect (line.bridle, line.down, line.at) == (section.name, leg.upward, at)
+      expect F64(line.along) == distance(beam.from, at).round()
+
+      // The page's apex is rounded to a millimeter, and both forces are rounded up.
+      lean =
+        distance(Point { ..at, z: section.hangs.z }, section.hangs) / distance(at, section.hangs)
+      error = 1.0 + F64(leg.tension) / F64(leg.length)
+      expect (F64(line.sideways) - F64(leg.tension) * lean).abs() <= error
+    }
+
+    listed = listed[1..]
+  }
+
+  expect listed.is_empty()
 }
 
 fn expect_good_pieces(leg: LegLine, rig: Rig) {
