@@ -24,25 +24,33 @@ spec fn Row.is_right(self, sections: [Section]) -> Bool {
     and pulls_sideways(section.built.balance.strands, @leg, @sideways, section.bridle.load)
 }
 
+spec fn has_row(rows: [Row], section: Int, leg: Int) -> Bool {
+  any row in rows { row.section == section and row.leg == leg }
+}
+
 // Whether it lists the beam's legs on the sheet, once each and in order, and adds them up.
 pub spec fn BeamSection.is_right(self, sections: [Section]) -> Bool {
   (every row in @rows { row.is_right(sections) and row.spot.beam == @beam })
     and (every at, section in sections {
       every leg, spot in section.bridle.spots {
-        if spot.beam == @beam {
-          any row in @rows { row.section == at and row.leg == leg }
-        }
+        if spot.beam == @beam { has_row(@rows, at, leg) }
       }
     })
-    and (every second, b in @rows {
-      every a in @rows[..second] { (a.along, a.section, a.leg) < (b.along, b.section, b.leg) }
-    })
+    and is_in_order(@rows)
     and @total == @rows.sum(row => row.down)
     and @total == carried_in(sections, @beam)
 }
 
+spec fn is_in_order(rows: [Row]) -> Bool {
+  every second, b in rows {
+    every a in rows[..second] { (a.along, a.section, a.leg) < (b.along, b.section, b.leg) }
+  }
+}
+
+spec fn is_listed(beam: Beam) -> Bool { beam.from != beam.to or beam.rating is not none }
+
 pub spec fn needs_section(beam: Beam, sections: [Section]) -> Bool {
-  (beam.from != beam.to or beam.rating is not none) and any section in sections {
+  is_listed(beam) and any section in sections {
     any spot in section.bridle.spots { spot.beam == beam }
   }
 }
@@ -52,35 +60,140 @@ pub fn for_beams(beams: [Beam], sections: [Section]) -> List<BeamSection> {
   claim result.map(listed => listed.beam) == beams.filter(beam => needs_section(beam, sections))
   claim every listed in result { listed.is_right(sections) }
 
-  rows = list_rows(sections).sorted_by(row => row.along)
+  rows = list_rows(sections)
   by_beam = rows.group_by(row => row.spot.beam)
   var listed = List<BeamSection>()
-  for beam in beams {
+  for at, beam in beams {
+    invariant listed.map(done => done.beam)
+      == beams[..at].filter(done => needs_section(done, sections))
+    invariant every done in listed { done.is_right(sections) }
+
+    prove by_beam.has(beam) == any row in rows { row.spot.beam == beam }
+    proof has_rows_if_needed(beam, rows, sections)
     own = by_beam.get(beam) else continue
-    listed.push(BeamSection { beam, total: own.sum(row => row.down), rows: own })
+    prove identical(own, rows.filter(row => row.spot.beam == beam))
+    proof own_rows(beam, rows, own, sections)
+    listed.push(BeamSection(beam, own, sections))
   }
 
   listed
 }
 
-// Returns a row for each leg whose beam is straight or rated, in the sheet's order.
+proof fn has_rows_if_needed(beam: Beam, rows: [Row], sections: [Section]) {
+  require are_rows_of(rows, sections, sections.size)
+  claim needs_section(beam, sections) == any row in rows { row.spot.beam == beam }
+}
+
+spec fn are_own_rows(beam: Beam, rows: [Row], sections: [Section]) -> Bool {
+  (every row in rows { row.is_right(sections) and row.spot.beam == beam })
+    and (every at, section in sections {
+      every leg, spot in section.bridle.spots {
+        if spot.beam == beam { has_row(rows, at, leg) }
+      }
+    })
+    and is_in_sheet_order(rows)
+    and rows.sum(row => row.down) == carried_in(sections, beam)
+}
+
+proof fn own_rows(beam: Beam, rows: [Row], own: [Row], sections: [Section]) {
+  require are_rows_of(rows, sections, sections.size) and is_listed(beam)
+  require identical(own, rows.filter(row => row.spot.beam == beam))
+  claim are_own_rows(beam, own, sections)
+}
+
+fn BeamSection.new(beam: Beam, rows: [Row], _sections: [Section]) -> BeamSection {
+  proved require are_own_rows(beam, rows, _sections)
+  claim result.beam == beam and result.is_right(_sections)
+
+  BeamSection { beam, total: rows.sum(row => row.down), rows: rows.sorted_by(row => row.along) }
+}
+
+spec fn is_in_sheet_order(rows: [Row]) -> Bool {
+  every second, b in rows {
+    every a in rows[..second] { (a.section, a.leg) < (b.section, b.leg) }
+  }
+}
+
+spec fn down_on(beam: Beam, rows: [Row]) -> Int {
+  rows.sum(row => if row.spot.beam == beam { row.down } else { 0 })
+}
+
+// Whether these are the rows of the first `count` bridles on the sheet.
+spec fn are_rows_of(rows: [Row], sections: [Section], count: Int) -> Bool {
+  0 <= count <= sections.size
+    and (every row in rows {
+      row.is_right(sections) and is_listed(row.spot.beam) and row.section < count
+    })
+    and (every at in 0..count {
+      every leg, spot in sections[at].bridle.spots {
+        if is_listed(spot.beam) { has_row(rows, at, leg) }
+      }
+    })
+    and is_in_sheet_order(rows)
+    and every beam: Beam {
+      if is_listed(beam) { down_on(beam, rows) == carried_in(sections[..count], beam) }
+    }
+}
+
 fn list_rows(sections: [Section]) -> List<Row> {
   proved require every section in sections { section.has_forces() }
+  claim are_rows_of(result, sections, sections.size)
 
   var rows = List<Row>()
-  for at, section in sections {
-    (bridle, built) = (section.bridle, section.built)
-    for leg, spot in bridle.spots {
-      if not spot.beam.is_straight() and spot.beam.rating is none { continue }
-      rows.push(Row {
-        section: at,
-        leg,
-        spot,
-        along: geometry.distance(spot.beam.from, spot.at),
-        down: built.forces[leg].upward,
-        sideways: forces.sideways(built.balance.strands, leg, bridle.load),
-      })
+  for at in 0..sections.size {
+    invariant are_rows_of(rows, sections, at)
+
+    rows.append(bridle_rows(sections, at))
+  }
+
+  rows
+}
+
+// Returns a row for each leg of one bridle whose beam is straight or rated.
+fn bridle_rows(sections: [Section], at: Int) -> List<Row> {
+  proved require 0 <= at < sections.size and sections[at].has_forces()
+  claim every row in result {
+    row.is_right(sections) and is_listed(row.spot.beam) and row.section == at
+  }
+
+  claim every leg, spot in sections[at].bridle.spots {
+    if is_listed(spot.beam) { has_row(result, at, leg) }
+  }
+
+  claim is_in_sheet_order(result)
+  claim every beam: Beam {
+    if is_listed(beam) {
+      down_on(beam, result) == pull_on(beam, sections[at].bridle.spots, sections[at].built.forces)
     }
+  }
+
+  (bridle, built) = (sections[at].bridle, sections[at].built)
+  var rows = List<Row>()
+  for leg, spot in bridle.spots {
+    invariant every row in rows {
+      row.is_right(sections) and is_listed(row.spot.beam) and row.section == at and row.leg < leg
+    }
+
+    invariant every done in 0..leg {
+      if is_listed(bridle.spots[done].beam) { has_row(rows, at, done) }
+    }
+
+    invariant is_in_sheet_order(rows)
+    invariant every beam: Beam {
+      if is_listed(beam) {
+        down_on(beam, rows) == pull_on(beam, bridle.spots[..leg], built.forces)
+      }
+    }
+
+    if not spot.beam.is_straight() and spot.beam.rating is none { continue }
+    rows.push(Row {
+      section: at,
+      leg,
+      spot,
+      along: geometry.distance(spot.beam.from, spot.at),
+      down: built.forces[leg].upward,
+      sideways: forces.sideways(built.balance.strands, leg, bridle.load),
+    })
   }
 
   rows

@@ -35,8 +35,6 @@ pub type Spot { pub readonly beam: Beam, pub readonly at: Site }
   // No leg can go anywhere but to its beam, to the nearest millimeter.
   claim any way: Fraction { is_along(@at, @beam, way) }
 
-Spot is Equal
-
 spec fn is_along(at: Point, beam: Beam, way: Fraction) -> Bool {
   is_rounded(at.x, beam.from.x, beam.to.x, way)
     and is_rounded(at.y, beam.from.y, beam.to.y, way)

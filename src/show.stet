@@ -17,13 +17,13 @@ pub spec fn used_by(outcomes: [Outcome], kind: Int) -> Int {
 
 // What the bridles that are hung put on a beam.
 pub spec fn carried_by(beam: Beam, bridles: [Bridle], outcomes: [Outcome]) -> Int {
-  range_list(0, outcomes.size).sum(at => {
-    if outcomes[at] is :hung(built) and bridles.get(at) is some(bridle) {
-      pull_on(beam, bridle.spots, built.forces)
-    } else {
-      0
-    }
-  })
+  last = outcomes.last() else return 0
+  earlier = carried_by(beam, bridles, outcomes[..outcomes.size - 1])
+  if last is :hung(built) and bridles.get(outcomes.size - 1) is some(bridle) {
+    earlier + pull_on(beam, bridle.spots, built.forces)
+  } else {
+    earlier
+  }
 }
 
 // What the sheet relies on, of the claims on `plan_show`.
@@ -44,20 +44,22 @@ pub spec fn Show.is_plan_of(self, rig: Rig) -> Bool {
 // Whether a refusal's reason is true of a bridle, given the stock that the `earlier` ones left,
 // and what they put on the beams.
 spec fn is_fair(refusal: Refusal, bridle: Bridle, rig: Rig, earlier: [Outcome]) -> Bool {
-  any left: List<Int> {
-    left.size == rig.stock.size
-      and (every at, kind in rig.stock { left[at] == kind.count - used_by(earlier, at) })
-      and any loads: Loads {
-        (every beam: Beam { loads.on(beam) == carried_by(beam, rig.bridles, earlier) })
-          and is_true_of(refusal, bridle, Supply {
-            stock: rig.stock,
-            left,
-            loads,
-            tolerance: rig.tolerance,
-            apex_limit: rig.apex_limit(),
-          })
-      }
+  opaque
+
+  any supply: Supply {
+    is_left_by(supply, rig, earlier) and is_true_of(refusal, bridle, supply)
   }
+}
+
+spec fn is_left_by(supply: Supply, rig: Rig, earlier: [Outcome]) -> Bool {
+  identical(supply.stock, rig.stock[..])
+    and supply.tolerance == rig.tolerance
+    and supply.apex_limit == rig.apex_limit()
+    and supply.left.size == rig.stock.size
+    and (every at, kind in rig.stock { supply.left[at] == kind.count - used_by(earlier, at) })
+    and every beam: Beam {
+      supply.loads.on(beam) == carried_by(beam, rig.bridles, earlier)
+    }
 }
 
 pub fn plan_show(rig: Rig) -> Show {
@@ -101,6 +103,10 @@ pub fn plan_show(rig: Rig) -> Show {
       loads.on(beam) == carried_by(beam, rig.bridles, outcomes) and can_carry(beam, loads.on(beam))
     }
 
+    invariant every at, outcome in outcomes {
+      if outcome is :refused(refusal) { is_fair(refusal, rig.bridles[at], rig, outcomes[..at]) }
+    }
+
     supply = Supply {
       stock: rig.stock,
       left,
@@ -110,6 +116,7 @@ pub fn plan_show(rig: Rig) -> Show {
     }
 
     built = plan.plan_bridle(bridle, supply) catch refusal {
+      prove is_left_by(supply, rig, outcomes)
       prove is_fair(refusal, bridle, rig, outcomes)
       outcomes.push(:refused(refusal))
       continue
@@ -117,7 +124,14 @@ pub fn plan_show(rig: Rig) -> Show {
 
     left = left_after(built.legs, left)
     loads.add(bridle.spots, built.forces)
+    spec earlier = outcomes
+    spec pulls = built.forces
     outcomes.push(:hung(built))
+    prove identical(outcomes[..outcomes.size - 1], earlier)
+    prove every beam: Beam {
+      carried_by(beam, rig.bridles, outcomes)
+        == carried_by(beam, rig.bridles, earlier) + pull_on(beam, bridle.spots, pulls)
+    }
   }
 
   Show { outcomes, left }
