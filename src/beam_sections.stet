@@ -140,11 +140,7 @@ fn list_rows(sections: [Section]) -> List<Row> {
   claim are_rows_of(result, sections, sections.size)
 
   var rows = List<Row>()
-  for at in 0..sections.size {
-    invariant are_rows_of(rows, sections, at)
-
-    rows.append(bridle_rows(sections, at))
-  }
+  for at in 0..sections.size { rows.append(bridle_rows(sections, at)) }
 
   rows
 }
@@ -174,11 +170,6 @@ fn bridle_rows(sections: [Section], at: Int) -> List<Row> {
       row.is_right(sections) and is_listed(row.spot.beam) and row.section == at and row.leg < leg
     }
 
-    invariant every done in 0..leg {
-      if is_listed(bridle.spots[done].beam) { has_row(rows, at, done) }
-    }
-
-    invariant is_in_sheet_order(rows)
     invariant every beam: Beam {
       if is_listed(beam) {
         down_on(beam, rows) == pull_on(beam, bridle.spots[..leg], built.forces)

@@ -128,6 +128,7 @@ fn length_from_above(offset: Offset) -> Int {
   squared = Offset { ..offset, z: 0 }.squared()
   var low = 0, high = offset.x.abs() + offset.y.abs() + 1
   while high - low > 1 {
+    // The root is at least `low`, and less than `high`.
     invariant 0 <= low < high and low * low <= squared < high * high
 
     middle = (low + high) / 2
