@@ -93,6 +93,17 @@ pub fn are_lengths_too_wide(lengths: [Int], spots: [Spot]) -> Bool {
   claim result == lengths_are_over_120(lengths, spots)
 
   for second, q in lengths {
+    // Without this, the prover needs a long search.
+    invariant every done in 0..second {
+      every first, p in lengths {
+        not opens_past_120(
+          p * p,
+          lengths[done] * lengths[done],
+          squared_distance(spots[first].at, spots[done].at),
+        )
+      }
+    }
+
     for first, p in lengths {
       if is_triangle_too_wide(p * p, q * q, square(spots[first].at, spots[second].at)) {
         return true
