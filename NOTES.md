@@ -19,20 +19,30 @@ None.
 13. No beam carries more than its rating, over the whole show.
 14. Every leg goes to a spot on its beam, to the nearest millimeter.
 15. A beam's section lists exactly its legs on the sheet, and its total is their sum.
+16. A leg to a named spot goes to that spot, wherever the apex is.
+17. A file that names no spot, and was accepted before spots could be named, gets the same answer.
 
 ## Other rules
 - A leg's spot is found exactly, and only then is each coordinate rounded to the nearest millimeter,
-  halves upward (-2.5 to -2). So the line through a two-leg apex starts from the unrounded spot.
+  halves upward (-2.5 to -2). So the line through a two-leg apex starts from the unrounded spot. But
+  a named spot is used as a point is, so from there the line starts at its rounded coordinates.
+- A named spot's distance may be as much as its beam's rounded length, even if that's over
+  1,000,000. Any more is a mistake, since the spot would be off the beam.
+- A leg to a named spot is a leg of that spot's beam, and counts toward its rating. An "overload"
+  refusal names the beam, since the rating and the total are the beam's. Any other names the spot.
 - The spots are a bridle's beam points under every other rule. They never move to suit the stock or
   a rating.
-- A bridle's legs go to different beams. Naming one twice is a mistake, even if it's straight.
+- Giving one name twice in a bridle is a mistake, even a straight beam's. Two names for one place
+  aren't a mistake, but the bridle is refused, as it is for two points there.
 - A dead hang has a spread of 0.0, and its share is the whole load.
 - A beam's rating is checked as drawn, with pulls rounded as on the sheet, after the rest of the
   drawing and before the stock. It's checked again as built, and other pieces are then tried as for
   any fault. A refused bridle loads no beam.
-- An "overload" refusal's total is what the earlier bridles put on the beam, plus this one's pull.
-- In a beam's section, Along is measured to the rounded spot. Rows go by Along, and ties by the
-  order of the bridles. A slack leg has a row too. Sideways is rounded up as a tension is.
+- An "overload" refusal's total is what the earlier bridles put on the beam, plus the pulls of
+  all this one's legs on it.
+- In a beam's section, Along is measured to the rounded spot, so it can be a millimeter from a named
+  spot's own distance. Rows go by Along, and ties by the order of the bridles, and then of their
+  legs. A slack leg has a row too. Sideways is rounded up as a tension is.
 - A bridle has to pass both as drawn and as built, so its pieces are rated for both tensions.
 - The apex's limit is the `apex-tolerance`, or without one twice the tolerance, but at least 25 mm.
   The distance is the "mm away" on the sheet, and exactly the limit is allowed. Pieces that hang
