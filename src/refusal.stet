@@ -33,18 +33,18 @@ const unsolved_message = "where its apex would hang couldn't be worked out"
 
 pub fn Refusal.message(self, spots: [Spot]) -> Text {
   match self {
-    :not_below(leg) => "its apex isn't below beam {spots[leg].beam.name}"
+    :not_below(leg) => "its apex isn't below beam {spots[leg].name()}"
     :too_wide(degrees) => spread_message(degrees)
     :in_line => "seen from above, its beam points are in one {if spots.size == 2 { "spot" } else { "line" }}, so the legs' tensions can't be known"
     :swings(to) if spots.size == 1 =>
-      "its apex isn't under beam {spots[0].beam.name}, and would swing to {to}"
+      "its apex isn't under beam {spots[0].name()}, and would swing to {to}"
     :swings(to) => "its apex isn't between its beam points, and would swing to {to}"
     :too_flat(leg, tension) => flat_message(spots[leg], tension)
     :overloads(overload) => overload_message(spots[overload.leg], overload)
     :no_makeup(leg, length) =>
-      "the stock that's left can't make the {length} mm leg to {spots[leg].beam.name}"
+      "the stock that's left can't make the {length} mm leg to {spots[leg].name()}"
     :over_rating(leg, tension) => rating_message(spots[leg], tension)
-    :under_share(leg, share) => "its leg to {spots[leg].beam.name} has a {share} kg share of the load, over the rating of the pieces left for it"
+    :under_share(leg, share) => "its leg to {spots[leg].name()} has a {share} kg share of the load, over the rating of the pieces left for it"
     :too_few_pieces => "too few pieces of the right length and rating are left for all its legs"
     :gave_up => "its legs compete for the stock that's left, and the search for pieces gave up"
     :unsolved => unsolved_message
@@ -66,13 +66,14 @@ fn spread_message(degrees: F64) -> Text {
 }
 
 fn flat_message(spot: Spot, tension: Int) -> Text {
-  "it's too flat: its leg to {spot.beam.name} would carry {tension} kg, more than the whole load"
+  "it's too flat: its leg to {spot.name()} would carry {tension} kg, more than the whole load"
 }
 
 fn rating_message(spot: Spot, tension: Int) -> Text {
-  "its leg to {spot.beam.name} would carry {tension} kg, over the rating of the pieces left for it"
+  "its leg to {spot.name()} would carry {tension} kg, over the rating of the pieces left for it"
 }
 
+// The total and the rating are the whole beam's, so this names that, even for a named spot.
 fn overload_message(spot: Spot, overload: Overload) -> Text {
   "it would overload beam {spot.beam.name} with {overload.total} kg in all, past its rating of {overload.rating} kg"
 }

@@ -30,8 +30,9 @@ pub fn Beam.is_straight(self) -> Bool { @from != @to }
 // How much of the way from a beam's first end to its second.
 pub data Fraction { part: i128, whole: i128 } where 0 <= part <= whole and whole > 0
 
-// Where a leg meets its beam, which is also called its beam point.
-pub type Spot { pub readonly beam: Beam, pub readonly at: Site }
+// Where a leg meets its beam, which is also called its beam point. Only a named spot has
+// `own_name`.
+pub type Spot { pub readonly beam: Beam, pub readonly at: Site, pub readonly own_name: Text? }
   // No leg can go anywhere but to its beam, to the nearest millimeter.
   claim any way: Fraction { is_along(@at, @beam, way) }
 
@@ -48,8 +49,9 @@ spec fn is_rounded(value: Int, from: Int, to: Int, way: Fraction) -> Bool {
   -way.whole < 2 * (value * way.whole - exact) <= way.whole
 }
 
-pub fn Spot.new(take beam: Beam, way: Fraction) -> Spot {
+pub fn Spot.new(take beam: Beam, way: Fraction, take own_name: Text? = none) -> Spot {
   claim result.beam == old beam and is_along(result.at, result.beam, way)
+  claim result.own_name == old own_name
 
   at = Point {
     x: between(beam.from.x, beam.to.x, way),
@@ -57,8 +59,11 @@ pub fn Spot.new(take beam: Beam, way: Fraction) -> Spot {
     z: between(beam.from.z, beam.to.z, way),
   }
 
-  Spot { beam, at }
+  Spot { beam, at, own_name }
 }
+
+// What a leg to this spot goes by.
+pub fn Spot.name(self) -> Str { @own_name else @beam.name }
 
 fn between(from: Coordinate, to: Coordinate, way: Fraction) -> Int {
   claim is_rounded(result, from, to, way)

@@ -35,7 +35,7 @@ fn bridle_section(section: Section, stock: [Kind]) -> Text {
   for at, leg in built.legs {
     force = built.forces[at]
     rows.push([
-      bridle.spots[at].beam.name,
+      bridle.spots[at].name(),
       "{leg.needed}",
       "{leg.length}",
       if force.tension == 0 { "(slack) 0" } else { "{force.tension}" },
