@@ -2,7 +2,7 @@
 import random
 import server/scenarios { CommandResult, run_command, start_command }
 import ./fixtures { point, random_bridle, spot_at }
-import ./placement
+import ./placement { Target }
 import ./printed
 import ./rig { Beam, Bridle, Kind, Rig, Tolerance, Weight }
 
@@ -709,7 +709,7 @@ fn random_arena(edit rng: random.Rng) -> Rig {
       name: "M{at}",
       apex,
       load: 1 + rng.below(1500),
-      spots: placement.find_spots(apex, named),
+      spots: placement.find_spots(apex, named.map(beam => Target.beam(beam))),
     }
   })
 

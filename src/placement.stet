@@ -1,6 +1,9 @@
 // Where each leg meets its beam. All of this is seen from above, and is exact until a Spot is made.
 import ./rig { Beam, Fraction, Site, Spot }
 
+// What a bridle names for one leg: a beam to find a spot on, or a spot that's already fixed.
+pub type Target = beam(Beam) | spot(Spot)
+
 // An offset as it's seen from above.
 data Arrow { x: i128, y: i128 }
 
@@ -11,21 +14,33 @@ fn Arrow.dot(self, other: Arrow) -> i128 { @x * other.x + @y * other.y }
 fn Arrow.cross(self, other: Arrow) -> i128 { @x * other.y - @y * other.x }
 
 // Returns the spot for each leg of a bridle whose apex is wanted at `apex`.
-pub fn find_spots(apex: Site, beams: [Beam]) -> List<Spot> {
-  claim result.map(spot => spot.beam) == beams
-
-  if beams is [first, second] {
-    (near_first, near_second) = (nearest(first, apex), nearest(second, apex))
-    if crossing(second, heading(first, near_first, apex), apex) is some(way) {
-      return [Spot(first, near_first), Spot(second, way)]
-    }
-
-    if crossing(first, heading(second, near_second, apex), apex) is some(way) {
-      return [Spot(first, way), Spot(second, near_second)]
+pub fn find_spots(apex: Site, targets: [Target]) -> List<Spot> {
+  // Each leg goes to its own beam, and one to a named spot goes there, wherever the apex is.
+  claim result.size == targets.size and every leg, target in targets {
+    match target {
+      :beam(beam) => result[leg].beam == beam and result[leg].own_name is none
+      :spot(spot) => result[leg] == spot
     }
   }
 
-  beams.map(beam => Spot(beam, nearest(beam, apex)))
+  if targets is [first, second] {
+    if second is :beam(beam) and crossing(beam, heading(first, apex), apex) is some(way) {
+      return [nearest_spot(first, apex), Spot(beam, way)]
+    }
+
+    if first is :beam(beam) and crossing(beam, heading(second, apex), apex) is some(way) {
+      return [Spot(beam, way), nearest_spot(second, apex)]
+    }
+  }
+
+  targets.map(target => nearest_spot(target, apex))
+}
+
+fn nearest_spot(target: Target, apex: Site) -> Spot {
+  match target {
+    :beam(beam) => Spot(beam, nearest(beam, apex))
+    :spot(spot) => spot
+  }
 }
 
 // Returns how far along the beam its nearest spot to the apex is.
@@ -37,11 +52,17 @@ fn nearest(beam: Beam, apex: Site) -> Fraction {
   Fraction { part: arrow(beam.from, apex).dot(run).clamp(0, whole), whole }
 }
 
-// Returns the direction to the apex from the spot that's `way` along the beam. It's scaled up to
-// whole numbers, since rounding that spot would turn the line.
-fn heading(beam: Beam, way: Fraction, apex: Site) -> Arrow {
-  (run, to_apex) = (arrow(beam.from, beam.to), arrow(beam.from, apex))
-  Arrow { x: to_apex.x * way.whole - run.x * way.part, y: to_apex.y * way.whole - run.y * way.part }
+// Returns the direction to the apex from the target's nearest spot. From a beam it's scaled up to
+// whole numbers, since rounding that spot would turn the line. A named spot is already rounded.
+fn heading(target: Target, apex: Site) -> Arrow {
+  match target {
+    :spot(spot) => arrow(spot.at, apex)
+    :beam(beam) => {
+      (run, to_apex) = (arrow(beam.from, beam.to), arrow(beam.from, apex))
+      Fraction { part, whole } = nearest(beam, apex)
+      Arrow { x: to_apex.x * whole - run.x * part, y: to_apex.y * whole - run.y * part }
+    }
+  }
 }
 
 // Returns how far along the beam it's crossed by a line that goes on from the apex. There's no

@@ -3,8 +3,14 @@ import ./fixtures { point, point_beam, straight_beam }
 import ./placement_model
 
 fn places(apex: (Int, Int), beams: [Beam]) -> List<(Int, Int, Int)> {
-  find_spots(point(apex.0, apex.1, 0), beams).map(spot => (spot.at.x, spot.at.y, spot.at.z))
+  target_places(apex, beams.map(beam => Target.beam(beam)))
 }
+
+fn target_places(apex: (Int, Int), targets: [Target]) -> List<(Int, Int, Int)> {
+  find_spots(point(apex.0, apex.1, 0), targets).map(spot => (spot.at.x, spot.at.y, spot.at.z))
+}
+
+fn halfway(beam: Beam) -> Target { :spot(Spot(beam, Fraction { part: 1, whole: 2 }, "half")) }
 
 test "a leg takes its beam's nearest spot as seen from above, which may be an end" {
   low = (0, 0, 5000)
@@ -56,10 +62,26 @@ test "both legs take their nearest spots if the line runs along the beam" {
   expect places((0, 0), beams) == [(-2000, 0, 5000), (3000, 0, 5000)]
 }
 
-// From the rounded spot, the line would cross at -1995 3000.
+// From the rounded spot, the line would cross at -4492 3000.
 test "the line starts from the first leg's exact spot" {
   beams = [straight_beam((0, 0, 9), (10, 10, 9)), straight_beam((-9000, 3000, 9), (9000, 3000, 9))]
   expect places((0, 5), beams) == [(3, 3, 9), (-2995, 3000, 9)]
+}
+
+test "a leg to a named spot doesn't slide, even if the line through the apex crosses its beam" {
+  first = Target.beam(point_beam("A", point(0, 0, 5000)))
+  named = halfway(straight_beam((6000, -3000, 5000), (6000, 3000, 8000)))
+  expect target_places((4000, 1000), [named]) == [(6000, 0, 6500)]
+  expect target_places((4000, 1000), [first, named]) == [(0, 0, 5000), (6000, 0, 6500)]
+  expect target_places((4000, 1000), [named, first]) == [(6000, 0, 6500), (0, 0, 5000)]
+}
+
+// Before it's rounded, this spot is the one in the test of exact spots, at 2.5 2.5.
+test "the line starts from a named spot's rounded coordinates, as it does from a point" {
+  named = halfway(straight_beam((0, 0, 9), (5, 5, 9)))
+  other = Target.beam(straight_beam((-9000, 3000, 9), (9000, 3000, 9)))
+  expect target_places((0, 5), [named, other]) == [(3, 3, 9), (-4492, 3000, 9)]
+  expect target_places((0, 5), [other, named]) == [(-4492, 3000, 9), (3, 3, 9)]
 }
 
 // A small grid is full of ties, ends and parallels. A step of 250,000 reaches the arena's corners.
@@ -78,7 +100,7 @@ test "the spots are those of a model in exact fractions" {
       Beam { name: "B{at}", from, to: if is_point { from } else { to } }
     })
 
-    expect find_spots(sites[6], beams).map(spot => spot.at)
+    expect find_spots(sites[6], beams.map(beam => Target.beam(beam))).map(spot => spot.at)
       == placement_model.spots(sites[6], beams)
   }
 }

@@ -1,5 +1,5 @@
 // Reads a rig file, which has one statement on each line. README.md describes it.
-import ./placement
+import ./placement { Target }
 import ./rig { Beam, Bridle, Kind, Point, Rig, Site, Tolerance, Weight, max_amount, max_reach }
 
 // `line` is none if the mistake is in the file as a whole.
@@ -20,7 +20,7 @@ type Draft {
   tolerance: Tolerance? = none,
   apex_tolerance: Tolerance? = none,
   stock: Map<Text, Kind> = Map(),
-  beams: Map<Text, Beam> = Map(),
+  targets: Map<Text, Target> = Map(),
   bridles: Map<Text, Bridle> = Map(),
 }
 
@@ -40,7 +40,7 @@ pub fn parse(bytes: [u8]) -> Rig {
     tolerance,
     apex_tolerance: draft.apex_tolerance,
     stock: draft.stock.values(),
-    beams: draft.beams.values(),
+    beams: draft.targets.filter_map((_, target) => if target is :beam(beam) { beam } else { none }),
     bridles: draft.bridles.values(),
   }
 }
@@ -73,18 +73,18 @@ fn Draft.add(edit self, words: [Str]) {
       }
     }
     ["beam", name, "at", x, y, z, ..] => {
-      check_name(:beam, name, is_taken: @beams.has(name))
+      check_name(:beam, name, is_taken: @targets.has(name))
       at = site(x, y, z)
-      @beams[name] = Beam { name, from: at, to: at, rating: beam_rating(words[6..]) }
+      @targets[name] = :beam(Beam { name, from: at, to: at, rating: beam_rating(words[6..]) })
     }
     ["beam", name, "from", x, y, z, "to", to_x, to_y, to_z, ..] => {
-      check_name(:beam, name, is_taken: @beams.has(name))
+      check_name(:beam, name, is_taken: @targets.has(name))
       (from, to) = (site(x, y, z), site(to_x, to_y, to_z))
       if from.x == to.x and from.y == to.y {
         fail BadLine { message: "seen from above, the ends of beam {name} are in one spot" }
       }
 
-      @beams[name] = Beam { name, from, to, rating: beam_rating(words[10..]) }
+      @targets[name] = :beam(Beam { name, from, to, rating: beam_rating(words[10..]) })
     }
     ["bridle", name, "at", x, y, z, "load", load, "from", ..] => {
       check_name(:bridle, name, is_taken: @bridles.has(name))
@@ -93,7 +93,7 @@ fn Draft.add(edit self, words: [Str]) {
         name,
         apex,
         load: number("a load", load, 1, max_amount),
-        spots: placement.find_spots(apex, @find_beams(words[9..])),
+        spots: placement.find_spots(apex, @find_targets(words[9..])),
       }
     }
     [first, ..] => {
@@ -118,19 +118,23 @@ fn beam_rating(words: [Str]) -> Weight? {
   }
 }
 
-fn Draft.find_beams(self, names: [Str]) -> List<Beam> {
-  var beams = List<Beam>()
+fn Draft.find_targets(self, names: [Str]) -> List<Target> {
+  var targets = List<Target>()
   for name in names {
-    beam = @beams.get(name) else fail BadLine { message: "no line above defines beam {name}" }
-    if beams.has(beam) { fail BadLine { message: "two legs go to beam {name}" } }
-    beams.push(beam)
+    target = @find_target(name)
+    if targets.has(target) { fail BadLine { message: "two legs go to beam {name}" } }
+    targets.push(target)
   }
 
-  if not (1 <= beams.size <= 3) {
+  if not (1 <= targets.size <= 3) {
     fail BadLine { message: "a bridle has one, two or three legs" }
   }
 
-  beams
+  targets
+}
+
+fn Draft.find_target(self, name: Str) -> read Target {
+  @targets.get(name) else fail BadLine { message: "no line above defines beam {name}" }
 }
 
 fn check_name(statement: Statement, name: Str, is_taken: Bool) {
