@@ -16,6 +16,7 @@ import ./show
 //     stock NAME length MM count N rating KG
 //     beam NAME at X Y Z [rating KG]
 //     beam NAME from X Y Z to X Y Z [rating KG]
+//     beam NAME on BEAM at MM  (a spot, MM from a straight beam's first end)
 //     bridle NAME at X Y Z load KG from BEAM [BEAM [BEAM]]
 data Options { file: cli.FileOrDash? }
 

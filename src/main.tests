@@ -646,7 +646,7 @@ test "input that can't be read exits with 2, and prints no sheet" with scenarios
       == CommandResult { exit_code: 2, stderr: "bridle: \"x\": no such file or folder\n" }
     expect run_command("", input: "{roof}{three_legs}beam D") == CommandResult {
       exit_code: 2,
-      stderr: "bridle: line 8: expected: beam NAME at X Y Z [rating KG], or beam NAME from X Y Z to X Y Z [rating KG]\n",
+      stderr: "bridle: line 8: expected: beam NAME at X Y Z [rating KG], or beam NAME from X Y Z to X Y Z [rating KG], or beam NAME on BEAM at MM\n",
     }
 
     expect run_command("", input: "") == CommandResult {

@@ -1,5 +1,7 @@
-// Where each leg meets its beam. All of this is seen from above, and is exact until a Spot is made.
-import ./rig { Beam, Fraction, Site, Spot }
+// Where each leg meets its beam. Apart from a named spot's distance, all of this is seen from
+// above. It's exact until a Spot is made.
+import ./geometry { is_distance }
+import ./rig { Beam, Fraction, Site, Spot, is_along }
 
 // What a bridle names for one leg: a beam to find a spot on, or a spot that's already fixed.
 pub type Target = beam(Beam) | spot(Spot)
@@ -12,6 +14,22 @@ fn arrow(from: Site, to: Site) -> Arrow { Arrow { x: to.x - from.x, y: to.y - fr
 fn Arrow.dot(self, other: Arrow) -> i128 { @x * other.x + @y * other.y }
 
 fn Arrow.cross(self, other: Arrow) -> i128 { @x * other.y - @y * other.x }
+
+// Returns the beam's length, slope included, to the nearest millimeter.
+pub fn length_of(beam: Beam) -> Int { geometry.distance(beam.from, beam.to) }
+
+// Returns the spot that's `along` millimeters from a straight beam's first end.
+pub fn named_spot(name: Str, beam: Beam, along: Int) -> Spot {
+  require beam.is_straight() and 0 <= along <= length_of(beam)
+  claim result.name() == name and result.beam == beam
+  claim any way: Fraction {
+    way.part == along
+      and is_distance(Int(way.whole), beam.from, beam.to)
+      and is_along(result.at, beam, way)
+  }
+
+  Spot(beam, Fraction { part: along, whole: length_of(beam) }, own_name: name)
+}
 
 // Returns the spot for each leg of a bridle whose apex is wanted at `apex`.
 pub fn find_spots(apex: Site, targets: [Target]) -> List<Spot> {

@@ -36,7 +36,7 @@ pub type Spot { pub readonly beam: Beam, pub readonly at: Site, pub readonly own
   // No leg can go anywhere but to its beam, to the nearest millimeter.
   claim any way: Fraction { is_along(@at, @beam, way) }
 
-spec fn is_along(at: Point, beam: Beam, way: Fraction) -> Bool {
+pub spec fn is_along(at: Point, beam: Beam, way: Fraction) -> Bool {
   is_rounded(at.x, beam.from.x, beam.to.x, way)
     and is_rounded(at.y, beam.from.y, beam.to.y, way)
     and is_rounded(at.z, beam.from.z, beam.to.z, way)

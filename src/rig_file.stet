@@ -11,7 +11,7 @@ table Statement  | form: Str {
   tolerance      | "tolerance MM"
   apex_tolerance | "apex-tolerance MM"
   stock          | "stock NAME length MM count N rating KG"
-  beam           | "beam NAME at X Y Z [rating KG], or beam NAME from X Y Z to X Y Z [rating KG]"
+  beam           | "beam NAME at X Y Z [rating KG], or beam NAME from X Y Z to X Y Z [rating KG], or beam NAME on BEAM at MM"
   bridle         | "bridle NAME at X Y Z load KG from BEAM [BEAM [BEAM]]"
 }
 
@@ -86,6 +86,12 @@ fn Draft.add(edit self, words: [Str]) {
 
       @targets[name] = :beam(Beam { name, from, to, rating: beam_rating(words[10..]) })
     }
+    ["beam", name, "on", beam_name, "at", millimeters] => {
+      check_name(:beam, name, is_taken: @targets.has(name))
+      beam = @find_straight_beam(beam_name)
+      along = number("a distance along beam {beam_name}", millimeters, 0, placement.length_of(beam))
+      @targets[name] = :spot(placement.named_spot(name, beam, along))
+    }
     ["bridle", name, "at", x, y, z, "load", load, "from", ..] => {
       check_name(:bridle, name, is_taken: @bridles.has(name))
       apex = site(x, y, z)
@@ -135,6 +141,11 @@ fn Draft.find_targets(self, names: [Str]) -> List<Target> {
 
 fn Draft.find_target(self, name: Str) -> read Target {
   @targets.get(name) else fail BadLine { message: "no line above defines beam {name}" }
+}
+
+fn Draft.find_straight_beam(self, name: Str) -> Beam {
+  if @find_target(name) is :beam(beam) and beam.is_straight() { return beam }
+  fail BadLine { message: "a spot has to be on a straight beam, and {name} isn't one" }
 }
 
 fn check_name(statement: Statement, name: Str, is_taken: Bool) {

@@ -52,7 +52,7 @@ test "refuses a line in the wrong form" {
     == "a line begins with tolerance, apex-tolerance, stock, beam or bridle"
   expect complaint("apex-tolerance") == "expected: apex-tolerance MM"
   expect complaint("beam C at 1 2")
-    == "expected: beam NAME at X Y Z [rating KG], or beam NAME from X Y Z to X Y Z [rating KG]"
+    == "expected: beam NAME at X Y Z [rating KG], or beam NAME from X Y Z to X Y Z [rating KG], or beam NAME on BEAM at MM"
   expect complaint("stock s count 1 length 1 rating 1")
     == "expected: stock NAME length MM count N rating KG"
   expect complaint("beam C\u{1b} at 1 2 3") == "a name can't have a control character"
@@ -118,6 +118,73 @@ test "a bridle needs one, two or three different beams" {
   expect parse(
     "{sample}\nbeam C at 1 1 1\nbeam D at 2 2 2\nbridle M at 0 0 0 load 1 from A B C D"
   ) fails Mistake { line: 10, message: "a bridle has one, two or three legs" }
+}
+
+// It's 9000 mm long, or 7211 mm as seen from above.
+const rafter = "beam R from 0 0 20000 to 6000 -4000 25385"
+
+// Returns what's wrong with the sample once the rafter, a spot on it and `line` are added to it.
+fn spot_complaint(line: Str) -> Text {
+  _ = parse("{sample}\n{rafter}\nbeam P on R at 10\n{line}") catch e {
+    expect e.line == 10
+    return e.message
+  }
+
+  "nothing"
+}
+
+test "a named spot is its distance along the slope, and isn't one of the rig's beams" {
+  (along, at) = each(
+    (0, point(0, 0, 20_000)),
+    (900, point(600, -400, 20_539)),
+    (9000, point(6000, -4000, 25_385)),
+  )
+  rig = parse("{sample}\n{rafter}\nbeam P on R at {along}\nbridle M2 at 7 7 7 load 1 from P")
+  spot = rig.bridles[1].spots[0]
+  expect spot.name() == "P" and spot.at == at and spot.beam == rig.beams[2]
+  expect rig.beams.map(beam => beam.name) == ["A", "B", "R"]
+}
+
+test "a named spot has to be between its beam's ends, with nothing after its distance" {
+  for word in ["-1", "9001", "1.5", "99999999999999999999"] {
+    expect spot_complaint("beam Q on R at {word}")
+      == "a distance along beam R is a whole number from 0 to 9000, not {word}"
+  }
+
+  for ending in ["", "at", "5", "at 5 6", "at 5 rating 100"] {
+    expect spot_complaint("beam Q on R {ending}") == "expected: {Statement.beam.form}"
+  }
+}
+
+test "a named spot has to be on a straight beam that's defined above" {
+  for name in ["A", "P"] {
+    expect spot_complaint("beam Q on {name} at 0")
+      == "a spot has to be on a straight beam, and {name} isn't one"
+  }
+
+  expect spot_complaint("beam Q on Q at 0") == "no line above defines beam Q"
+}
+
+test "a named spot's name is a beam's name" {
+  for name in ["A", "R", "P"] {
+    line = each("on R at 5", "at 1 2 3", "from 1 2 3 to 4 5 6")
+    expect spot_complaint("beam {name} {line}") == "beam {name} is defined twice"
+  }
+
+  expect spot_complaint("beam Q\u{1b} on R at 5") == "a name can't have a control character"
+}
+
+test "a bridle may name spots and their beam, but no name twice" {
+  bridle = "bridle M2 at 0 0 0 load 1 from"
+  expect parse("{sample}\n{rafter}\nbeam P on R at 10\nbeam Q on R at 10\n{bridle} P R Q") succeeds
+  expect spot_complaint("{bridle} P R P") == "two legs go to beam P"
+  expect spot_complaint("{bridle} R P R") == "two legs go to beam R"
+}
+
+test "the new form's words are still free to be names" {
+  beams = "beam on from 0 0 9 to 8 0 9\nbeam at on on at 3\nbeam from at 1 2 3"
+  rig = parse("{sample}\n{beams}\nbridle M2 at 5 0 0 load 1 from on at from")
+  expect rig.bridles[1].spots.map(spot => spot.at.x) == [5, 3, 1]
 }
 
 test "a file needs a tolerance and a bridle, in UTF-8" {

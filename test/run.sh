@@ -40,5 +40,6 @@ expect_text err 'no such file or folder'
 expect_exit 0 "$PROGRAM" --help
 expect_text out 'beam NAME at X Y Z [rating KG]'
 expect_text out 'beam NAME from X Y Z to X Y Z [rating KG]'
+expect_text out 'beam NAME on BEAM at MM'
 expect_text out 'from BEAM [BEAM [BEAM]]'
 expect_text out 'apex-tolerance MM'
