@@ -4,7 +4,7 @@ import server/scenarios { CommandResult, run_command, start_command }
 import ./fixtures { point, random_bridle, spot_at }
 import ./placement { Target }
 import ./printed
-import ./rig { Beam, Bridle, Kind, Rig, Tolerance, Weight }
+import ./rig { Beam, Bridle, Kind, Point, Rig, Tolerance, Weight }
 
 const roof = """
   tolerance 25
@@ -828,6 +828,64 @@ test "a leg to a named spot doesn't slide to the apex" with scenarios {
   expect_run(input, CommandResult { exit_code: 1, stdout, stderr })
 }
 
+test "legs to a beam's named spots all count toward its rating" with scenarios {
+  input = """
+    tolerance 0
+    stock s length 5000 count 4 rating 2000
+    beam A from 0 0 20000 to 0 20000 20000 rating 1500
+    beam a3 on A at 3000
+    beam a9 on A at 9000
+    bridle first at 0 15000 15000 load 500 from A
+    bridle heavy at 0 6000 16000 load 1001 from a3 a9
+    bridle full at 0 6000 16000 load 1000 from a9 a3
+    bridle last at 0 15000 15000 load 1 from A
+
+    """
+  stdout = """
+    Bridle first: 500 kg, spread 0.0 degrees
+    Apex wanted at 0 15000 15000, hangs at 0 15000 15000, 0 mm away
+    Beam  Needed mm  Built mm  Tension kg  Upward kg  Rating kg  Pieces
+    A          5000      5000         500        500       2000  1 x s
+
+    Bridle full: 1000 kg, spread 73.7 degrees
+    Apex wanted at 0 6000 16000, hangs at 0 6000 16000, 0 mm away
+    Beam  Needed mm  Built mm  Tension kg  Upward kg  Rating kg  Pieces
+    a9         5000      5000         625        500       2000  1 x s
+    a3         5000      5000         625        500       2000  1 x s
+
+    Beam A: 1500 kg down, rated 1500 kg
+    Bridle  Along mm  Down kg  Sideways kg  At
+    full        3000      500          375  0 3000 20000
+    full        9000      500          375  0 9000 20000
+    first      15000      500            0  0 15000 20000
+
+    Pull from stock
+    Piece  Length mm  Used  Left
+    s           5000     3     1
+
+    """
+  stderr = """
+    bridle: heavy is refused: it would overload beam A with 1501 kg in all, past its rating of 1500 kg
+    bridle: last is refused: it would overload beam A with 1501 kg in all, past its rating of 1500 kg
+
+    """
+  expect_run(input, CommandResult { exit_code: 1, stdout, stderr })
+}
+
+test "a bridle to two names for one place, or to three on one beam, is refused" with scenarios {
+  with_tool(() => {
+    beam = "beam S from -3000 -1000 4000 to 3000 1001 4500\nbeam P on S at 1000\n"
+    expect_refusal(
+      "{beam}beam Q on S at 1000\nbridle M at -2054 -685 0 load 10 from P Q",
+      "seen from above, its beam points are in one spot, so the legs' tensions can't be known",
+    )
+    expect_refusal(
+      "{beam}beam Q on S at 5000\nbridle M at 0 0 0 load 10 from P S Q",
+      "seen from above, its beam points are in one line, so the legs' tensions can't be known",
+    )
+  })
+}
+
 test "a spot on a spot, with a taken name or before its beam's start is a mistake" with scenarios {
   west = """
     tolerance 50
@@ -901,8 +959,34 @@ fn random_rig(edit rng: random.Rng) -> Rig {
   Rig { tolerance: [10, 50, 400][rng.below(3)], apex_tolerance, stock, beams, bridles }
 }
 
+// Returns a named spot near `y` on a beam of `random_arena`. B2@500 is 500 mm along B2.
+fn target_near(beam: Beam, y: Int) -> Target {
+  if not beam.is_straight() { return :beam(beam) }
+
+  along = min((y - beam.from.y).abs(), placement.length_of(beam))
+  :spot(placement.named_spot("{beam.name}@{along}", beam, along))
+}
+
+// Names a spot in place of some of the beams, or spots on either side of the apex on the first.
+fn name_spots(beams: [Beam], apex: Point, edit rng: random.Rng) -> List<Target> {
+  var targets = beams.map(beam => match rng.below(2) {
+    0 => Target.beam(beam)
+    else => target_near(beam, apex.y)
+  })
+
+  if targets.size < 3 and rng.below(2) == 0 {
+    if rng.below(4) > 0 {
+      targets[0] = target_near(beams[0], apex.y - 1000 - rng.below(2000))
+    }
+
+    targets.push_unique(target_near(beams[0], apex.y + 1000 + rng.below(2000)))
+  }
+
+  targets
+}
+
 // The bridles share a few beams, which are listed in no order. Some slope, and some are points.
-fn random_arena(edit rng: random.Rng) -> Rig {
+fn random_arena(edit rng: random.Rng, has_named_spots: Bool = false) -> Rig {
   var beams = List.filled_by(6, at => {
     from = point(5000 * at - 12_000, -9000, 9000)
     to = point(from.x + 1000 * rng.below(2), 9000, 9000 + 1500 * rng.below(2))
@@ -917,11 +1001,17 @@ fn random_arena(edit rng: random.Rng) -> Rig {
     x = named[0].from.x + if named.size == 1 { 0 } else { rng.below(5000) }
     apex = point(x, 3000 * rng.below(7) - 9000, rng.below(3000))
     rng.shuffle(edit named)
+    targets = if has_named_spots {
+      name_spots(named, apex, edit rng)
+    } else {
+      named.map(beam => Target.beam(beam))
+    }
+
     Bridle {
       name: "M{at}",
       apex,
       load: 1 + rng.below(1500),
-      spots: placement.find_spots(apex, named.map(beam => Target.beam(beam))),
+      spots: placement.find_spots(apex, targets),
     }
   })
 
@@ -941,8 +1031,15 @@ fn rig_text(rig: Rig) -> Text {
     text.add("beam {beam.name} {place}{rated}\n")
   }
 
+  for name in Set.of(
+    rig.bridles.flat_map(bridle => bridle.spots.filter_map(spot => spot.own_name))
+  ) {
+    (beam, some(along)) = name.cut('@') else never
+    text.add("beam {name} on {beam} at {along}\n")
+  }
+
   for bridle in rig.bridles {
-    from = bridle.spots.map(spot => spot.beam.name).join(" ")
+    from = bridle.spots.map(spot => spot.name()).join(" ")
     text.add("bridle {bridle.name} at {bridle.apex} load {bridle.load} from {from}\n")
   }
 
@@ -988,5 +1085,29 @@ test "a show on whole beams keeps each within its rating, and lists its legs" wi
     }
 
     expect rows > 300 and dead_hangs > 30 and overloads > 30
+  })
+}
+
+test "a show with named spots keeps each beam within its rating, and lists its legs"
+    with scenarios {
+  with_tool(() => {
+    var rng = random.new(19), named_legs = 0, sharing = 0, overloads = 0
+    for _ in 0..30 {
+      rig = random_arena(edit rng, has_named_spots: true)
+      run = run_command("", input: rig_text(rig))
+      page = printed.read(run.stdout)
+      printed.expect_to_keep_rules(page, rig)
+      printed.expect_to_match_plan(page, rig)
+      for section in page.sections {
+        named_legs += section.legs.count(leg => leg.beam.has('@'))
+        if Set.of(section.legs.map(leg => leg.beam.cut('@').0)).size < section.legs.size {
+          sharing += 1
+        }
+      }
+
+      overloads += run.stderr.count("overload")
+    }
+
+    expect named_legs > 150 and sharing > 30 and overloads > 30
   })
 }

@@ -84,9 +84,23 @@ test "the line starts from a named spot's rounded coordinates, as it does from a
   expect target_places((0, 5), [other, named]) == [(-4492, 3000, 9), (3, 3, 9)]
 }
 
+// Puts a named spot in place of some of the straight beams, and gives the model a point there.
+fn expect_named_spots_to_act_as_points(apex: Site, beams: [Beam], edit rng: random.Rng) {
+  var targets = beams.map(beam => Target.beam(beam)), with_points = copy beams
+  for leg, beam in beams {
+    if not beam.is_straight() or rng.below(2) == 0 { continue }
+    expect length_of(beam) == placement_model.length(beam)
+    along = rng.below(length_of(beam) + 1)
+    targets[leg] = :spot(named_spot("N", beam, along))
+    with_points[leg] = point_beam("N", placement_model.named_spot(beam, along))
+  }
+
+  expect find_spots(apex, targets).map(spot => spot.at) == placement_model.spots(apex, with_points)
+}
+
 // A small grid is full of ties, ends and parallels. A step of 250,000 reaches the arena's corners.
 test "the spots are those of a model in exact fractions" {
-  var rng = random.new(21)
+  var rng = random.new(21), naming_rng = random.new(22)
   (reach, step) = each((2, 1), (6, 1), (2, 250_000), (500_000, 1))
   for _ in 0..3000 {
     sites = List.filled_by(7, _ => {
@@ -102,5 +116,6 @@ test "the spots are those of a model in exact fractions" {
 
     expect find_spots(sites[6], beams.map(beam => Target.beam(beam))).map(spot => spot.at)
       == placement_model.spots(sites[6], beams)
+    expect_named_spots_to_act_as_points(sites[6], beams, edit naming_rng)
   }
 }

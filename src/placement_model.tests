@@ -18,6 +18,19 @@ pub fn spots(apex: Point, beams: [Beam]) -> List<Point> {
   found.map(spot => Point { x: rounded(spot, 0), y: rounded(spot, 1), z: rounded(spot, 2) })
 }
 
+// Returns the point that a spot `along` millimeters from the beam's first end stands for.
+pub fn named_spot(beam: Beam, along: Int) -> Point {
+  spot = mix(beam, integer(length(beam) - along), integer(along))
+  Point { x: rounded(spot, 0), y: rounded(spot, 1), z: rounded(spot, 2) }
+}
+
+// No whole number's root is near enough to a half for a float to round it the wrong way.
+pub fn length(beam: Beam) -> Int {
+  (from, to) = (beam.from, beam.to)
+  squared = (to.x - from.x).pow(2) + (to.y - from.y).pow(2) + (to.z - from.z).pow(2)
+  F64(squared).sqrt().round().to_int() else panic("it's in the arena")
+}
+
 fn nearest(beam: Beam, apex: Point) -> Exact {
   (from, to) = (beam.from, beam.to)
   past_from = (apex.x - from.x) * (to.x - from.x) + (apex.y - from.y) * (to.y - from.y)

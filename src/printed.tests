@@ -1,11 +1,11 @@
 // Reads a cut sheet back from its text, as a rigger would, and judges what it says.
 import ./placement_model
-import ./rig { Bridle, Kind, Point, Rig, Spot }
+import ./rig { Beam, Bridle, Kind, Point, Rig, Spot }
 import ./show
 
 data Pieces { count: Int, name: Text }
 
-data LegLine {
+pub data LegLine {
   beam: Text,
   needed: Int,
   length: Int,
@@ -109,7 +109,7 @@ pub fn expect_to_keep_rules(page: Page, rig: Rig) {
   for section in page.sections {
     bridle = rig.bridles.first_where(it => it.name == section.name) else panic("no such bridle")
     expect section.load == bridle.load and section.wanted == bridle.apex
-    expect section.legs.map(leg => leg.beam) == bridle.spots.map(spot => spot.beam.name)
+    expect section.legs.map(leg => leg.beam[..]) == bridle.spots.map(spot => spot.name())
     expect section.legs.sum(leg => leg.upward) == bridle.load
     expect F64(section.away) == distance(section.wanted, section.hangs).round()
     expect section.away <= (rig.apex_tolerance else max(25, 2 * rig.tolerance))
@@ -139,10 +139,11 @@ fn expect_beams_to_match_legs(page: Page, rig: Rig) {
   for beam in rig.beams {
     var legs = List<(Section, LegLine, Point)>()
     for section in page.sections {
-      leg = section.legs.find_where(it => it.beam == beam.name) else continue
-      beams =
-        section.legs.map(it => rig.beams.first_where(named => named.name == it.beam) else never)
-      legs.push((section, section.legs[leg], placement_model.spots(section.wanted, beams)[leg]))
+      for at, leg in section.legs {
+        if leg.beam.cut('@').0 != beam.name { continue }
+        beams = section.legs.map(it => beam_or_point(it.beam, rig))
+        legs.push((section, leg, placement_model.spots(section.wanted, beams)[at]))
+      }
     }
 
     if legs.is_empty() or (beam.from == beam.to and beam.rating is none) { continue }
@@ -169,6 +170,14 @@ fn expect_beams_to_match_legs(page: Page, rig: Rig) {
   }
 
   expect listed.is_empty()
+}
+
+// Tests call the spot that's 500 mm along beam B2 "B2@500". A bridle uses it as it would a point.
+fn beam_or_point(name: Str, rig: Rig) -> Beam {
+  (beam_name, along) = name.cut('@')
+  beam = rig.beams.first_where(it => it.name == beam_name) else panic("no such beam")
+  at = placement_model.named_spot(beam, number(along else return beam))
+  Beam { name, from: at, to: at }
 }
 
 fn expect_good_pieces(leg: LegLine, rig: Rig) {
