@@ -68,3 +68,92 @@ README.md or NOTES.md allows each of these, so they aren't counted as bugs.
 - A byte order mark, CRLF, other scripts, keywords as names, huge numbers, a file given twice or cut
   short, a link, a folder, a full disk, and the sheet piped back in. A carriage return alone doesn't
   end a line, so a comment runs on past it.
+
+## 2027-01-07, at b900735
+
+A second look at the same code, so the bug and the questions above still stand. Two more bugs were
+found. Each can get a sound bridle refused, and neither made a sheet unsafe.
+
+### Bug: a leg takes strong pieces, though weak ones of the same lengths are plentiful and would do
+
+    tolerance 100
+    stock light-1500 length 1500 count 10 rating 1000
+    stock light-600 length 600 count 10 rating 1000
+    stock light-3000 length 3000 count 10 rating 1000
+    stock heavy-1500 length 1500 count 1 rating 2000
+    stock heavy-600 length 600 count 4 rating 2000
+    stock link length 95 count 10 rating 1000
+    beam A at 0 0 20000
+    beam B at 3000 0 20000
+    bridle truss at 1200 0 16300 load 1500 from A B
+    bridle motor at 0 0 18500 load 1500 from A
+
+**The right answer.** NOTES.md says, "Between pieces of one length, it gets the weakest that's strong
+enough." Leg A of truss carries 947 kg as drawn and 993 kg as built, and its share is 750 kg, so
+light will do. It should be `1 x light-1500 + 4 x light-600`. Then motor gets heavy-1500, and the
+exit code is 0. That's what happens if the two bridle lines are swapped.
+
+**What it did.** Leg A gets `1 x heavy-1500 + 4 x heavy-600`, which is all the heavy steel. It then
+exits with 1:
+
+    bridle: motor is refused: its leg to A would carry 1500 kg, over the rating of the pieces left for it
+
+This breaks the same rule as the first review's bug, but it needs no shortage, so try a fix on both.
+With a million of every piece, it happened to 25 legs in 38,041 hung bridles, at tolerances of 25 to
+100.
+
+### Bug: a pull of exactly a beam's rating is counted a kilogram too high, and refused
+
+    tolerance 25
+    stock steel length 3048 count 9 rating 2000
+    stock sling length 610 count 12 rating 2000
+    stock link length 95 count 30 rating 2000
+    beam A at 0 0 20000
+    beam B at 0 8000 20000 rating 225
+    beam C at 8000 0 20000
+    bridle m at 1100 1800 14000 load 1000 from A B C
+
+**The right answer.** As drawn, the pulls are exactly 637.5, 225 and 137.5 kg. B's is 1800/8000 of
+the load. NOTES.md says that each pull is rounded up or down, and 225 is 225 either way. README.md
+says that a beam "may carry exactly its rating". So it should be hung, with 225 kg on B, as it is
+with `from B A C` or `from A C B`.
+
+**What it did.** It prints no sheet, and exits with 1:
+
+    bridle: m is refused: it would overload beam B with 226 kg in all, past its rating of 225 kg
+
+This isn't the odd load's spare kilogram that the first review noted, where the pull really is over
+the rating. It happened to 254 of 1,680 bridles on these beams, with apexes at round coordinates, B
+rated for exactly its pull, and the other two pulls ending in a half.
+
+### For the owner to decide
+
+README.md or NOTES.md allows both of these, so they aren't counted as bugs. Both give a sheet, and
+exit with 0.
+
+6. **Is 2 mm from a line enough for three legs?** Take beams at `0 5000 20000`, `4000 5004 20000`
+   and `8000 5000 20000`, and 1000 kg at `3500 5000 12000`, with `tolerance 5`. It's hung on legs of
+   8732, 8016 and 9179 mm. The middle one is marked slack, and may be rated for only 350 kg, which
+   covers its share. But if that leg is 1 mm shorter than its label, it carries 877 kg. Legs to three
+   nearly parallel beams have spots that are nearly in line, as these are.
+7. **Should a `#` that touches a number be a mistake?** Riggers in the US write `2000#` for 2000
+   pounds. In `stock s length 2000 count 1 rating 2000#`, it begins a comment, so the piece is taken
+   to be rated 2000 kg, and 1500 kg is hung on what's good for 907. A beam's rating is read the same
+   way.
+
+### What was tried
+
+- 150,000 single bridles, including ones that are nearly flat, nearly in line or nearly plumb,
+  against a model in 70-digit arithmetic. It compared whether each was refused, and the reason's
+  words and figures, including the angles and the reasons that aren't proved. It left out 857
+  refusals for a piece's rating as drawn. Five differed, and none matters. Two were a coordinate
+  that ends in a half, and two were legs that meet only in a straight line. One was a tension that
+  was 0.016% off, with spots nearly in line.
+- What the tickets say mustn't change, on 4,000 random shows. Files with no named spot gave the same
+  output as a build of e0a9186, and files of points the same as a build of 0f03061. Named spots gave
+  the same bridles and refusals as points at their coordinates.
+- Shuffling the stock lines of 600 shows changed only the order in which pieces are listed.
+- 200 shows of up to 200 motors that run out of stock, and 80 shows with a stock line for each steel,
+  half of them with measured lengths. None took 2 s.
+- Closed standard input, output and error, input that arrives in two parts, `-`, `--`, an empty path,
+  a file name that isn't UTF-8, UTF-16, a Latin-1 comment, and a no-break space in a name.
