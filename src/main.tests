@@ -910,6 +910,18 @@ test "a spot on a spot, with a taken name or before its beam's start is a mistak
   expect_run(west + lines, CommandResult { exit_code: 2, stderr: "bridle: {message}\n" })
 }
 
+test "a weight in pounds is a mistake" with scenarios {
+  input = """
+    tolerance 5
+    stock s length 2000 count 1 rating 2000#
+    beam A at 0 0 10000
+    bridle m at 0 0 8000 load 1500 from A
+
+    """
+  stderr = "bridle: line 2: a # can't touch the word before it: weights are in kilograms, and a comment needs a space before it\n"
+  expect_run(input, CommandResult { exit_code: 2, stderr })
+}
+
 test "input that can't be read exits with 2, and prints no sheet" with scenarios {
   with_tool(() => {
     expect run_command("x")
