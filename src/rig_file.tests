@@ -187,6 +187,29 @@ test "the new form's words are still free to be names" {
   expect rig.bridles[1].spots.map(spot => spot.at.x) == [5, 3, 1]
 }
 
+// A # that's put in after white space cuts the line there. Anywhere else it would change a word.
+test "a # never drops part of a word, on any line, and a comment may hold anything" {
+  text = "{sample}\napex-tolerance\t30\n{rafter} rating 900 \nbeam P on R at 10\n"
+  comment = each("#", "##", "#lb", "# 2000# a#b")
+  for at in 0..text.size {
+    (before, after) = (text[..at], text[at..])
+    rest = after[after.find_or_end('\n')..]
+    commented = "{before}{comment}{rest}"
+    line = before.cut_last('\n').1 else before
+    if line.is_empty() or line.ends_with(" ") or line.ends_with("\t") or line.has('#') {
+      expect read_or_none(commented) == read_or_none("{before}{rest}")
+    } else {
+      expect parse(commented) fails Mistake { line: some(number), message }
+        and number == before.count("\n") + 1
+        and message.contains("kilograms")
+    }
+  }
+}
+
+fn read_or_none(text: Str) -> Rig? {
+  parse(text) catch _ { none }
+}
+
 test "a file needs a tolerance and a bridle, in UTF-8" {
   expect parse("") fails Mistake { line: none, message: "the file needs a line like: tolerance MM" }
   expect parse("tolerance 0") fails Mistake { line: none, .. }
