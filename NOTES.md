@@ -20,7 +20,7 @@ None.
 14. Every leg goes to a spot on its beam, to the nearest millimeter.
 15. A beam's section lists exactly its legs on the sheet, and its total is their sum.
 16. A leg to a named spot goes to that spot, wherever the apex is.
-17. A file that names no spot, and was accepted before spots could be named, gets the same answer.
+17. A comment never drops part of a word, so a weight in pounds is never read as kilograms.
 
 ## Other rules
 - A leg's spot is found exactly, and only then is each coordinate rounded to the nearest millimeter,

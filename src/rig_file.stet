@@ -28,8 +28,7 @@ pub fn parse(bytes: [u8]) -> Rig {
   text = bytes.utf8() else fail Mistake { line: none, message: "the file isn't UTF-8 text" }
   var draft = Draft {}
   for index, line in text.lines() {
-    (statement, _) = line.cut('#')
-    draft.add(statement.words().list()) catch e {
+    draft.add(words_before_comment(line)) catch e {
       fail Mistake { line: index + 1, message: e.message }
     }
   }
@@ -43,6 +42,23 @@ pub fn parse(bytes: [u8]) -> Rig {
     beams: draft.targets.filter_map((_, target) => if target is :beam(beam) { beam } else { none }),
     bridles: draft.bridles.values(),
   }
+}
+
+// Riggers write 2000# for 2000 pounds, so a comment can't begin inside a word.
+fn words_before_comment(line: Str) -> List<Str> {
+  var words = List<Str>()
+  for word in line.words() {
+    if word.starts_with("#") { break }
+    if word.has('#') {
+      fail BadLine {
+        message: "a # can't touch the word before it: weights are in kilograms, and a comment needs a space before it",
+      }
+    }
+
+    words.push(word)
+  }
+
+  words
 }
 
 fn missing(statement: Statement) -> Mistake {
