@@ -922,6 +922,67 @@ test "a weight in pounds is a mistake" with scenarios {
   expect_run(input, CommandResult { exit_code: 2, stderr })
 }
 
+test "three spots that are nearly in line are refused" with scenarios {
+  input = """
+    tolerance 5
+    stock c length 9179 count 1 rating 1000
+    stock a length 8732 count 1 rating 1000
+    stock b length 8016 count 1 rating 350
+    beam A at 0 5000 20000
+    beam B at 4000 5004 20000
+    beam C at 8000 5000 20000
+    bridle m at 3500 5000 12000 load 1000 from A B C
+
+    """
+  stderr = "bridle: m is refused: seen from above, its beam points are in one line, or nearly, so the legs' tensions can't be known\n"
+  expect_run(input, CommandResult { exit_code: 1, stderr })
+}
+
+test "spots may be just over a twentieth of the longest leg from a line, and no less"
+    with scenarios {
+  input = """
+    #Spots 500 mm apart, and 500 mm from a line. Don't write 2000# for pounds.
+    tolerance 5 #mm
+    stock outer length 9999 count 8 rating 2000
+    stock middle length 8002 count 2 rating 2000
+    beam A at 0 0 20000
+    beam B at 500 0 20000
+    beam C at 6000 500 20000
+    beam D at 12000 0 20000
+    bridle two-at-limit at 250 0 10003 load 1000 from A B
+    bridle two-past at 250 0 10004 load 1000 from A B
+    bridle three-at-limit at 6000 200 12003 load 1000 from A C D
+    bridle three-past at 6000 200 12004 load 1000 from A C D
+
+    """
+  stdout = """
+    Bridle two-past: 1000 kg, spread 2.9 degrees
+    Apex wanted at 250 0 10004, hangs at 250 0 10004, 0 mm away
+    Beam  Needed mm  Built mm  Tension kg  Upward kg  Rating kg  Pieces
+    A          9999      9999         501        500       2000  1 x outer
+    B          9999      9999         501        500       2000  1 x outer
+
+    Bridle three-past: 1000 kg, spread 73.7 degrees
+    Apex wanted at 6000 200 12004, hangs at 6000 198 12004, 2 mm away
+    Beam  Needed mm  Built mm  Tension kg  Upward kg  Rating kg  Pieces
+    A          9999      9999         378        302       2000  1 x outer
+    C          8002      8002         397        396       2000  1 x middle
+    D          9999      9999         378        302       2000  1 x outer
+
+    Pull from stock
+    Piece   Length mm  Used  Left
+    outer        9999     4     4
+    middle       8002     1     1
+
+    """
+  stderr = """
+    bridle: two-at-limit is refused: seen from above, its beam points are in one spot, or nearly, so the legs' tensions can't be known
+    bridle: three-at-limit is refused: seen from above, its beam points are in one line, or nearly, so the legs' tensions can't be known
+
+    """
+  expect_run(input, CommandResult { exit_code: 1, stdout, stderr })
+}
+
 test "input that can't be read exits with 2, and prints no sheet" with scenarios {
   with_tool(() => {
     expect run_command("x")
