@@ -29,7 +29,9 @@ pub spec fn is_wrong_with(refusal: Refusal, bridle: Bridle, tolerance: Int, load
   match refusal {
     :not_below(leg) => bridle.spots.get(leg) is some(spot) and spot.at.z <= bridle.apex.z
     :too_wide(_) => is_over_120(bridle.apex, bridle.spots)
-    :in_line => are_in_line(bridle.spots)
+    :in_line => any spot in bridle.spots {
+      are_in_line(bridle.spots, geometry.distance(bridle.apex, spot.at))
+    }
     :swings(to) => as_drawn(bridle) returns rest
       and is_nearest(to, rest.apex)
       and is_far(rest.apex, bridle.apex, tolerance)
@@ -81,7 +83,11 @@ pub fn needs(bridle: Bridle, tolerance: Tolerance, loads: Loads = Loads {}) -> L
   }
 
   claim if succeeds {
-    not are_in_line(bridle.spots) and every spot in bridle.spots { spot.at.z > bridle.apex.z }
+    every need in result { not are_in_line(bridle.spots, need.length) }
+  }
+
+  claim if succeeds {
+    every spot in bridle.spots { spot.at.z > bridle.apex.z }
   }
 
   claim if fails refusal { is_wrong_with(refusal, bridle, tolerance, loads) }

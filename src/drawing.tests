@@ -108,3 +108,35 @@ test "the most lopsided drawings are solved or refused, with no panic" {
 
   expect solved > 3000
 }
+
+// The spots are from a millimeter to a few meters from one spot or one line.
+test "in a drawing that passes, a leg that's 1 mm short moves under a quarter of the load" {
+  var rng = random.new(21), passed = 0
+  for _ in 0..3000 {
+    gap = 1 + rng.below([10, 100, 1000, 3000][rng.below(4)])
+    drops = List.filled_by(3, _ => 6000 + rng.below(6000))
+    (back, reach) = (rng.below(gap), 1000 + rng.below(5000))
+    bridle = if rng.below(2) == 0 {
+      bridle_to([(0, gap - back, drops[0]), (0, -back, drops[1])])
+    } else {
+      bridle_to([(0, gap - back, drops[0]), (-reach, -back, drops[1]), (reach, -back, drops[2])])
+    }
+
+    lengths = needs(bridle, 0).map(need => need.length) catch _ { continue }
+    for short in 0..lengths.size {
+      var shorter = copy lengths
+      shorter[short] -= 1
+      (before, after) = (tensions_on(bridle, lengths), tensions_on(bridle, shorter))
+      for leg, tension in after { expect tension - before[leg] < bridle.load / 4 }
+    }
+
+    passed += 1
+  }
+
+  expect passed > 500
+}
+
+fn tensions_on(bridle: Bridle, lengths: [Int]) -> List<Int> {
+  rest = balance.find(bridle.spots, lengths.map(length => length * length))
+  forces.in_legs(rest.strands, bridle.load).map(force => force.tension)
+}

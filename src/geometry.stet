@@ -126,22 +126,28 @@ pub fn spread(apex: Vec3<F64>, spots: [Spot]) -> F64 {
   widest.to_degrees()
 }
 
-// Whether, seen from above, `point` is within 2 mm of the line through `a` and `b`.
-spec fn is_near_line(point: Point, a: Point, b: Point) -> Bool {
+// Whether a gap is no more than 2 mm, or than a twentieth of `leg`. Its square is `over / under`.
+spec fn is_narrow(over: Int, under: Int, leg: Int) -> Bool {
+  over <= 2 * 2 * under or 20 * 20 * over <= leg * leg * under
+}
+
+// Whether, seen from above, the gap from `point` to the line through `a` and `b` is narrow.
+spec fn is_near_line(point: Point, a: Point, b: Point, leg: Int) -> Bool {
   twice_area = (b.x - a.x) * (point.y - a.y) - (b.y - a.y) * (point.x - a.x)
-  twice_area * twice_area <= 2 * 2 * squared_in_plan(a, b)
+  is_narrow(twice_area * twice_area, squared_in_plan(a, b), leg)
 }
 
 spec fn squared_in_plan(a: Point, b: Point) -> Int {
   (a.x - b.x) * (a.x - b.x) + (a.y - b.y) * (a.y - b.y)
 }
 
-pub spec fn are_in_line(spots: [Spot]) -> Bool {
+// Whether the spots are too near one spot or one line for a bridle with a leg that's `leg` long.
+pub spec fn are_in_line(spots: [Spot], leg: Int) -> Bool {
   match spots {
-    [a, b] => squared_in_plan(a.at, b.at) <= 2 * 2
-    [a, b, c] => is_near_line(c.at, a.at, b.at)
-      or is_near_line(a.at, b.at, c.at)
-      or is_near_line(b.at, c.at, a.at)
+    [a, b] => is_narrow(squared_in_plan(a.at, b.at), 1, leg)
+    [a, b, c] => is_near_line(c.at, a.at, b.at, leg)
+      or is_near_line(a.at, b.at, c.at, leg)
+      or is_near_line(b.at, c.at, a.at, leg)
     else => false
   }
 }
@@ -149,7 +155,7 @@ pub spec fn are_in_line(spots: [Spot]) -> Bool {
 // Whether, seen from above, two beam points are in one spot or three are in one line. Only the
 // stretch of the steel then decides how the legs share the load.
 pub fn is_in_line(spots: rig.Spots) -> Bool {
-  claim result == are_in_line(spots)
+  claim result == are_in_line(spots, 0)
 
   if spots.size == 1 { return false }
 

@@ -1,7 +1,7 @@
 // Plans one bridle: checks the drawing, picks its pieces, and checks what they'd build.
 import ./build { Built, Leg, is_fault_of, is_made_of, is_safe }
 import ./drawing
-import ./geometry { is_distance, is_over_120 }
+import ./geometry { are_in_line, is_distance, is_over_120 }
 import ./loads { Loads }
 import ./makeup { Need, Table, can_make, is_rated }
 import ./picker { Counts, Shortage, can_pick, is_part_of, is_pick }
@@ -30,6 +30,7 @@ pub spec fn is_sound(
     and is_safe(built, bridle, apex_limit)
     and every at, leg in built.legs {
       is_distance(leg.needed, bridle.apex, bridle.spots[at].at)
+        and not are_in_line(bridle.spots, leg.needed)
         and is_made_of(leg, stock)
         and (leg.length - leg.needed).abs() <= tolerance
         and leg.rating * bridle.spots.size >= bridle.load
