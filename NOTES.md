@@ -21,6 +21,7 @@ None.
 15. A beam's section lists exactly its legs on the sheet, and its total is their sum.
 16. A leg to a named spot goes to that spot, wherever the apex is.
 17. A comment never drops part of a word, so a weight in pounds is never read as kilograms.
+18. No bridle is hung from spots that are within the limit of one spot or one line.
 
 ## Other rules
 - A leg's spot is found exactly, and only then is each coordinate rounded to the nearest millimeter,
@@ -81,8 +82,8 @@ None.
 - The apex has to be below all of its beam points.
 - Seen from above, the apex has to be between its beam points, or under a dead hang's. It's refused
   if it would swing by more than the tolerance, or by more than 1 mm if the tolerance is 0.
-- A bridle is refused if, seen from above, its two beam points are within 2 mm of each other, or its
-  three are within 2 mm of one line. Only the steel's stretch would then decide the tensions.
+- Three spots' distance from a line is that of the middle one from the line through the two that are
+  farthest apart. That's checked after the spread, and before whether the apex would swing.
 - Tensions are rounded up to a whole kilogram, unless they're only a milligram over one. Each upward
   pull is rounded up or down, so that they add up to the load.
 - A mistake anywhere in the rig file means that no sheet is printed. That includes a name that's

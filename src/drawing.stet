@@ -98,7 +98,9 @@ pub fn needs(bridle: Bridle, tolerance: Tolerance, loads: Loads = Loads {}) -> L
     fail Refusal.too_wide(geometry.spread(vector(apex), spots))
   }
 
-  if geometry.is_in_line(spots) { fail Refusal.in_line }
+  if spots.any(spot => geometry.is_in_line(spots, geometry.distance(apex, spot.at))) {
+    fail Refusal.in_line
+  }
 
   rest = as_drawn(bridle) catch _ { fail Refusal.unsolved }
 
@@ -116,14 +118,19 @@ pub fn needs(bridle: Bridle, tolerance: Tolerance, loads: Loads = Loads {}) -> L
 
   if loads.find_overload(spots, pulls) is some(overload) { fail Refusal.overloads(overload) }
 
-  List.filled_by(spots.size, leg => {
-    length = geometry.distance(apex, spots[leg].at)
-    Need {
-      length,
-      shortest: max(length - tolerance, 1),
-      longest: length + tolerance,
-      tension: pulls[leg].tension,
-      share: bridle.load.ceil_div(spots.size),  // Steel stretches, so even a slack leg may pull.
-    }
-  })
+  List.filled_by(spots.size, leg => need_of(bridle, spots[leg], tolerance, pulls[leg].tension))
+}
+
+fn need_of(bridle: Bridle, spot: Spot, tolerance: Tolerance, tension: Int) -> Need {
+  claim is_need_of(result, bridle.apex, spot, tolerance)
+
+  length = geometry.distance(bridle.apex, spot.at)
+  Need {
+    length,
+    shortest: max(length - tolerance, 1),
+    longest: length + tolerance,
+    tension,
+    // Steel stretches, so even a slack leg may pull.
+    share: bridle.load.ceil_div(bridle.spots.size),
+  }
 }

@@ -152,18 +152,25 @@ pub spec fn are_in_line(spots: [Spot], leg: Int) -> Bool {
   }
 }
 
-// Whether, seen from above, two beam points are in one spot or three are in one line. Only the
-// stretch of the steel then decides how the legs share the load.
-pub fn is_in_line(spots: rig.Spots) -> Bool {
-  claim result == are_in_line(spots, 0)
+// Whether, seen from above, two beam points are nearly in one spot or three are nearly in one line.
+// The steel's stretch, or a piece that's slightly off, then decides how the legs share the load.
+pub fn is_in_line(spots: rig.Spots, leg: Int) -> Bool {
+  claim result == are_in_line(spots, leg)
 
   if spots.size == 1 { return false }
 
   corners = spots.map(spot => Point { ..spot.at, z: 0 })
   (a, b) = (corners[0], corners[1])
-  c = corners.get(2) else return square(a, b) <= rounding_width * rounding_width
+  c = corners.get(2) else return is_within_limit(square(a, b), 1, leg)
 
   twice_area = i128((b.x - a.x) * (c.y - a.y) - (b.y - a.y) * (c.x - a.x))
-  longest_squared = max(square(a, b), max(square(b, c), square(c, a)))
-  twice_area * twice_area <= rounding_width * rounding_width * longest_squared
+  is_within_limit(twice_area * twice_area, square(a, b), leg)
+    or is_within_limit(twice_area * twice_area, square(b, c), leg)
+    or is_within_limit(twice_area * twice_area, square(c, a), leg)
+}
+
+fn is_within_limit(over: i128, under: i128, leg: Int) -> Bool {
+  claim result == is_narrow(over, under, leg)
+
+  over <= rounding_width * rounding_width * under or 20 * 20 * over <= under * leg * leg
 }

@@ -41,8 +41,21 @@ test "the exact test agrees with the measured angle" (apex: Point, a: rig.Site, 
 }
 
 test "finds beam points that are in line, seen from above" {
-  expect is_in_line(spots_at([(5, 5, 9000), (5, 5, 7000)]))
-  expect not is_in_line(spots_at([(5, 5, 9000), (8, 5, 9000)]))
-  expect is_in_line(spots_at([(0, 0, 9000), (1000, 333, 8000), (3000, 1000, 9000)]))
-  expect not is_in_line(spots_at([(0, 0, 9000), (1000, 3, 9000), (3000, 0, 9000)]))
+  expect is_in_line(spots_at([(5, 5, 9000), (5, 5, 7000)]), 59)
+  expect not is_in_line(spots_at([(5, 5, 9000), (8, 5, 9000)]), 59)
+  expect is_in_line(spots_at([(0, 0, 9000), (1000, 333, 8000), (3000, 1000, 9000)]), 59)
+  expect not is_in_line(spots_at([(0, 0, 9000), (1000, 3, 9000), (3000, 0, 9000)]), 59)
+}
+
+test "the limit is a twentieth of the leg, fraction included, or 2 mm if that's more" {
+  expect is_in_line(spots_at([(0, 0, 9), (2, 0, 9)]), each(1, 40))
+  expect not is_in_line(spots_at([(0, 0, 9), (2, 1, 9)]), each(1, 44))
+  expect is_in_line(spots_at([(0, 0, 9), (2, 1, 9)]), 45)
+
+  left = (0, 0, 9)
+  middle = (6000, 500, 9)
+  right = (9000, 0, 9)
+  spots = spots_at(each([left, middle, right], [middle, left, right], [left, right, middle]))
+  expect is_in_line(spots, 10_000) and not is_in_line(spots, 9999)
+  expect not is_in_line(spots_at([left]), 10_000)
 }

@@ -66,7 +66,7 @@ test "a refusal gives its reason, and prints no sheet" with scenarios {
     expect_refusal("bridle M at 0 0 4000 load 10 from B A", "its apex isn't below beam B")
     expect_refusal(
       "beam D at 0 0 4000\nbridle M at 0 0 0 load 10 from A B D",
-      "seen from above, its beam points are in one line, so the legs' tensions can't be known",
+      "seen from above, its beam points are in one line, or nearly, so the legs' tensions can't be known",
     )
     expect_refusal(
       "bridle M at 0 3000 0 load 10 from A B",
@@ -102,7 +102,7 @@ test "a refusal gives its reason, and prints no sheet" with scenarios {
     )
     expect_refusal(
       "beam D at -3000 0 9000\nbridle M at -3000 0 0 load 10 from A D",
-      "seen from above, its beam points are in one spot, so the legs' tensions can't be known",
+      "seen from above, its beam points are in one spot, or nearly, so the legs' tensions can't be known",
     )
     expect_refusal(
       "bridle M at 0 0 -25 load 3204 from A B",
@@ -877,11 +877,11 @@ test "a bridle to two names for one place, or to three on one beam, is refused" 
     beam = "beam S from -3000 -1000 4000 to 3000 1001 4500\nbeam P on S at 1000\n"
     expect_refusal(
       "{beam}beam Q on S at 1000\nbridle M at -2054 -685 0 load 10 from P Q",
-      "seen from above, its beam points are in one spot, so the legs' tensions can't be known",
+      "seen from above, its beam points are in one spot, or nearly, so the legs' tensions can't be known",
     )
     expect_refusal(
       "{beam}beam Q on S at 5000\nbridle M at 0 0 0 load 10 from P S Q",
-      "seen from above, its beam points are in one line, so the legs' tensions can't be known",
+      "seen from above, its beam points are in one line, or nearly, so the legs' tensions can't be known",
     )
   })
 }

@@ -35,7 +35,7 @@ pub fn Refusal.message(self, spots: [Spot]) -> Text {
   match self {
     :not_below(leg) => "its apex isn't below beam {spots[leg].name()}"
     :too_wide(degrees) => spread_message(degrees)
-    :in_line => "seen from above, its beam points are in one {if spots.size == 2 { "spot" } else { "line" }}, so the legs' tensions can't be known"
+    :in_line => "seen from above, its beam points are in one {if spots.size == 2 { "spot" } else { "line" }}, or nearly, so the legs' tensions can't be known"
     :swings(to) if spots.size == 1 =>
       "its apex isn't under beam {spots[0].name()}, and would swing to {to}"
     :swings(to) => "its apex isn't between its beam points, and would swing to {to}"
