@@ -983,6 +983,80 @@ test "spots may be just over a twentieth of the longest leg from a line, and no 
   expect_run(input, CommandResult { exit_code: 1, stdout, stderr })
 }
 
+test "a leg takes light pieces that would do, though a retry asked for heavy ones" with scenarios {
+  input = """
+    tolerance 100
+    stock light-1500 length 1500 count 10 rating 1000
+    stock light-600 length 600 count 10 rating 1000
+    stock light-3000 length 3000 count 10 rating 1000
+    stock heavy-1500 length 1500 count 1 rating 2000
+    stock heavy-600 length 600 count 4 rating 2000
+    stock link length 95 count 10 rating 1000
+    beam A at 0 0 20000
+    beam B at 3000 0 20000
+    bridle truss at 1200 0 16300 load 1502 from A B
+    bridle motor at 0 0 18500 load 1500 from A
+
+    """
+  stdout = """
+    Bridle truss: 1502 kg, spread 43.3 degrees
+    Apex wanted at 1200 0 16300, hangs at 1095 0 16257, 113 mm away
+    Beam  Needed mm  Built mm  Tension kg  Upward kg  Rating kg  Pieces
+    A          3890      3900         994        954       1000  1 x light-1500 + 4 x light-600
+    B          4115      4200         616        548       1000  1 x light-3000 + 2 x light-600
+
+    Bridle motor: 1500 kg, spread 0.0 degrees
+    Apex wanted at 0 0 18500, hangs at 0 0 18500, 0 mm away
+    Beam  Needed mm  Built mm  Tension kg  Upward kg  Rating kg  Pieces
+    A          1500      1500        1500       1500       2000  1 x heavy-1500
+
+    Pull from stock
+    Piece       Length mm  Used  Left
+    light-1500       1500     1     9
+    light-600         600     6     4
+    light-3000       3000     1     9
+    heavy-1500       1500     1     0
+
+    """
+  expect_run(input, CommandResult { stdout })
+}
+
+test "a leg takes light pieces that would do, though the legs compete for them" with scenarios {
+  input = """
+    tolerance 0
+    stock light length 2000 count 4 rating 800
+    stock heavy length 2000 count 1 rating 2000
+    stock mid length 1500 count 3 rating 800
+    stock short length 500 count 2 rating 800
+    beam A at 0 0 10000
+    beam B at 6000 0 10000
+    bridle truss at 3000 0 6000 load 1000 from A B
+    bridle motor at 0 0 8000 load 1500 from A
+
+    """
+  stdout = """
+    Bridle truss: 1000 kg, spread 73.7 degrees
+    Apex wanted at 3000 0 6000, hangs at 3000 0 6000, 0 mm away
+    Beam  Needed mm  Built mm  Tension kg  Upward kg  Rating kg  Pieces
+    A          5000      5000         625        500        800  1 x light + 2 x mid
+    B          5000      5000         625        500        800  2 x light + 2 x short
+
+    Bridle motor: 1500 kg, spread 0.0 degrees
+    Apex wanted at 0 0 8000, hangs at 0 0 8000, 0 mm away
+    Beam  Needed mm  Built mm  Tension kg  Upward kg  Rating kg  Pieces
+    A          2000      2000        1500       1500       2000  1 x heavy
+
+    Pull from stock
+    Piece  Length mm  Used  Left
+    light       2000     3     1
+    heavy       2000     1     0
+    mid         1500     2     1
+    short        500     2     0
+
+    """
+  expect_run(input, CommandResult { stdout })
+}
+
 test "input that can't be read exits with 2, and prints no sheet" with scenarios {
   with_tool(() => {
     expect run_command("x")
