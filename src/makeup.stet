@@ -39,6 +39,13 @@ pub spec fn is_makeup(counts: [Int], stock: [Kind], need: Need) -> Bool {
     and need.shortest <= length_of(counts, stock) <= need.longest
 }
 
+// Whether none of the pieces that are as long as `kind` is stronger than it.
+pub spec fn has_none_stronger(counts: [Int], stock: [Kind], kind: Kind) -> Bool {
+  every at, other in stock {
+    if other.length == kind.length and other.rating > kind.rating { (counts.get(at) else 0) <= 0 }
+  }
+}
+
 pub spec fn is_within(counts: [Int], left: [Int]) -> Bool {
   counts.size == left.size and every kind, free in left { counts[kind] <= free }
 }

@@ -1,9 +1,10 @@
 // Plans one bridle: checks the drawing, picks its pieces, and checks what they'd build.
 import ./build { Built, Leg, is_fault_of, is_made_of, is_safe }
 import ./drawing
+import ./forces { Force }
 import ./geometry { are_in_line, is_distance, is_over_120 }
 import ./loads { Loads }
-import ./makeup { Need, Table, can_make, is_rated }
+import ./makeup { Need, Table, can_make, has_none_stronger, is_rated }
 import ./picker { Counts, Shortage, can_pick, is_part_of, is_pick }
 import ./refusal { Fault, Refusal }
 import ./rig { Bridle, Kind, Tolerance }
@@ -44,6 +45,26 @@ pub spec fn used_by_legs(legs: [Leg], kind: Int) -> Int {
 // Whether all the pieces of these legs are free, and none is in two of them.
 pub spec fn are_free(legs: [Leg], left: [Int]) -> Bool {
   every kind, free in left { used_by_legs(legs, kind) <= free }
+}
+
+// Whether no leg has a piece while a weaker one of that length that would do is left over.
+pub spec fn spares_strong_pieces(built: Built, bridle: Bridle, supply: Supply) -> Bool {
+  drawing.needs(bridle, supply.tolerance, supply.loads) returns needs
+    and needs.size == built.legs.size
+    and built.forces.size == built.legs.size
+    and every at, leg in built.legs {
+      every weak, kind in supply.stock {
+        if would_do(kind, needs[at], built.forces[at])
+            and used_by_legs(built.legs, weak) < (supply.left.get(weak) else 0) {
+          has_none_stronger(leg.counts, supply.stock, kind)
+        }
+      }
+    }
+}
+
+// Whether a piece is rated for a leg's share, and for its tension both as drawn and as built.
+spec fn would_do(kind: Kind, drawn: Need, built: Force) -> Bool {
+  kind.rating >= drawn.share and kind.rating >= drawn.tension and kind.rating >= built.tension
 }
 
 // Whether a refusal's reason is true of the bridle, and of the stock that's free.
@@ -127,6 +148,7 @@ pub fn plan_bridle(bridle: Bridle, supply: Supply) -> Built {
 
   claim if succeeds { are_free(result.legs, supply.left) }
   claim if succeeds { supply.loads.has_room_for(bridle.spots, result.forces) }
+  claim if succeeds { spares_strong_pieces(result, bridle, supply) }
   claim if fails refusal { is_true_of(refusal, bridle, supply) }
 
   needs = drawing.needs(bridle, supply.tolerance, supply.loads)

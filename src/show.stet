@@ -2,7 +2,7 @@
 import ./build { Built, Leg }
 import ./geometry { is_over_120 }
 import ./loads { Loads, can_carry, pull_on }
-import ./plan { Supply, is_sound, is_true_of, used_by_legs }
+import ./plan { Supply, is_sound, is_true_of, spares_strong_pieces, used_by_legs }
 import ./refusal { Refusal }
 import ./rig { Beam, Bridle, Rig }
 
@@ -51,6 +51,15 @@ spec fn is_fair(refusal: Refusal, bridle: Bridle, rig: Rig, earlier: [Outcome]) 
   }
 }
 
+// Whether a bridle takes no stronger pieces than it has to, of those that the `earlier` ones left.
+spec fn is_sparing(built: Built, bridle: Bridle, rig: Rig, earlier: [Outcome]) -> Bool {
+  opaque
+
+  any supply: Supply {
+    is_left_by(supply, rig, earlier) and spares_strong_pieces(built, bridle, supply)
+  }
+}
+
 spec fn is_left_by(supply: Supply, rig: Rig, earlier: [Outcome]) -> Bool {
   identical(supply.stock, rig.stock[..])
     and supply.tolerance == rig.tolerance
@@ -81,6 +90,13 @@ pub fn plan_show(rig: Rig) -> Show {
     }
   }
 
+  // No leg has a piece while its bridle leaves a weaker one of that length that would do.
+  claim every at, outcome in result.outcomes {
+    if outcome is :hung(built) {
+      is_sparing(built, rig.bridles[at], rig, result.outcomes[..at])
+    }
+  }
+
   // No piece is used twice, and a refused bridle takes none.
   claim every at, kind in rig.stock {
     used_by(result.outcomes, at) <= kind.count
@@ -107,6 +123,10 @@ pub fn plan_show(rig: Rig) -> Show {
       if outcome is :refused(refusal) { is_fair(refusal, rig.bridles[at], rig, outcomes[..at]) }
     }
 
+    invariant every at, outcome in outcomes {
+      if outcome is :hung(built) { is_sparing(built, rig.bridles[at], rig, outcomes[..at]) }
+    }
+
     supply = Supply {
       stock: rig.stock,
       left,
@@ -122,6 +142,8 @@ pub fn plan_show(rig: Rig) -> Show {
       continue
     }
 
+    prove is_left_by(supply, rig, outcomes)
+    prove is_sparing(built, bridle, rig, outcomes)
     left = left_after(built.legs, left)
     loads.add(bridle.spots, built.forces)
     spec earlier = outcomes
