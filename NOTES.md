@@ -22,6 +22,7 @@ None.
 16. A leg to a named spot goes to that spot, wherever the apex is.
 17. A comment never drops part of a word, so a weight in pounds is never read as kilograms.
 18. No bridle is hung from spots that are within the limit of one spot or one line.
+19. No leg has a piece while its bridle leaves a weaker one of that length that would do.
 
 ## Other rules
 - A leg's spot is found exactly, and only then is each coordinate rounded to the nearest millimeter,
@@ -58,8 +59,11 @@ None.
 - A leg is as strong as its weakest piece. No safety factor is added.
 - The whole show shares one stock. Bridles are served in the file's order, so an early one may take
   pieces that a later one can't do without.
-- A bridle gets the fewest pieces, and of those the closest lengths. Between pieces of one length,
-  it gets the weakest that's strong enough. Every leg has at least one piece.
+- A bridle gets the fewest pieces, and of those the closest lengths. Every leg has at least one
+  piece.
+- However its pieces were found, each is then traded for the weakest of its length that's left and
+  will do. A piece will do if it's rated for its leg's share, and for its tension both as drawn and
+  as built.
 - If the best pieces fail as built, stronger ones are tried, then ones that leave no leg short, then
   ones that make every leg long, and then closer and closer ones. If the closest that can be found
   fail too, the bridle is refused for their fault.

@@ -16,8 +16,16 @@ pub data Need { length: Int, shortest: Int, longest: Int, tension: Int, share: I
 
 pub fn Need.least_rating(self) -> Int { max(@tension, @share) }
 
-// No two points are this far apart, even with the tolerance, so no real cost is `impossible`.
-pub spec fn Need.is_in_range(self) -> Bool { 0 <= @length <= @longest <= 100 * rig.max_reach }
+// Returns what the leg needs in order to be built just this long, where it carries `tension`.
+pub fn Need.as_built(self, length: Int, tension: Int) -> Need {
+  Need { ..self, shortest: length, longest: length, tension: max(@tension, tension) }
+}
+
+// A leg has a piece at least. No two points are this far apart, even with the tolerance, so no real
+// cost is `impossible`.
+pub spec fn Need.is_in_range(self) -> Bool {
+  @shortest >= 1 and 0 <= @length <= @longest <= 100 * rig.max_reach
+}
 
 pub fn Need.allows(self, kind: Kind) -> Bool {
   kind.length <= @longest and kind.rating >= @least_rating()

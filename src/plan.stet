@@ -8,6 +8,7 @@ import ./makeup { Need, Table, can_make, has_none_stronger, is_rated }
 import ./picker { Counts, Shortage, can_pick, is_part_of, is_pick }
 import ./refusal { Fault, Refusal }
 import ./rig { Bridle, Kind, Tolerance }
+import ./trades
 
 // The stock, how many of each kind are still free, what the beams already carry, and how far off a
 // leg and the apex may be.
@@ -50,7 +51,11 @@ pub spec fn are_free(legs: [Leg], left: [Int]) -> Bool {
 // Whether no leg has a piece while a weaker one of that length that would do is left over.
 pub spec fn spares_strong_pieces(built: Built, bridle: Bridle, supply: Supply) -> Bool {
   drawing.needs(bridle, supply.tolerance, supply.loads) returns needs
-    and needs.size == built.legs.size
+    and has_weakest_pieces(built, supply, needs)
+}
+
+spec fn has_weakest_pieces(built: Built, supply: Supply, needs: [Need]) -> Bool {
+  needs.size == built.legs.size
     and built.forces.size == built.legs.size
     and every at, leg in built.legs {
       every weak, kind in supply.stock {
@@ -152,6 +157,49 @@ pub fn plan_bridle(bridle: Bridle, supply: Supply) -> Built {
   claim if fails refusal { is_true_of(refusal, bridle, supply) }
 
   needs = drawing.needs(bridle, supply.tolerance, supply.loads)
+  with_weakest_pieces(fit_with_retries(bridle, supply, needs), bridle, supply, needs)
+}
+
+// Only once a bridle is built is it known how strong its pieces have to be.
+fn with_weakest_pieces(take built: Built, bridle: Bridle, supply: Supply, drawn: [Need]) -> Built {
+  proved require is_part_of(supply.left, supply.stock)
+    and every need in drawn { need.is_in_range() }
+  proved require passes(built, bridle, supply, drawn)
+  claim passes(result, bridle, supply, drawn) and has_weakest_pieces(result, supply, drawn)
+
+  needs = List.filled_by(drawn.size, at => {
+    drawn[at].as_built(built.legs[at].length, built.forces[at].tension)
+  })
+
+  counts = trades.trade_down(built.legs.map(leg => leg.counts), supply.stock, supply.left, needs)
+  legs = legs_of(counts, needs, supply)
+  prove legs.map(leg => leg.length) == built.legs.map(leg => leg.length)
+  prove legs.map(leg => leg.length * leg.length) == built.legs.map(leg => leg.length * leg.length)
+  prove every at, leg in legs { built.forces[at].tension <= leg.rating }
+  built.legs = legs
+  built
+}
+
+// Whether a bridle is safe as it's built, on free pieces that meet these needs.
+spec fn passes(built: Built, bridle: Bridle, supply: Supply, needs: [Need]) -> Bool {
+  is_safe(built, bridle, supply.apex_limit)
+    and meet(built.legs, needs, supply)
+    and supply.loads.has_room_for(bridle.spots, built.forces)
+}
+
+fn fit_with_retries(bridle: Bridle, supply: Supply, needs: [Need]) -> Built {
+  proved require is_part_of(supply.left, supply.stock)
+    and every need in needs { need.is_in_range() and need.shortest <= need.length }
+  proved require tightened(needs, supply.tolerance) == needs
+  claim if succeeds { passes(result, bridle, supply, needs) }
+  claim if fails refusal {
+    if refusal is :as_built(fault) {
+      closest_have(fault, bridle, supply, needs)
+    } else {
+      is_wrong_with_stock(refusal, bridle, supply, needs)
+    }
+  }
+
   fit(bridle, supply, needs) catch Refusal.as_built(fault) {
     // Short pieces flatten a bridle, so it may be sound if no leg is short. A needed length may
     // have been rounded down, so it can take a millimeter more.
@@ -172,11 +220,7 @@ fn fit_closer(bridle: Bridle, supply: Supply, needs: [Need], first_fault: Fault)
     and every need in needs { need.is_in_range() }
   proved require tightened(needs, supply.tolerance) == needs
   proved require can_happen(first_fault, bridle, supply, needs)
-  claim if succeeds {
-    is_safe(result, bridle, supply.apex_limit) and meet(result.legs, needs, supply)
-  }
-
-  claim if succeeds { supply.loads.has_room_for(bridle.spots, result.forces) }
+  claim if succeeds { passes(result, bridle, supply, needs) }
   claim if fails refusal {
     refusal is :as_built(fault) and closest_have(fault, bridle, supply, needs)
   }
@@ -207,11 +251,7 @@ fn fit_closer(bridle: Bridle, supply: Supply, needs: [Need], first_fault: Fault)
 fn fit(bridle: Bridle, supply: Supply, drawn: [Need]) -> Built {
   proved require is_part_of(supply.left, supply.stock)
     and every need in drawn { need.is_in_range() }
-  claim if succeeds {
-    is_safe(result, bridle, supply.apex_limit) and meet(result.legs, drawn, supply)
-  }
-
-  claim if succeeds { supply.loads.has_room_for(bridle.spots, result.forces) }
+  claim if succeeds { passes(result, bridle, supply, drawn) }
   claim if fails refusal { is_wrong_with_stock(refusal, bridle, supply, drawn) }
   claim if fails refusal { refusal is :as_built(_) or is_out_of_reach(supply, drawn) }
 
@@ -221,6 +261,10 @@ fn fit(bridle: Bridle, supply: Supply, drawn: [Need]) -> Built {
       can_happen(fault, bridle, supply, drawn)
     } else {
       needs == drawn
+    }
+
+    invariant needs.size == drawn.size and every at, need in needs {
+      need == Need { ..drawn[at], tension: need.tension } and need.tension >= drawn[at].tension
     }
 
     counts = picker.pick(supply.stock, supply.left, needs) catch shortage {
@@ -245,19 +289,22 @@ fn fit(bridle: Bridle, supply: Supply, drawn: [Need]) -> Built {
   }
 }
 
-// Whether these legs are made of free pieces, and have the lengths and shares that are needed.
+// Whether these legs are made of free pieces, and have the lengths and ratings that are needed.
 spec fn meet(legs: [Leg], needs: [Need], supply: Supply) -> Bool {
   legs.size == needs.size and are_free(legs, supply.left) and every at, leg in legs {
     leg.needed == needs[at].length
       and is_made_of(leg, supply.stock)
       and needs[at].shortest <= leg.length <= needs[at].longest
-      and is_rated(leg.counts, supply.stock, needs[at].share)
+      and is_rated(leg.counts, supply.stock, needs[at].least_rating())
   }
 }
 
 fn legs_of(counts: Counts, needs: [Need], supply: Supply) -> List<Leg> {
   proved require is_pick(counts, supply.stock, supply.left, needs)
-  claim meet(result, needs, supply)
+  claim meet(result, needs, supply) and every at, leg in result { leg.counts == counts[at] }
+  claim every kind in 0..supply.left.size {
+    used_by_legs(result, kind) == picker.taken(counts, kind)
+  }
 
   var legs = List<Leg>()
   for at, need in needs { legs.push(Leg(supply.stock, counts[at], need.length)) }
