@@ -1057,6 +1057,67 @@ test "a leg takes light pieces that would do, though the legs compete for them" 
   expect_run(input, CommandResult { stdout })
 }
 
+test "two legs are hung on a short and a long choice that no retry tries" with scenarios {
+  input = """
+    tolerance 50
+    stock steel-20ft length 6096 count 1 rating 2000
+    stock steel-10ft length 3048 count 3 rating 2000
+    stock steel-5ft length 1524 count 2 rating 2000
+    stock sling-2ft length 610 count 4 rating 2000
+    stock link length 95 count 5 rating 2000
+    beam A at 0 0 24000
+    beam B at 2000 0 24000
+    bridle truss at 400 0 19400 load 1000 from A B
+
+    """
+  stdout = """
+    Bridle truss: 1000 kg, spread 24.2 degrees
+    Apex wanted at 400 0 19400, hangs at 328 0 19440, 82 mm away
+    Beam  Needed mm  Built mm  Tension kg  Upward kg  Rating kg  Pieces
+    A          4617      4572         839        836       2000  1 x steel-10ft + 1 x steel-5ft
+    B          4870      4857         175        164       2000  1 x steel-10ft + 1 x steel-5ft + 3 x link
+
+    Pull from stock
+    Piece       Length mm  Used  Left
+    steel-10ft       3048     2     1
+    steel-5ft        1524     2     0
+    link               95     3     2
+
+    """
+  expect_run(input, CommandResult { stdout })
+}
+
+test "two legs are hung though the closest pieces hang too far away" with scenarios {
+  input = """
+    tolerance 50
+    stock steel-20ft length 6096 count 1 rating 2000
+    stock steel-10ft length 3048 count 3 rating 2000
+    stock steel-5ft length 1524 count 2 rating 2000
+    stock sling-2ft length 610 count 5 rating 2000
+    stock link length 95 count 5 rating 2000
+    beam A at 0 0 24000
+    beam B at 3000 0 24000
+    bridle truss at 1800 0 19100 load 1000 from A B
+
+    """
+  stdout = """
+    Bridle truss: 1000 kg, spread 34.1 degrees
+    Apex wanted at 1800 0 19100, hangs at 1730 0 19115, 72 mm away
+    Beam  Needed mm  Built mm  Tension kg  Upward kg  Rating kg  Pieces
+    A          5220      5182         450        423       2000  1 x steel-10ft + 1 x steel-5ft + 1 x sling-2ft
+    B          5045      5047         596        577       2000  1 x steel-10ft + 1 x steel-5ft + 5 x link
+
+    Pull from stock
+    Piece       Length mm  Used  Left
+    steel-10ft       3048     2     1
+    steel-5ft        1524     2     0
+    sling-2ft         610     1     4
+    link               95     5     0
+
+    """
+  expect_run(input, CommandResult { stdout })
+}
+
 test "input that can't be read exits with 2, and prints no sheet" with scenarios {
   with_tool(() => {
     expect run_command("x")
