@@ -145,6 +145,14 @@ spec fn can_happen(fault: Fault, bridle: Bridle, supply: Supply, needs: [Need]) 
   }
 }
 
+// Whether any choice of the free pieces would hang the bridle.
+spec fn can_hang(bridle: Bridle, supply: Supply, needs: [Need]) -> Bool {
+  any legs: List<Leg> {
+    meet(legs, needs, supply)
+      and build.hang_up(bridle, legs, supply.apex_limit, supply.loads) succeeds
+  }
+}
+
 pub fn plan_bridle(bridle: Bridle, supply: Supply) -> Built {
   proved require is_part_of(supply.left, supply.stock)
   claim if succeeds {
@@ -155,6 +163,11 @@ pub fn plan_bridle(bridle: Bridle, supply: Supply) -> Built {
   claim if succeeds { supply.loads.has_room_for(bridle.spots, result.forces) }
   claim if succeeds { spares_strong_pieces(result, bridle, supply) }
   claim if fails refusal { is_true_of(refusal, bridle, supply) }
+
+  // If free pieces would hang a soundly drawn bridle, no refusal reads as if they wouldn't.
+  claim if fails refusal and drawing.needs(bridle, supply.tolerance, supply.loads) returns drawn {
+    refusal is :gave_up or not can_hang(bridle, supply, drawn)
+  }
 
   needs = drawing.needs(bridle, supply.tolerance, supply.loads)
   with_weakest_pieces(fit_with_retries(bridle, supply, needs), bridle, supply, needs)

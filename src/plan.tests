@@ -231,3 +231,74 @@ test "a bridle that's drawn as wide as it may be is hung, if there are longer pi
     expect plan_with(bridle, offsets.map(offset => (length + offset, 2, 2000))) succeeds
   }
 }
+
+// Returns every way to make one leg that's long enough and strong enough for the drawing.
+fn every_leg(stock: [Kind], need: Need) -> List<Leg> {
+  var ways: Counts = [[]]
+  for kind in stock {
+    most = if kind.rating >= max(need.tension, need.share) { kind.count } else { 0 }
+    ways = ways.flat_map(way => List.filled_by(most + 1, count => way + [count]))
+  }
+
+  legs = ways.map(way => Leg(stock, way, need.length))
+  legs.filter(leg => need.shortest <= leg.length <= need.longest)
+}
+
+// Tries every way to make all the legs, and returns the number of pieces in each that passes.
+fn passing_sizes(bridle: Bridle, supply: Supply, needs: [Need]) -> List<Int> {
+  var choices: List<List<Leg>> = [[]]
+  for need in needs {
+    legs = every_leg(supply.stock, need)
+    choices = choices.flat_map(earlier => legs.map(leg => earlier + [leg]))
+  }
+
+  choices.filter_map(legs => {
+    for kind, free in supply.left {
+      if legs.sum(leg => leg.counts[kind]) > free { return none }
+    }
+
+    _ = build.hang_up(bridle, legs, supply.apex_limit, supply.loads) catch _ { return none }
+    legs.sum(leg => leg.counts.sum())
+  })
+}
+
+// The tolerance is large for the legs, and the ratings are close to the drawing's forces, so the
+// first pieces often fail, and with every kind of fault.
+test "one or two legs are hung just if some choice of the free pieces passes" {
+  set_time_limit(120s)
+  var rng = random.new(23), hung = 0, ruled_out = 0
+  for _ in 0..4000 {
+    (left_reach, right_reach, drop) = (rng.below(150), 20 + rng.below(150), 80 + rng.below(150))
+    var bridle = if rng.below(5) == 0 {
+      bridle_to([(rng.below(25), 0, drop / 2)])
+    } else {
+      bridle_to([(-left_reach, 0, drop), (right_reach, 0, drop + rng.below(40))])
+    }
+
+    (tolerance, loads) = (rng.below(25), Loads {})
+    if rng.below(4) == 0 {
+      bridle = with_ratings(bridle, [1000 * right_reach / (left_reach + right_reach) + 30])
+    }
+
+    needs = drawing.needs(bridle, tolerance, loads) catch _ { continue }
+    lengths = List.filled_by(4, at => 5 + rng.below([20, 60, 100, 160][at]))
+    stock = stock_of(List.filled_by(5, at => {
+      rating = needs[rng.below(needs.size)].least_rating() + [0, 15, 50, 1000][rng.below(4)]
+      (lengths[if at < 4 { at } else { rng.below(4) }], rng.below(4), rating)
+    }))
+
+    left = stock.map(kind => Int(kind.count))
+    supply = Supply { stock, left, loads, tolerance, apex_limit: rng.below(2 * tolerance + 2) }
+    sizes = passing_sizes(bridle, supply, needs)
+    _ = plan_bridle(bridle, supply) catch refusal {
+      expect sizes.is_empty()
+      if refusal is :as_built(_) { ruled_out += 1 }
+      continue
+    }
+
+    expect not sizes.is_empty()
+    hung += 1
+  }
+
+  expect hung > 500 and ruled_out > 200
+}
