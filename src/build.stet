@@ -67,36 +67,45 @@ pub spec fn is_fault_of(
   loads: Loads,
 ) -> Bool {
   spots = bridle.spots
+  lengths = legs.map(leg => leg.length)
   match fault {
-    :too_short => as_built(bridle, legs) fails :too_short
-      or (as_built(bridle, legs) returns rest
-        and any spot in spots { spot.at.z <= rest.apex.nearest_point().z })
-    :too_wide(_) => lengths_are_over_120(legs.map(leg => leg.length), spots)
-      or (as_built(bridle, legs) returns rest
-        and (rest.spread > 120.0 or is_over_120(rest.apex.nearest_point(), spots)))
-    :too_flat(at, tension) => as_built(bridle, legs) returns rest
+    :too_short | :too_wide(_) | :unsolved => is_fault_of_shape(fault, bridle, lengths)
+    :too_flat(at, tension) => as_built(bridle, lengths) returns rest
       and forces.is_too_flat(rest.strands, at, tension, bridle.load)
     :over_rating(at, tension) => legs.get(at) is some(leg)
       and tension > leg.rating
-      and as_built(bridle, legs) returns rest
+      and as_built(bridle, lengths) returns rest
       and forces.carries(rest.strands, at, tension, bridle.load)
     :too_far(away, limit) => limit == apex_limit
       and away > limit
-      and as_built(bridle, legs) returns rest
+      and as_built(bridle, lengths) returns rest
       and is_distance(away, bridle.apex, rest.apex.nearest_point())
-    :overloads(overload) => as_built(bridle, legs) returns rest and any pulls: List<Force> {
+    :overloads(overload) => as_built(bridle, lengths) returns rest and any pulls: List<Force> {
       are_forces_in(pulls, rest.strands, bridle.load) and loads.would_have(overload, spots, pulls)
     }
-    :unsolved => as_built(bridle, legs) fails :unsolved
   }
 }
 
-fn as_built(bridle: Bridle, legs: [Leg]) -> Balance {
+spec fn is_fault_of_shape(fault: Fault, bridle: Bridle, lengths: [Int]) -> Bool {
+  spots = bridle.spots
+  match fault {
+    :too_short => as_built(bridle, lengths) fails :too_short
+      or (as_built(bridle, lengths) returns rest
+        and any spot in spots { spot.at.z <= rest.apex.nearest_point().z })
+    :too_wide(_) => lengths_are_over_120(lengths, spots)
+      or (as_built(bridle, lengths) returns rest
+        and (rest.spread > 120.0 or is_over_120(rest.apex.nearest_point(), spots)))
+    :unsolved => as_built(bridle, lengths) fails :unsolved
+    else => false
+  }
+}
+
+fn as_built(bridle: Bridle, lengths: [Int]) -> Balance {
   claim if succeeds {
-    result.is_at_rest(bridle.spots, legs.map(leg => leg.length * leg.length))
+    result.is_at_rest(bridle.spots, lengths.map(length => length * length))
   }
 
-  balance.find(bridle.spots, legs.map(leg => leg.length * leg.length))
+  balance.find(bridle.spots, lengths.map(length => length * length))
 }
 
 // Hangs the load on these legs, and fails with a Fault if that isn't safe. `loads` is what the
@@ -105,28 +114,16 @@ pub fn hang_up(bridle: Bridle, legs: [Leg], apex_limit: Int, loads: Loads = Load
   require legs.size == bridle.spots.size
   claim if succeeds { is_safe(result, bridle, apex_limit) and result.legs == legs }
   claim if succeeds { loads.has_room_for(bridle.spots, result.forces) }
+  claim if succeeds {
+    forces_on(bridle, legs.map(leg => leg.length), apex_limit, loads) returns pulls
+      and pulls == result.forces
+  }
+
   claim if fails fault { is_fault_of(fault, bridle, legs, apex_limit, loads) }
 
-  spots = bridle.spots
-  rest = as_built(bridle, legs) catch failure {
-    fail match failure {
-      :too_short => Fault.too_short
-      :unsolved => Fault.unsolved
-    }
-  }
-
-  (apex, spread) = (rest.apex.nearest_point(), rest.spread)
-
-  // The lengths give the exact angles of taut legs, but a slack leg's has to be measured. The
-  // rounded apex is what a reader of the sheet would check.
-  if geometry.are_lengths_too_wide(legs.map(leg => leg.length), spots)
-      or spread > 120.0 + spread_error
-      or geometry.is_too_wide(apex, spots) {
-    fail Fault.too_wide(spread)
-  }
-
-  if spots.any(spot => spot.at.z <= apex.z) { fail Fault.too_short }
-
+  rest = settle(bridle, legs.map(leg => leg.length))
+  prove legs.map(leg => leg.length).map(length => length * length)
+    == legs.map(leg => leg.length * leg.length)
   pulls = forces.in_legs(rest.strands, bridle.load)
 
   // An overloaded leg comes first, so that stronger pieces get tried whatever else is wrong.
@@ -136,13 +133,61 @@ pub fn hang_up(bridle: Bridle, legs: [Leg], apex_limit: Int, loads: Loads = Load
     fail Fault.over_rating(at, force.tension)
   }
 
+  apex = rest.apex.nearest_point()
+  check_limits(bridle, apex, pulls, apex_limit, loads)
+  Built { apex, spread: rest.spread, legs: copy legs, forces: pulls, balance: rest }
+}
+
+// Returns what legs of these lengths would carry. Fails if no pieces could make that safe.
+pub fn forces_on(bridle: Bridle, lengths: [Int], apex_limit: Int, loads: Loads) -> List<Force> {
+  rest = settle(bridle, lengths)
+  pulls = forces.in_legs(rest.strands, bridle.load)
+  check_limits(bridle, rest.apex.nearest_point(), pulls, apex_limit, loads)
+  pulls
+}
+
+// Returns how legs of these lengths hang, if they meet below the beams and aren't too wide.
+fn settle(bridle: Bridle, lengths: [Int]) -> Balance {
+  claim if succeeds {
+    as_built(bridle, lengths) returns rest and identical(rest, result)
+  }
+
+  claim if succeeds {
+    result.is_at_rest(bridle.spots, lengths.map(length => length * length))
+  }
+
+  claim if succeeds { not lengths_are_over_120(lengths, bridle.spots) }
+  claim if succeeds { not is_over_120(result.apex.nearest_point(), bridle.spots) }
+  claim if fails fault { is_fault_of_shape(fault, bridle, lengths) }
+
+  spots = bridle.spots
+  rest = as_built(bridle, lengths) catch failure {
+    fail match failure {
+      :too_short => Fault.too_short
+      :unsolved => Fault.unsolved
+    }
+  }
+
+  apex = rest.apex.nearest_point()
+
+  // The lengths give the exact angles of taut legs, but a slack leg's has to be measured. The
+  // rounded apex is what a reader of the sheet would check.
+  if geometry.are_lengths_too_wide(lengths, spots)
+      or rest.spread > 120.0 + spread_error
+      or geometry.is_too_wide(apex, spots) {
+    fail Fault.too_wide(rest.spread)
+  }
+
+  if spots.any(spot => spot.at.z <= apex.z) { fail Fault.too_short }
+  rest
+}
+
+inline fn check_limits(bridle: Bridle, apex: Point, pulls: [Force], apex_limit: Int, loads: Loads) {
   if pulls.find_where(force => force.is_too_flat_for(bridle)) is some(at) {
     fail Fault.too_flat(at, pulls[at].tension)
   }
 
   away = geometry.distance(bridle.apex, apex)
   if away > apex_limit { fail Fault.too_far(away, apex_limit) }
-  if loads.find_overload(spots, pulls) is some(overload) { fail Fault.overloads(overload) }
-
-  Built { apex, spread, legs: copy legs, forces: pulls, balance: rest }
+  if loads.find_overload(bridle.spots, pulls) is some(overload) { fail Fault.overloads(overload) }
 }

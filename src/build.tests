@@ -63,3 +63,10 @@ test "the apex may hang as far away as the limit, to the nearest millimeter, and
   expect hang_up(bridle, legs, apex_limit: 632) succeeds
   expect hang_up(bridle, legs, apex_limit: 631) fails Fault.too_far(632, 631)
 }
+
+test "lengths can be tried without pieces, for every fault but a leg's rating" {
+  bridle = bridle_to([(-2000, 0, 3000), (3000, 0, 3000)])
+  expect forces_on(bridle, [3000, 4000], 632, Loads {}).map(force => force.tension) == [800, 600]
+  expect forces_on(bridle, [3000, 4000], 631, Loads {}) fails Fault.too_far(632, 631)
+  expect forces_on(bridle, [2600, 2600], 9000, Loads {}) fails Fault.too_wide(_)
+}
