@@ -8,7 +8,7 @@ import ./rig { Kind }
 // three legs can be off together, so fewer pieces always win.
 pub const piece_cost = 3 * rig.max_amount + 1
 
-const impossible = 1 << 60
+pub const impossible = 1 << 60
 
 // A leg should be `length` long, and may be from `shortest` to `longest`. Every piece has to be
 // rated for `tension`, and for the leg's `share` of the load.
@@ -127,7 +127,7 @@ pub fn Table.new(stock: [Kind], left: [Int], need: Need) -> Table {
 
 // Returns what the costs become once up to `count` more pieces may be used. Any number of them is
 // a sum of batches of 1, 2, 4 and so on, so each batch needs just one pass.
-fn with_pieces(take costs: List<Int>, piece_length: Int, count: Int) -> List<Int> {
+pub fn with_pieces(take costs: List<Int>, piece_length: Int, count: Int) -> List<Int> {
   proved require piece_length > 0 and count >= 0
   claim covers(result, old costs, piece_length, count)
 

@@ -29,7 +29,7 @@ spec fn is_last_row(costs: [Int], need: Need) -> Bool {
 }
 
 // Whether no cost is more than that of adding up to `count` pieces and going on from `after`.
-spec fn covers(costs: [Int], after: [Int], piece_length: Int, count: Int) -> Bool {
+pub spec fn covers(costs: [Int], after: [Int], piece_length: Int, count: Int) -> Bool {
   costs.size == after.size and every length, cost in costs {
     every pieces in 0..count + 1 {
       if after.get(length + pieces * piece_length) is some(rest) {
