@@ -58,6 +58,13 @@ pub spec fn is_safe(built: Built, bridle: Bridle, apex_limit: Int) -> Bool {
     and every at, leg in built.legs { built.forces[at].tension <= leg.rating }
 }
 
+// Whether legs of these lengths have no fault, and are rated for what they'd carry.
+pub spec fn would_pass(bridle: Bridle, legs: [Leg], apex_limit: Int, loads: Loads) -> Bool {
+  forces_on(bridle, legs.map(leg => leg.length), apex_limit, loads) is some(pulls)
+    and pulls.size == legs.size
+    and every at, leg in legs { pulls[at].tension <= leg.rating }
+}
+
 // Whether a fault is true of the bridle when it's built from these legs.
 pub spec fn is_fault_of(
   fault: Fault,
@@ -114,11 +121,7 @@ pub fn hang_up(bridle: Bridle, legs: [Leg], apex_limit: Int, loads: Loads = Load
   require legs.size == bridle.spots.size
   claim if succeeds { is_safe(result, bridle, apex_limit) and result.legs == legs }
   claim if succeeds { loads.has_room_for(bridle.spots, result.forces) }
-  claim if succeeds {
-    forces_on(bridle, legs.map(leg => leg.length), apex_limit, loads) returns pulls
-      and pulls == result.forces
-  }
-
+  claim succeeds == would_pass(bridle, legs, apex_limit, loads)
   claim if fails fault { is_fault_of(fault, bridle, legs, apex_limit, loads) }
 
   rest = settle(bridle, legs.map(leg => leg.length))
@@ -138,11 +141,11 @@ pub fn hang_up(bridle: Bridle, legs: [Leg], apex_limit: Int, loads: Loads = Load
   Built { apex, spread: rest.spread, legs: copy legs, forces: pulls, balance: rest }
 }
 
-// Returns what legs of these lengths would carry. Fails if no pieces could make that safe.
-pub fn forces_on(bridle: Bridle, lengths: [Int], apex_limit: Int, loads: Loads) -> List<Force> {
-  rest = settle(bridle, lengths)
+// Returns what legs of these lengths would carry, or none if no pieces could make that safe.
+pub fn forces_on(bridle: Bridle, lengths: [Int], apex_limit: Int, loads: Loads) -> List<Force>? {
+  rest = settle(bridle, lengths) catch _ { return none }
   pulls = forces.in_legs(rest.strands, bridle.load)
-  check_limits(bridle, rest.apex.nearest_point(), pulls, apex_limit, loads)
+  check_limits(bridle, rest.apex.nearest_point(), pulls, apex_limit, loads) catch _ { return none }
   pulls
 }
 

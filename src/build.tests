@@ -66,7 +66,8 @@ test "the apex may hang as far away as the limit, to the nearest millimeter, and
 
 test "lengths can be tried without pieces, for every fault but a leg's rating" {
   bridle = bridle_to([(-2000, 0, 3000), (3000, 0, 3000)])
-  expect forces_on(bridle, [3000, 4000], 632, Loads {}).map(force => force.tension) == [800, 600]
-  expect forces_on(bridle, [3000, 4000], 631, Loads {}) fails Fault.too_far(632, 631)
-  expect forces_on(bridle, [2600, 2600], 9000, Loads {}) fails Fault.too_wide(_)
+  expect forces_on(bridle, [3000, 4000], 632, Loads {})
+    == [Force { tension: 800, upward: 640 }, Force { tension: 600, upward: 360 }]
+  expect forces_on(bridle, [3000, 4000], 631, Loads {}) is none
+  expect forces_on(bridle, [2600, 2600], 9000, Loads {}) is none
 }

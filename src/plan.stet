@@ -1,5 +1,5 @@
 // Plans one bridle: checks the drawing, picks its pieces, and checks what they'd build.
-import ./build { Built, Leg, is_fault_of, is_made_of, is_safe }
+import ./build { Built, Leg, is_fault_of, is_made_of, is_safe, would_pass }
 import ./drawing
 import ./forces { Force }
 import ./geometry { are_in_line, is_distance, is_over_120 }
@@ -146,10 +146,9 @@ spec fn can_happen(fault: Fault, bridle: Bridle, supply: Supply, needs: [Need]) 
 }
 
 // Whether any choice of the free pieces would hang the bridle.
-spec fn can_hang(bridle: Bridle, supply: Supply, needs: [Need]) -> Bool {
+pub spec fn can_hang(bridle: Bridle, supply: Supply, needs: [Need]) -> Bool {
   any legs: List<Leg> {
-    meet(legs, needs, supply)
-      and build.hang_up(bridle, legs, supply.apex_limit, supply.loads) succeeds
+    meet(legs, needs, supply) and would_pass(bridle, legs, supply.apex_limit, supply.loads)
   }
 }
 
@@ -303,7 +302,7 @@ fn fit(bridle: Bridle, supply: Supply, drawn: [Need]) -> Built {
 }
 
 // Whether these legs are made of free pieces, and have the lengths and ratings that are needed.
-spec fn meet(legs: [Leg], needs: [Need], supply: Supply) -> Bool {
+pub spec fn meet(legs: [Leg], needs: [Need], supply: Supply) -> Bool {
   legs.size == needs.size and are_free(legs, supply.left) and every at, leg in legs {
     leg.needed == needs[at].length
       and is_made_of(leg, supply.stock)

@@ -8,9 +8,6 @@ import ./picker { is_part_of }
 import ./rig { Kind }
 import ./steps { Steps }
 
-// A step is about as much work as filling in this many of a table's costs.
-const costs_per_step = 4
-
 // A number for each of the two legs.
 pub data Pair { first: Int, second: Int }
 
@@ -68,7 +65,7 @@ pub fn Splitter.new(
 
   (weaker, total) = (min(ratings.first, ratings.second), longest.first + longest.second)
   var lengths = usable_lengths(stock, left, weaker, total)
-  steps.spend((lengths.size + 1) * (stock.size + 2 * total / costs_per_step))
+  steps.spend((lengths.size + 1) * (stock.size + 2 * total))
   lengths.sort_by_int(length => match order {
     :scarcest_first => length * count_free(stock, left, length, weaker)
     :longest_first => -length

@@ -1,4 +1,4 @@
-// How much more work a search may do.
+// How much more work a search may do. A step is about as much as filling in one entry of a table.
 
 pub data OutOfSteps {}
 

@@ -1,0 +1,160 @@
+// Tries every choice of pieces for a bridle of one or two legs. How it hangs depends only on its
+// legs' lengths, so this tries each pair of those, and looks for pieces for the pairs that pass.
+part proofs/last_resort
+
+import ./build { Leg }
+import ./forces { Force }
+import ./makeup { Need, piece_cost }
+import ./picker { Counts, is_part_of, is_pick }
+import ./plan { Supply, can_hang, meet }
+import ./rig { Bridle, Kind }
+import ./split { Option, Order, Pair, Split, Splitter, can_split, is_split }
+import ./steps { OutOfSteps, Steps }
+
+// This many steps take about a second at most.
+const default_max_steps = 100_000_000
+
+// Working out how a pair of lengths would hang takes about as long as this many steps.
+const steps_per_hang = 250
+
+// What stays the same throughout a search. A dead hang gets a second leg of no length.
+data Job { bridle: read Bridle, supply: read Supply, first: Need, second: Need, order: Order }
+
+data Answer { split: Split, cost: Int }
+
+// There's a Splitter for each pair of ratings that the legs have needed.
+type Splitters = Map<Pair, Splitter>
+
+// Returns pieces that pass, and few of them, or none if every choice is ruled out. Fails if it runs
+// out of steps before it can tell.
+pub fn find(
+  bridle: Bridle,
+  supply: Supply,
+  needs: [Need],
+  max_steps: Int = default_max_steps,
+) -> Counts? {
+  proved require is_part_of(supply.left, supply.stock) and needs.size == bridle.spots.size <= 2
+  proved require every need in needs { need.is_in_range() }
+  claim if succeeds {
+    if result is some(counts) {
+      is_pick(counts, supply.stock, supply.left, needs)
+    } else {
+      not can_hang(bridle, supply, needs)
+    }
+  }
+
+  second = needs.get(1) else Need { ..needs[0], length: 0, shortest: 0, longest: 0 }
+
+  // A few stocks are very slow to share out in one order, but quick in the other.
+  for order in Order.all {
+    job = Job { bridle, supply, first: needs[0], second, order }
+    var best: Answer? = none, steps = Steps { left: max_steps }
+    job.try_all(edit best, edit steps) catch _ {
+      if best is none { continue }
+    }
+
+    proof misses_no_choice(job, needs)
+    split = (try best).split
+    return if needs.size == 1 { [split.first] } else { [split.first, split.second] }
+  }
+
+  fail OutOfSteps {}
+}
+
+// Tries each pair of lengths that could cost less than the best so far.
+fn Job.try_all(self, edit best: Answer?, edit steps: Steps) {
+  proved require @is_ready() and best is none
+  claim @is_good(best)
+  claim if succeeds and best is none { @is_hopeless() }
+
+  ratings = @rounded_up(@drawn_ratings())
+  drawn = @splitter_for(ratings, edit steps)
+  (firsts, seconds) = drawn.options(@first, @second)
+  proof options_are_enough(self, drawn, firsts, seconds)
+  var splitters = Map.of_pairs([(ratings, drawn)])
+  for tried, first in firsts {
+    invariant @is_good(best) and @has_own(splitters)
+    invariant if best is none { @rules_out(firsts[..tried], seconds) }
+
+    for done, second in seconds {
+      invariant @is_good(best) and @has_own(splitters)
+      invariant if best is none {
+        @rules_out(firsts[..tried], seconds) and @rules_out([first], seconds[..done])
+      }
+
+      if best is some(answer) and first.cost + second.cost >= answer.cost { break }
+
+      legs = Pair { first: first.length, second: second.length }
+      split = @try_lengths(legs, edit splitters, edit steps) else continue
+      off = (legs.first - @first.length).abs() + (legs.second - @second.length).abs()
+      cost = (split.first.sum() + split.second.sum()) * piece_cost + off
+      if best is some(answer) and answer.cost <= cost { continue }
+      best = Answer { split, cost }
+    }
+  }
+}
+
+// Returns pieces that pass and have just these lengths, or none if there are none.
+fn Job.try_lengths(self, legs: Pair, edit splitters: Splitters, edit steps: Steps) -> Split? {
+  proved require @is_ready() and @allows(legs) and @has_own(splitters)
+  claim @has_own(splitters)
+  claim if succeeds {
+    if result is some(split) {
+      is_split(split, @supply.stock, @supply.left, @drawn_ratings(), legs)
+    } else {
+      not @can_have(legs)
+    }
+  }
+
+  steps.spend(steps_per_hang)
+  pulls = try build.forces_on(@bridle, @lengths_of(legs), @supply.apex_limit, @supply.loads)
+  needed = @ratings_for(pulls)
+  ratings = @rounded_up(needed)
+  proof same_pieces_will_do(@supply.stock, @supply.left, needed, ratings, legs)
+  if not splitters.has(ratings) { splitters[ratings] = @splitter_for(ratings, edit steps) }
+  splitters[ratings].split(@supply.stock, @supply.left, legs, edit steps)
+}
+
+fn Job.drawn_ratings(self) -> Pair {
+  Pair { first: @first.least_rating(), second: @second.least_rating() }
+}
+
+// Returns what the legs have to be rated for, if they carry `pulls` as built.
+fn Job.ratings_for(self, pulls: [Force]) -> Pair {
+  Pair {
+    first: max(@first.least_rating(), pulls[0].tension),
+    second: max(@second.least_rating(), pulls[pulls.size - 1].tension),
+  }
+}
+
+fn Job.lengths_of(self, legs: Pair) -> List<Int> {
+  if @bridle.spots.size == 1 { [legs.first] } else { [legs.first, legs.second] }
+}
+
+// Rounding up to ratings in the stock lets most pairs of lengths share a Splitter.
+fn Job.rounded_up(self, ratings: Pair) -> Pair {
+  Pair {
+    first: weakest_for(@supply.stock, ratings.first),
+    second: weakest_for(@supply.stock, ratings.second),
+  }
+}
+
+// Returns the lowest rating in the stock that's enough for `weight`, or else one above them all.
+fn weakest_for(stock: [Kind], weight: Int) -> Int {
+  claim is_rounded_up(result, weight, stock)
+
+  var weakest = Int.max_value()
+  for kind in stock {
+    if kind.rating >= weight { weakest = min(weakest, kind.rating) }
+  }
+
+  weakest
+}
+
+fn Job.splitter_for(self, ratings: Pair, edit steps: Steps) -> Splitter {
+  proved require @is_ready()
+  claim if succeeds { @is_own(result, ratings) }
+
+  longest = Pair { first: @first.longest, second: @second.longest }
+  Splitter(@supply.stock, @supply.left, ratings, longest, @order, edit steps)
+}

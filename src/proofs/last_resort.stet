@@ -1,0 +1,140 @@
+// Why a search that finds nothing has ruled out every choice of pieces.
+part of last_resort
+
+spec fn Job.is_ready(self) -> Bool {
+  is_part_of(@supply.left, @supply.stock)
+    and 0 <= @first.shortest
+    and 0 <= @second.shortest
+    and split.is_in_range(Pair { first: @first.longest, second: @second.longest })
+}
+
+spec fn Job.is_for(self, needs: [Need]) -> Bool {
+  @is_ready()
+    and needs.size == @bridle.spots.size <= 2
+    and (every need in needs { need.is_in_range() })
+    and @first == needs[0]
+    and @second == (needs.get(1) else Need { ..needs[0], length: 0, shortest: 0, longest: 0 })
+}
+
+spec fn Job.allows(self, legs: Pair) -> Bool {
+  @first.shortest <= legs.first <= @first.longest
+    and @second.shortest <= legs.second <= @second.longest
+}
+
+spec fn Job.is_own(self, splitter: Splitter, ratings: Pair) -> Bool {
+  longest = Pair { first: @first.longest, second: @second.longest }
+  splitter.is_for(@supply.stock, @supply.left, ratings, longest)
+}
+
+spec fn Job.has_own(self, splitters: Splitters) -> Bool {
+  every ratings, splitter in splitters { @is_own(splitter, ratings) }
+}
+
+spec fn Job.is_good(self, best: Answer?) -> Bool {
+  answer = best else return true
+  any legs: Pair {
+    @allows(legs) and is_split(answer.split, @supply.stock, @supply.left, @drawn_ratings(), legs)
+  }
+}
+
+// Whether some free pieces of these lengths would pass.
+spec fn Job.can_have(self, legs: Pair) -> Bool {
+  build.forces_on(@bridle, @lengths_of(legs), @supply.apex_limit, @supply.loads) is some(pulls)
+    and pulls.size > 0
+    and can_split(@supply.stock, @supply.left, @ratings_for(pulls), legs)
+}
+
+spec fn Job.rules_out(self, firsts: [Option], seconds: [Option]) -> Bool {
+  every first in firsts {
+    every second in seconds {
+      not @can_have(Pair { first: first.length, second: second.length })
+    }
+  }
+}
+
+spec fn Job.is_hopeless(self) -> Bool {
+  every legs: Pair { not (@allows(legs) and @can_have(legs)) }
+}
+
+// Whether the same pieces are rated for `rating` as for `weight`.
+spec fn is_rounded_up(rating: Int, weight: Int, stock: [Kind]) -> Bool {
+  rating >= weight and every kind in stock { kind.rating < weight or kind.rating >= rating }
+}
+
+proof fn same_pieces_will_do(stock: [Kind], left: [Int], needed: Pair, ratings: Pair, legs: Pair) {
+  require every kind in stock { kind.rating < needed.first or kind.rating >= ratings.first }
+  require every kind in stock { kind.rating < needed.second or kind.rating >= ratings.second }
+  claim if can_split(stock, left, needed, legs) { can_split(stock, left, ratings, legs) }
+
+  prove every split: Split {
+    if is_split(split, stock, left, needed, legs) { is_split(split, stock, left, ratings, legs) }
+  }
+}
+
+proof fn options_are_enough(
+  job: Job,
+  drawn: Splitter,
+  firsts: List<Option>,
+  seconds: List<Option>,
+) {
+  require job.is_ready() and job.is_own(drawn, drawn.ratings)
+  require is_rounded_up(drawn.ratings.first, job.first.least_rating(), job.supply.stock)
+  require is_rounded_up(drawn.ratings.second, job.second.least_rating(), job.supply.stock)
+  require drawn.lists_options(firsts, seconds, job.first, job.second)
+  claim if job.rules_out(firsts, seconds) { job.is_hopeless() }
+
+  Supply { stock, left, .. } = job.supply
+  prove every legs: Pair {
+    if job.allows(legs) and job.can_have(legs) {
+      split.has_length(firsts, legs.first) and split.has_length(seconds, legs.second)
+    }
+  } by {
+    if build.forces_on(job.bridle, job.lengths_of(legs), job.supply.apex_limit, job.supply.loads)
+        is some(pulls) {
+      same_pieces_will_do(stock, left, job.ratings_for(pulls), drawn.ratings, legs)
+      split.misses_no_option(drawn, stock, left, (firsts, seconds), job.first, job.second, legs)
+    }
+  }
+}
+
+proof fn misses_no_choice(job: Job, needs: [Need]) {
+  require job.is_for(needs)
+  claim if job.is_hopeless() { not can_hang(job.bridle, job.supply, needs) }
+
+  Job { bridle, supply, .. } = job
+  prove every legs: List<Leg> {
+    if meet(legs, needs, supply)
+        and build.would_pass(bridle, legs, supply.apex_limit, supply.loads) {
+      not job.is_hopeless()
+    }
+  } by {
+    if build.forces_on(bridle, legs.map(leg => leg.length), supply.apex_limit, supply.loads)
+        is some(pulls) {
+      passing_legs_are_a_split(job, needs, legs, pulls)
+    }
+  }
+}
+
+proof fn passing_legs_are_a_split(job: Job, needs: [Need], legs: [Leg], pulls: List<Force>) {
+  require job.is_for(needs) and meet(legs, needs, job.supply)
+  require build.forces_on(
+    job.bridle,
+    legs.map(leg => leg.length),
+    job.supply.apex_limit,
+    job.supply.loads,
+  ) is some(found) and found == pulls
+  require pulls.size == legs.size and every at, leg in legs { pulls[at].tension <= leg.rating }
+  claim not job.is_hopeless()
+
+  Supply { stock, left, .. } = job.supply
+  lengths = Pair { first: legs[0].length, second: legs.get(1)?.length else 0 }
+  ratings = job.ratings_for(pulls)
+  pieces = Split {
+    first: legs[0].counts,
+    second: legs.get(1)?.counts else legs[0].counts.map(_ => 0),
+  }
+
+  prove identical(job.lengths_of(lengths), legs.map(leg => leg.length))
+  prove is_split(pieces, stock, left, ratings, lengths) by { cases legs.size == 1 }
+  prove job.allows(lengths) and job.can_have(lengths)
+}
