@@ -23,6 +23,8 @@ None.
 17. A comment never drops part of a word, so a weight in pounds is never read as kilograms.
 18. No bridle is hung from spots that are within the limit of one spot or one line.
 19. No leg has a piece while its bridle leaves a weaker one of that length that would do.
+20. If free pieces would hang a soundly drawn bridle, any refusal says that the search gave up, or
+    that other pieces might pass.
 
 ## Other rules
 - A leg's spot is found exactly, and only then is each coordinate rounded to the nearest millimeter,
@@ -59,24 +61,25 @@ None.
 - A leg is as strong as its weakest piece. No safety factor is added.
 - The whole show shares one stock. Bridles are served in the file's order, so an early one may take
   pieces that a later one can't do without.
-- A bridle gets the fewest pieces, and of those the closest lengths. Every leg has at least one
-  piece.
+- A bridle is first tried with the fewest pieces, and of those the closest lengths. Every leg has at
+  least one piece.
 - However its pieces were found, each is then traded for the weakest of its length that's left and
   will do. A piece will do if it's rated for its leg's share, and for its tension both as drawn and
   as built.
 - If the best pieces fail as built, stronger ones are tried, then ones that leave no leg short, then
-  ones that make every leg long, and then closer and closer ones. If the closest that can be found
-  fail too, the bridle is refused for their fault.
-- Those retries don't try every mix of long and short legs, so one that would pass can be missed. If
-  one of them gives up, the refusal names the fault of the pieces that were tried, and doesn't say
-  that it gave up.
+  ones that make every leg long, and then closer and closer ones.
+- If those retries fail, or the search for the best pieces gives up, a bridle of one or two legs gets
+  every choice tried. That takes any that passes, and prefers fewer pieces and then closer lengths.
+- A refusal as built names the fault of the closest pieces that the retries found, even if one of
+  them gave up. With three legs, it always says that other pieces might pass.
+- If the search for the best pieces gave up and no other choice was found, the refusal says that it
+  gave up, even if every choice was then ruled out.
 - A refusal gives one fault, of the first leg that has it. As built, a leg that's over its rating
   comes first, and is called too flat if it's that too. Hanging too far away comes next to last, and
   overloading a beam last.
 - If a bridle's legs compete for scarce pieces, the search stops after 20 million steps, and then
   tries making the legs one at a time, in each order. It uses the best pieces that it has found, or
-  refuses the bridle and says that it gave up. Legs that don't compete get their pieces however many
-  steps it takes.
+  gives up. Legs that don't compete get their pieces however many steps it takes.
 - A bridle is refused if its apex can't be worked out to a thousandth of a millimeter.
 - The reason for a refusal goes to standard error, and the other bridles still get their sheet. A
   refused bridle takes no stock. If all are refused, standard output is empty.

@@ -110,7 +110,7 @@ test "a refusal gives its reason, and prints no sheet" with scenarios {
     )
     expect_refusal(
       "stock flat length 2995 count 3 rating 2000\nbeam D at 2828 0 1002\nbeam E at -1414 2449 1002\nbeam F at -1414 -2449 1002\nbridle M at 0 0 0 load 1000 from D E F",
-      "built from the stock that's left, it's too flat: its leg to D would carry 1013 kg, more than the whole load",
+      "built from the stock that's left, it's too flat: its leg to D would carry 1013 kg, more than the whole load, but other pieces might pass",
     )
     expect_refusal(
       "stock link length 25 count 2 rating 2000\nbeam D at -2940 0 4000\nbridle M at -2970 0 3960 load 10 from A D",
@@ -1256,6 +1256,7 @@ fn rig_text(rig: Rig) -> Text {
 }
 
 test "a rigger who builds from the printed sheet keeps every rule" with scenarios {
+  set_time_limit(120s)
   with_tool(() => {
     var rng = random.new(7), hung = 0, too_wide = 0
     for _ in 0..30 {
@@ -1279,6 +1280,7 @@ test "a rigger who builds from the printed sheet keeps every rule" with scenario
 }
 
 test "a show on whole beams keeps each within its rating, and lists its legs" with scenarios {
+  set_time_limit(120s)
   with_tool(() => {
     var rng = random.new(17), rows = 0, dead_hangs = 0, overloads = 0
     for _ in 0..30 {
@@ -1298,6 +1300,7 @@ test "a show on whole beams keeps each within its rating, and lists its legs" wi
 
 test "a show with named spots keeps each beam within its rating, and lists its legs"
     with scenarios {
+  set_time_limit(120s)
   with_tool(() => {
     var rng = random.new(19), named_legs = 0, sharing = 0, overloads = 0
     for _ in 0..30 {

@@ -3,6 +3,7 @@ import ./build { Built, Leg, is_fault_of, is_made_of, is_safe, would_pass }
 import ./drawing
 import ./forces { Force }
 import ./geometry { are_in_line, is_distance, is_over_120 }
+import ./last_resort
 import ./loads { Loads }
 import ./makeup { Need, Table, can_make, has_none_stronger, is_rated }
 import ./picker { Counts, Shortage, can_pick, is_part_of, is_pick }
@@ -76,7 +77,7 @@ spec fn would_do(kind: Kind, drawn: Need, built: Force) -> Bool {
 pub spec fn is_true_of(refusal: Refusal, bridle: Bridle, supply: Supply) -> Bool {
   drawing.is_wrong_with(refusal, bridle, supply.tolerance, supply.loads)
     or (drawing.needs(bridle, supply.tolerance, supply.loads) returns needs
-      and if refusal is :as_built(fault) {
+      and if refusal is :as_built(fault, _) {
         closest_have(fault, bridle, supply, needs)
       } else {
         is_wrong_with_stock(refusal, bridle, supply, needs)
@@ -103,7 +104,7 @@ spec fn is_wrong_with_stock(
       and not can_make(stock, left, need)
     :too_few_pieces => not can_pick(stock, left, needs)
     :gave_up => search_gives_up(supply, needs)
-    :as_built(fault) => can_happen(fault, bridle, supply, needs)
+    :as_built(fault, _) => can_happen(fault, bridle, supply, needs)
     else => false
   }
 }
@@ -152,6 +153,23 @@ pub spec fn can_hang(bridle: Bridle, supply: Supply, needs: [Need]) -> Bool {
   }
 }
 
+// If free pieces would hang a soundly drawn bridle, its refusal has to say that they might. With
+// one or two legs, it may only be refused at all if the last search runs out of steps.
+pub spec fn hides_no_pieces(refusal: Refusal, bridle: Bridle, supply: Supply) -> Bool {
+  if drawing.needs(bridle, supply.tolerance, supply.loads) returns needs
+      and can_hang(bridle, supply, needs) {
+    refusal is :gave_up | :as_built(_, :might_pass)
+      and (needs.size > 2 or last_search_gives_up(bridle, supply, needs))
+  }
+}
+
+spec fn last_search_gives_up(bridle: Bridle, supply: Supply, needs: [Need]) -> Bool {
+  is_part_of(supply.left, supply.stock)
+    and needs.size == bridle.spots.size <= 2
+    and (every need in needs { need.is_in_range() })
+    and last_resort.find(bridle, supply, needs) fails _
+}
+
 pub fn plan_bridle(bridle: Bridle, supply: Supply) -> Built {
   proved require is_part_of(supply.left, supply.stock)
   claim if succeeds {
@@ -162,14 +180,47 @@ pub fn plan_bridle(bridle: Bridle, supply: Supply) -> Built {
   claim if succeeds { supply.loads.has_room_for(bridle.spots, result.forces) }
   claim if succeeds { spares_strong_pieces(result, bridle, supply) }
   claim if fails refusal { is_true_of(refusal, bridle, supply) }
-
-  // If free pieces would hang a soundly drawn bridle, no refusal reads as if they wouldn't.
-  claim if fails refusal and drawing.needs(bridle, supply.tolerance, supply.loads) returns drawn {
-    refusal is :gave_up or not can_hang(bridle, supply, drawn)
-  }
+  claim if fails refusal { hides_no_pieces(refusal, bridle, supply) }
 
   needs = drawing.needs(bridle, supply.tolerance, supply.loads)
-  with_weakest_pieces(fit_with_retries(bridle, supply, needs), bridle, supply, needs)
+  proof hanging_needs_a_pick(bridle, supply, needs)
+  built = fit_with_retries(bridle, supply, needs) catch refusal {
+    fit_any_pieces(bridle, supply, needs, refusal)
+  }
+
+  with_weakest_pieces(built, bridle, supply, needs)
+}
+
+// The retries can miss pieces that pass, so one or two legs get every choice tried. If that finds
+// none, the retries' refusal stands.
+fn fit_any_pieces(bridle: Bridle, supply: Supply, needs: [Need], refusal: Refusal) -> Built {
+  proved require is_part_of(supply.left, supply.stock) and needs.size == bridle.spots.size
+  proved require every need in needs { need.is_in_range() }
+  claim if succeeds { passes(result, bridle, supply, needs) }
+  claim if fails final {
+    identical(final, refusal)
+      or (refusal is :as_built(fault, _)
+        and identical(final, Refusal.as_built(fault, :ruled_out))
+        and not can_hang(bridle, supply, needs))
+  }
+
+  claim if fails _ and needs.size <= 2 and refusal is :gave_up | :as_built(_, _) {
+    not can_hang(bridle, supply, needs) or last_search_gives_up(bridle, supply, needs)
+  }
+
+  if needs.size > 2 or refusal is not :gave_up | :as_built(_, _) { fail refusal }
+
+  found = last_resort.find(bridle, supply, needs) catch _ { fail refusal }
+  counts = found
+    else fail if refusal is :as_built(fault, _) {
+      Refusal.as_built(fault, :ruled_out)
+    } else {
+      refusal
+    }
+
+  build.hang_up(bridle, legs_of(counts, needs, supply), supply.apex_limit, supply.loads) catch _ {
+    panic("the search only returns pieces that pass")
+  }
 }
 
 // Only once a bridle is built is it known how strong its pieces have to be.
@@ -205,14 +256,15 @@ fn fit_with_retries(bridle: Bridle, supply: Supply, needs: [Need]) -> Built {
   proved require tightened(needs, supply.tolerance) == needs
   claim if succeeds { passes(result, bridle, supply, needs) }
   claim if fails refusal {
-    if refusal is :as_built(fault) {
-      closest_have(fault, bridle, supply, needs)
+    if refusal is :as_built(fault, others) {
+      others == :might_pass and closest_have(fault, bridle, supply, needs)
     } else {
       is_wrong_with_stock(refusal, bridle, supply, needs)
+        and (refusal is :gave_up or not can_pick(supply.stock, supply.left, needs))
     }
   }
 
-  fit(bridle, supply, needs) catch Refusal.as_built(fault) {
+  fit(bridle, supply, needs) catch Refusal.as_built(fault, _) {
     // Short pieces flatten a bridle, so it may be sound if no leg is short. A needed length may
     // have been rounded down, so it can take a millimeter more.
     for extra in 0..=1 {
@@ -234,7 +286,7 @@ fn fit_closer(bridle: Bridle, supply: Supply, needs: [Need], first_fault: Fault)
   proved require can_happen(first_fault, bridle, supply, needs)
   claim if succeeds { passes(result, bridle, supply, needs) }
   claim if fails refusal {
-    refusal is :as_built(fault) and closest_have(fault, bridle, supply, needs)
+    refusal is :as_built(fault, :might_pass) and closest_have(fault, bridle, supply, needs)
   }
 
   var fault = first_fault, too_tight = -1, too_loose = Int(supply.tolerance)
@@ -245,7 +297,7 @@ fn fit_closer(bridle: Bridle, supply: Supply, needs: [Need], first_fault: Fault)
 
     margin = (too_tight + too_loose) / 2
     return fit(bridle, supply, tightened(needs, margin)) catch refusal {
-      if refusal is :as_built(closer_fault) {
+      if refusal is :as_built(closer_fault, _) {
         fault = closer_fault
         too_loose = margin
       } else {
@@ -256,7 +308,7 @@ fn fit_closer(bridle: Bridle, supply: Supply, needs: [Need], first_fault: Fault)
     }
   }
 
-  fail Refusal.as_built(fault)
+  fail Refusal.as_built(fault, :might_pass)
 }
 
 // Builds the bridle from the best pieces. While that overloads a leg, it tries stronger ones.
@@ -265,7 +317,9 @@ fn fit(bridle: Bridle, supply: Supply, drawn: [Need]) -> Built {
     and every need in drawn { need.is_in_range() }
   claim if succeeds { passes(result, bridle, supply, drawn) }
   claim if fails refusal { is_wrong_with_stock(refusal, bridle, supply, drawn) }
-  claim if fails refusal { refusal is :as_built(_) or is_out_of_reach(supply, drawn) }
+  claim if fails refusal {
+    refusal is :as_built(_, _) | :gave_up or not can_pick(supply.stock, supply.left, drawn)
+  }
 
   var needs = copy drawn, overload: Fault? = none
   loop {
@@ -281,7 +335,7 @@ fn fit(bridle: Bridle, supply: Supply, drawn: [Need]) -> Built {
 
     counts = picker.pick(supply.stock, supply.left, needs) catch shortage {
       fail if overload is some(fault) {
-        Refusal.as_built(fault)
+        Refusal.as_built(fault, :might_pass)
       } else {
         explain(shortage, supply, needs)
       }
@@ -290,8 +344,9 @@ fn fit(bridle: Bridle, supply: Supply, drawn: [Need]) -> Built {
     legs = legs_of(counts, needs, supply)
     return build.hang_up(bridle, legs, supply.apex_limit, supply.loads) catch fault {
       // A leg that's too flat may be overloaded as well.
-      :over_rating(leg, tension) | :too_flat(leg, tension) = fault else fail Refusal.as_built(fault)
-      if tension <= legs[leg].rating { fail Refusal.as_built(fault) }
+      :over_rating(leg, tension) | :too_flat(leg, tension) =
+        fault else fail Refusal.as_built(fault, :might_pass)
+      if tension <= legs[leg].rating { fail Refusal.as_built(fault, :might_pass) }
 
       // This rules out the leg's weakest kind of piece, so the loop ends.
       needs[leg].tension = tension
@@ -308,6 +363,18 @@ pub spec fn meet(legs: [Leg], needs: [Need], supply: Supply) -> Bool {
       and is_made_of(leg, supply.stock)
       and needs[at].shortest <= leg.length <= needs[at].longest
       and is_rated(leg.counts, supply.stock, needs[at].least_rating())
+  }
+}
+
+// Legs that meet the needs are a way to pick the pieces.
+proof fn hanging_needs_a_pick(bridle: Bridle, supply: Supply, needs: [Need]) {
+  require needs.size == bridle.spots.size
+  claim if can_hang(bridle, supply, needs) { can_pick(supply.stock, supply.left, needs) }
+
+  prove every legs: List<Leg> {
+    if meet(legs, needs, supply) { can_pick(supply.stock, supply.left, needs) }
+  } by {
+    prove is_pick(legs.map(leg => leg.counts), supply.stock, supply.left, needs)
   }
 }
 

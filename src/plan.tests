@@ -36,7 +36,7 @@ test "tells a missing length from a weak one, and from too few pieces" {
 
 test "a leg that's overloaded only as built gets stronger or longer pieces, or is refused" {
   short = (4950, 2, 625)
-  expect plan_with(even_bridle(), [short]) fails Refusal.as_built(:over_rating(0, 629))
+  expect plan_with(even_bridle(), [short]) fails Refusal.as_built(:over_rating(0, 629), :ruled_out)
   expect counts_with(even_bridle(), [short, (2475, 4, 700)]) == [[0, 2], [0, 2]]
   expect counts_with(even_bridle(), [short, (2510, 4, 625)]) == [[0, 2], [0, 2]]
 }
@@ -54,7 +54,10 @@ test "an apex that would hang too far away gets other pieces, or is refused" {
   exact = (2500, 4, 1000)
   expect plan_with(even_bridle(), [long, exact], apex_limit: 50).apex == point(0, 0, -50)
   expect plan_with(even_bridle(), [long, exact], apex_limit: each(0, 49)).apex == point(0, 0, 0)
-  expect plan_with(even_bridle(), [long], apex_limit: 49) fails Refusal.as_built(:too_far(50, 49))
+  expect plan_with(even_bridle(), [long], apex_limit: 49) fails Refusal.as_built(
+    :too_far(50, 49),
+    :ruled_out,
+  )
 }
 
 // Its legs need 12,010 and 15,008 mm. The weak piece is closer, so no other retry passes it over.
@@ -66,7 +69,7 @@ test "pieces that are both overloaded and too far away still get stronger ones t
 
 test "a bridle that's too wide only as built gets longer pieces, or is refused" {
   bridle = bridle_to([(-1732, 0, 1000), (1732, 0, 1000)])
-  expect plan_with(bridle, [(1990, 2, 2000)]) fails Refusal.as_built(:too_wide(_))
+  expect plan_with(bridle, [(1990, 2, 2000)]) fails Refusal.as_built(:too_wide(_), :ruled_out)
   expect counts_with(bridle, [(1990, 2, 2000), (1010, 4, 2000)]) == [[0, 2], [0, 2]]
 }
 
@@ -93,7 +96,7 @@ test "three legs that are nearly flat are refused, whatever the stock" {
 test "a bridle that's too flat only as built gets longer pieces, or is refused" {
   bridle = bridle_to([(2828, 0, 1002), (-1414, 2449, 1002), (-1414, -2449, 1002)])
   short = (2995, 3, each(1000, 9000))
-  expect plan_with(bridle, [short]) fails Refusal.as_built(:too_flat(0, 1013))
+  expect plan_with(bridle, [short]) fails Refusal.as_built(:too_flat(0, 1013), :might_pass)
   expect counts_with(bridle, [short, (1505, 6, 1000)]) == [[0, 2], [0, 2], [0, 2]]
 }
 
@@ -153,13 +156,15 @@ test "pulls are rounded as on the sheet before they're held against a rating" {
 test "a beam that's overloaded only as built gets other pieces, or is refused after other faults" {
   bridle = with_ratings(even_bridle(), [500, 500])
   uneven: List<(Int, Int, Int)> = [(5000, 1, 2000), (5040, 1, 2000)]
-  expect plan_with(bridle, uneven) fails Refusal.as_built(:overloads(Overload {
-    total: 506,
-    rating: 500,
-    ..,
-  }))
+  expect plan_with(bridle, uneven) fails Refusal.as_built(
+    :overloads(Overload { total: 506, rating: 500, .. }),
+    :ruled_out,
+  )
 
-  expect plan_with(bridle, uneven, apex_limit: 10) fails Refusal.as_built(:too_far(_, _))
+  expect plan_with(bridle, uneven, apex_limit: 10) fails Refusal.as_built(
+    :too_far(_, _),
+    :ruled_out,
+  )
   expect plan_with(bridle, uneven + [(2500, 2, 2000)]).legs.map(leg => leg.length) == [5000, 5000]
 }
 
@@ -292,7 +297,8 @@ test "one or two legs are hung just if some choice of the free pieces passes" {
     sizes = passing_sizes(bridle, supply, needs)
     _ = plan_bridle(bridle, supply) catch refusal {
       expect sizes.is_empty()
-      if refusal is :as_built(_) { ruled_out += 1 }
+      expect refusal is not :gave_up | :as_built(_, :might_pass)
+      if refusal is :as_built(_, :ruled_out) { ruled_out += 1 }
       continue
     }
 

@@ -14,7 +14,10 @@ pub type Refusal =
   | too_few_pieces
   | gave_up
   | unsolved
-  | as_built(Fault)
+  | as_built(Fault, Others)
+
+// What's known of the other choices of pieces, once those that were tried have a fault.
+pub type Others = ruled_out | might_pass
 
 // What can go wrong with a sound drawing, because the pieces aren't exactly the needed lengths.
 pub type Fault =
@@ -48,15 +51,20 @@ pub fn Refusal.message(self, spots: [Spot]) -> Text {
     :too_few_pieces => "too few pieces of the right length and rating are left for all its legs"
     :gave_up => "its legs compete for the stock that's left, and the search for pieces gave up"
     :unsolved => unsolved_message
-    :as_built(fault) => "built from the stock that's left, " + match fault {
-      :too_short => "its legs are too short to meet below the beams"
-      :too_wide(degrees) => spread_message(degrees)
-      :too_flat(leg, tension) => flat_message(spots[leg], tension)
-      :over_rating(leg, tension) => rating_message(spots[leg], tension)
-      :too_far(away, limit) => "its apex would hang {away} mm away, past the limit of {limit} mm"
-      :overloads(overload) => overload_message(spots[overload.leg], overload)
-      :unsolved => unsolved_message
-    }
+    :as_built(fault, :ruled_out) => built_message(fault, spots)
+    :as_built(fault, :might_pass) => "{built_message(fault, spots)}, but other pieces might pass"
+  }
+}
+
+fn built_message(fault: Fault, spots: [Spot]) -> Text {
+  "built from the stock that's left, " + match fault {
+    :too_short => "its legs are too short to meet below the beams"
+    :too_wide(degrees) => spread_message(degrees)
+    :too_flat(leg, tension) => flat_message(spots[leg], tension)
+    :over_rating(leg, tension) => rating_message(spots[leg], tension)
+    :too_far(away, limit) => "its apex would hang {away} mm away, past the limit of {limit} mm"
+    :overloads(overload) => overload_message(spots[overload.leg], overload)
+    :unsolved => unsolved_message
   }
 }
 

@@ -4,7 +4,7 @@ import ./rig { Fraction }
 // main.tests has the other messages. No known input makes the solver fail.
 test "says so if the solver fails" {
   expect Refusal.unsolved.message([]) == "where its apex would hang couldn't be worked out"
-  expect Refusal.as_built(:unsolved).message([])
+  expect Refusal.as_built(:unsolved, :ruled_out).message([])
     == "built from the stock that's left, where its apex would hang couldn't be worked out"
 }
 
@@ -21,8 +21,8 @@ test "a leg to a named spot goes by that spot's name" {
     :no_makeup(0, 1),
     :over_rating(0, 1),
     :under_share(0, 1),
-    :as_built(:too_flat(0, 1)),
-    :as_built(:over_rating(0, 1)),
+    :as_built(:too_flat(0, 1), :might_pass),
+    :as_built(:over_rating(0, 1), :ruled_out),
   ]
   for refusal in refusals { expect message_at_named_spot(refusal).contains(" middle") }
 }
@@ -31,5 +31,5 @@ test "an overload at a named spot names the beam that has the rating" {
   overload = Overload { leg: 0, total: 801, rating: 800 }
   message = "it would overload beam S with 801 kg in all, past its rating of 800 kg"
   expect message_at_named_spot(:overloads(overload)) == message
-  expect message_at_named_spot(:as_built(:overloads(overload))).ends_with(message)
+  expect message_at_named_spot(:as_built(:overloads(overload), :ruled_out)).ends_with(message)
 }

@@ -2,7 +2,7 @@
 import ./build { Built, Leg }
 import ./geometry { is_over_120 }
 import ./loads { Loads, can_carry, pull_on }
-import ./plan { Supply, is_sound, is_true_of, spares_strong_pieces, used_by_legs }
+import ./plan { Supply, hides_no_pieces, is_sound, is_true_of, spares_strong_pieces, used_by_legs }
 import ./refusal { Refusal }
 import ./rig { Beam, Bridle, Rig }
 
@@ -47,7 +47,9 @@ spec fn is_fair(refusal: Refusal, bridle: Bridle, rig: Rig, earlier: [Outcome]) 
   opaque
 
   any supply: Supply {
-    is_left_by(supply, rig, earlier) and is_true_of(refusal, bridle, supply)
+    is_left_by(supply, rig, earlier)
+      and is_true_of(refusal, bridle, supply)
+      and hides_no_pieces(refusal, bridle, supply)
   }
 }
 
@@ -83,7 +85,7 @@ pub fn plan_show(rig: Rig) -> Show {
     if is_over_120(bridle.apex, bridle.spots) { result.outcomes[at] is :refused(_) }
   }
 
-  // A bridle is only refused for a reason that's true of it.
+  // A bridle is only refused for a reason that's true of it, and that hides no pieces that pass.
   claim every at, outcome in result.outcomes {
     if outcome is :refused(refusal) {
       is_fair(refusal, rig.bridles[at], rig, result.outcomes[..at])

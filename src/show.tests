@@ -110,7 +110,7 @@ test "tiny bridles don't panic, or show a spread past 120 degrees" {
     )
     stock = stock_of(List.filled_by(3, _ => (1 + rng.below(40), rng.below(4), 1 + rng.below(3000))))
     show = plan_show(Rig { tolerance: rng.below(40), stock, bridles: [bridle_to(points)] })
-    expect show.outcomes[0] is not :refused(:unsolved | :as_built(:unsolved))
+    expect show.outcomes[0] is not :refused(:unsolved | :as_built(:unsolved, _))
     :hung(built) = show.outcomes[0] else continue
     expect built.spread < 120.0 + 1e-9
     hung += 1

@@ -18,5 +18,5 @@ code=0
 [ "$code" = 1 ]
 [ ! -s out ]
 diff - err <<'END'
-bridle: M is refused: built from the stock that's left, its apex would hang 1 mm away, past the limit of 0 mm
+bridle: M is refused: built from the stock that's left, its apex would hang 1 mm away, past the limit of 0 mm, but other pieces might pass
 END
