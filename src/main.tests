@@ -1118,6 +1118,41 @@ test "two legs are hung though the closest pieces hang too far away" with scenar
   expect_run(input, CommandResult { stdout })
 }
 
+test "a beam may carry a pull of exactly its rating, between two that end in a half"
+    with scenarios {
+  input = """
+    tolerance 25
+    stock long length 9320 count 1 rating 2000
+    stock middle length 8700 count 1 rating 2000
+    stock short length 6355 count 1 rating 2000
+    beam A at 0 0 20000
+    beam B at 0 8000 20000 rating 225
+    beam C at 8000 0 20000
+    bridle m at 1100 1800 14000 load 1000 from A B C
+
+    """
+  stdout = """
+    Bridle m: 1000 kg, spread 77.7 degrees
+    Apex wanted at 1100 1800 14000, hangs at 1095 1794 14003, 8 mm away
+    Beam  Needed mm  Built mm  Tension kg  Upward kg  Rating kg  Pieces
+    A          6360      6355         677        639       2000  1 x short
+    B          8698      8700         326        224       2000  1 x middle
+    C          9319      9320         213        137       2000  1 x long
+
+    Beam B: 224 kg down, rated 225 kg
+    Bridle  Along mm  Down kg  Sideways kg  At
+    m              0      224          236  0 8000 20000
+
+    Pull from stock
+    Piece   Length mm  Used  Left
+    long         9320     1     0
+    middle       8700     1     0
+    short        6355     1     0
+
+    """
+  expect_run(input, CommandResult { stdout })
+}
+
 test "input that can't be read exits with 2, and prints no sheet" with scenarios {
   with_tool(() => {
     expect run_command("x")
