@@ -140,3 +140,29 @@ fn tensions_on(bridle: Bridle, lengths: [Int]) -> List<Int> {
   rest = balance.find(bridle.spots, lengths.map(length => length * length))
   forces.in_legs(rest.strands, bridle.load).map(force => force.tension)
 }
+
+// The beams are level, and make a right angle, so each pull is the load times a simple fraction.
+// The second is a whole number, and the other two end in a half.
+test "a pull that's a whole number is counted as that, in any order of the legs" {
+  var rng = random.new(29)
+  (step, kilograms) = (each(1, 10, 400), each(1, 11, 9999))
+  for _ in 0..300 {
+    (x, y) = (1 + 2 * rng.below(40), 2 + 2 * rng.below(40))
+    (far, height) = (rng.below(600_000) - 400_000, step * (150 + rng.below(500)))
+    var legs = [
+      (point(far, far, far + height), (200 - x - y) * kilograms),
+      (point(far, far + 200 * step, far + height), y * kilograms),
+      (point(far + 200 * step, far, far + height), x * kilograms),
+    ]
+    rng.shuffle(edit legs)
+    bridle = Bridle {
+      name: "M",
+      apex: point(far + x * step, far + y * step, far),
+      load: 100 * kilograms,
+      spots: legs.map(((at, _)) => spot_at("{at}", at)),
+    }
+
+    pulls = forces.in_legs(as_drawn(bridle).strands, bridle.load)
+    for leg, (_, halves) in legs { expect (2 * pulls[leg].upward - halves).abs() <= 1 }
+  }
+}

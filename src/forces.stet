@@ -5,6 +5,9 @@ import ./rig { Bridle, Weight }
 // A tension is rounded up, but not by the solver's rounding alone: 500.0000001 kg is 500 kg.
 const milligrams_per_kg = 1_000_000
 
+// An upward pull that's within a gram of a whole number is taken to be that number.
+const grams_per_kg = 1000
+
 // `upward` is the part of the tension that holds up the load.
 pub data Force { tension: Int, upward: Int }
 
@@ -26,6 +29,13 @@ spec fn is_tension_in(tension: Int, strand: Strand, lift: Int, load: Int) -> Boo
 spec fn is_force_in(force: Force, strand: Strand, lift: Int, load: Int) -> Bool {
   is_tension_in(force.tension, strand, lift, load)
     and (force.upward * lift - load * strand.share * strand.to_beam.z).abs() < lift
+    and keeps_whole(force.upward, load * strand.share * strand.to_beam.z, lift)
+}
+
+// Whether `upward`, which is under a kilogram from `pull / lift`, isn't the wrong way from a whole
+// number. If it were, it would be all but a gram of that kilogram away.
+spec fn keeps_whole(upward: Int, pull: Int, lift: Int) -> Bool {
+  (upward * lift - pull).abs() * grams_per_kg < (grams_per_kg - 1) * lift
 }
 
 // Whether one leg carries `tension`.
@@ -84,6 +94,7 @@ pub fn in_legs(strands: [Strand], load: Weight) -> List<Force> {
 fn force_in(strand: Strand, upward: Int, lift: i128, load: Weight) -> Force {
   proved require lift > 0 and strand.length >= 0
   proved require (upward * lift - load * strand.share * strand.to_beam.z).abs() < lift
+  proved require keeps_whole(upward, load * strand.share * strand.to_beam.z, lift)
   claim is_force_in(result, strand, lift, load) and upward == result.upward <= result.tension
 
   tension = rounded_up(i128(load) * strand.share * strand.length, lift)
