@@ -92,6 +92,7 @@ None.
 - Three spots' distance from a line is that of the middle one from the line through the two that are
   farthest apart. That's checked after the spread, and before whether the apex would swing.
 - Tensions are rounded up to a whole kilogram, unless they're only a milligram over one. Each upward
-  pull is rounded up or down, so that they add up to the load.
+  pull is rounded up or down, so that they add up to the load. But one that's a whole number, to
+  within a gram, counts as exactly that, in any order of the legs.
 - A mistake anywhere in the rig file means that no sheet is printed. That includes a name that's
   defined twice, and a file with no bridle.

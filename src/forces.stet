@@ -28,12 +28,11 @@ spec fn is_tension_in(tension: Int, strand: Strand, lift: Int, load: Int) -> Boo
 
 spec fn is_force_in(force: Force, strand: Strand, lift: Int, load: Int) -> Bool {
   is_tension_in(force.tension, strand, lift, load)
-    and (force.upward * lift - load * strand.share * strand.to_beam.z).abs() < lift
     and keeps_whole(force.upward, load * strand.share * strand.to_beam.z, lift)
 }
 
-// Whether `upward`, which is under a kilogram from `pull / lift`, isn't the wrong way from a whole
-// number. If it were, it would be all but a gram of that kilogram away.
+// Whether `upward` is `pull / lift` rounded up or down, but never a whole number that's been taken
+// to the next one. That would put it all but a gram of a kilogram away.
 spec fn keeps_whole(upward: Int, pull: Int, lift: Int) -> Bool {
   (upward * lift - pull).abs() * grams_per_kg < (grams_per_kg - 1) * lift
 }
@@ -64,7 +63,7 @@ pub fn Force.is_too_flat_for(self, bridle: Bridle) -> Bool {
 // Returns the force in each leg.
 pub fn in_legs(strands: [Strand], load: Weight) -> List<Force> {
   require every strand in strands { strand.to_beam.z > 0 and strand.length >= 0 }
-  require any strand in strands { strand.share > 0 }
+  require strands.size <= 3 and any strand in strands { strand.share > 0 }
   claim are_forces_in(result, strands, load)
 
   var lift: i128 = 0
@@ -78,22 +77,65 @@ pub fn in_legs(strands: [Strand], load: Weight) -> List<Force> {
   var forces = List<Force>(), lifted: i128 = 0, held = 0
   for at, strand in strands {
     invariant forces.size == at and hold_up(forces, held)
-    invariant lifted == lift_of(strands[..at]) and -lift < 2 * (held * lift - load * lifted) <= lift
+    invariant lifted == lift_of(strands[..at]) and is_near(held, load * lifted, lift, at)
+    invariant if at == strands.size { held == load }
     invariant every done, force in forces { is_force_in(force, strands[done], lift, load) }
 
-    // Rounding the running total, and not each pull, keeps the pulls adding up to the load.
-    lifted += i128(strand.share) * strand.to_beam.z
-    now_held = Int((2 * lifted * load + lift) / (2 * lift))
-    forces.push(force_in(strand, now_held - held, lift, load))
-    held = now_held
+    own = i128(strand.share) * strand.to_beam.z
+    upward = upward_pull(own * load, lifted * load, held, lift)
+    forces.push(force_in(strand, upward, lift, load))
+    lifted += own
+    held += upward
   }
 
   forces
 }
 
+// Rounds `pull / lift`. The earlier legs pull `earlier / lift`, which was rounded to `held`.
+fn upward_pull(pull: i128, earlier: i128, held: Int, lift: i128) -> Int {
+  proved require lift > 0 and pull >= 0 and earlier >= 0
+  claim is_whole(result, pull, lift)
+    or (is_nearest_to(held + result, earlier + pull, lift)
+      and not is_whole(result - 1, pull, lift)
+      and not is_whole(result + 1, pull, lift))
+
+  // The solver's error could round a running total down before a whole pull, and up after it.
+  own = nearest(pull, lift)
+  if (own * lift - pull).abs() * grams_per_kg <= lift { return own }
+
+  // Rounding the running total, and not each pull, keeps the pulls adding up to the load.
+  nearest(earlier + pull, lift) - held
+}
+
+fn nearest(pull: i128, lift: i128) -> Int {
+  proved require lift > 0 and pull >= 0
+  claim is_nearest_to(result, pull, lift)
+
+  Int((2 * pull + lift) / (2 * lift))
+}
+
+spec fn is_nearest_to(rounded: Int, pull: Int, lift: Int) -> Bool {
+  -lift < 2 * (rounded * lift - pull) <= lift
+}
+
+spec fn is_whole(rounded: Int, pull: Int, lift: Int) -> Bool {
+  (rounded * lift - pull).abs() * grams_per_kg <= lift
+}
+
+// Whether `held` is what the first `legs` legs hold up. A whole pull can add a gram to the error.
+spec fn is_near(held: Int, pull: Int, lift: Int, legs: Int) -> Bool {
+  error = held * lift - pull
+  if legs == 0 {
+    held == 0
+  } else if legs == 1 {
+    is_nearest_to(held, pull, lift)
+  } else {
+    error.abs() * grams_per_kg <= (grams_per_kg / 2 + 2) * lift
+  }
+}
+
 fn force_in(strand: Strand, upward: Int, lift: i128, load: Weight) -> Force {
   proved require lift > 0 and strand.length >= 0
-  proved require (upward * lift - load * strand.share * strand.to_beam.z).abs() < lift
   proved require keeps_whole(upward, load * strand.share * strand.to_beam.z, lift)
   claim is_force_in(result, strand, lift, load) and upward == result.upward <= result.tension
 
