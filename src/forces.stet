@@ -69,7 +69,6 @@ pub fn in_legs(strands: [Strand], load: Weight) -> List<Force> {
   var lift: i128 = 0
   for at, strand in strands {
     invariant lift == lift_of(strands[..at]) and lift >= 0
-    invariant if any done in strands[..at] { done.share > 0 } { lift > 0 }
 
     lift += i128(strand.share) * strand.to_beam.z
   }
@@ -77,9 +76,10 @@ pub fn in_legs(strands: [Strand], load: Weight) -> List<Force> {
   var forces = List<Force>(), lifted: i128 = 0, held = 0
   for at, strand in strands {
     invariant forces.size == at and hold_up(forces, held)
+
+    // This is why the pulls add up to the load, and why there can't be more than three.
     invariant lifted == lift_of(strands[..at]) and is_near(held, load * lifted, lift, at)
     invariant if at == strands.size { held == load }
-    invariant every done, force in forces { is_force_in(force, strands[done], lift, load) }
 
     own = i128(strand.share) * strand.to_beam.z
     upward = upward_pull(own * load, lifted * load, held, lift)

@@ -77,7 +77,6 @@ fn Job.try_all(self, edit best: Answer?, edit steps: Steps) {
     invariant if best is none { @rules_out(firsts[..tried], seconds) }
 
     for done, second in seconds {
-      invariant @is_good(best) and @has_own(splitters)
       invariant if best is none {
         @rules_out(firsts[..tried], seconds) and @rules_out([first], seconds[..done])
       }

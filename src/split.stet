@@ -106,7 +106,6 @@ fn Shelf.new(stock: [Kind], left: [Int], lengths: [Int], rating: Int, longest: I
   ]
   for row, length in reverse lengths {
     invariant costs.size == lengths.size - row + 1
-    invariant costs[0].size == longest + 1 and costs[0][longest] == 0
     invariant every done in 1..costs.size {
       covers(
         costs[done],

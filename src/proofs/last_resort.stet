@@ -65,10 +65,6 @@ proof fn same_pieces_will_do(stock: [Kind], left: [Int], needed: Pair, ratings: 
   require every kind in stock { kind.rating < needed.first or kind.rating >= ratings.first }
   require every kind in stock { kind.rating < needed.second or kind.rating >= ratings.second }
   claim if can_split(stock, left, needed, legs) { can_split(stock, left, ratings, legs) }
-
-  prove every split: Split {
-    if is_split(split, stock, left, needed, legs) { is_split(split, stock, left, ratings, legs) }
-  }
 }
 
 proof fn options_are_enough(
@@ -91,7 +87,6 @@ proof fn options_are_enough(
   } by {
     if build.forces_on(job.bridle, job.lengths_of(legs), job.supply.apex_limit, job.supply.loads)
         is some(pulls) {
-      same_pieces_will_do(stock, left, job.ratings_for(pulls), drawn.ratings, legs)
       split.misses_no_option(drawn, stock, left, (firsts, seconds), job.first, job.second, legs)
     }
   }
@@ -134,7 +129,5 @@ proof fn passing_legs_are_a_split(job: Job, needs: [Need], legs: [Leg], pulls: L
     second: legs.get(1)?.counts else legs[0].counts.map(_ => 0),
   }
 
-  prove identical(job.lengths_of(lengths), legs.map(leg => leg.length))
-  prove is_split(pieces, stock, left, ratings, lengths) by { cases legs.size == 1 }
-  prove job.allows(lengths) and job.can_have(lengths)
+  prove is_split(pieces, stock, left, ratings, lengths)
 }

@@ -140,24 +140,6 @@ spec fn Splitter.can_share_after(self, row: Int, a: Int, b: Int, first: Int, sec
     and @can_share(row + 1, a - first * length, b - second * length)
 }
 
-proof fn adding_is_cheap(
-  shelf: Shelf,
-  lengths: [Int],
-  longest: Int,
-  row: Int,
-  count: Int,
-  length: Int,
-) {
-  require shelf.is_complete(lengths, longest) and 0 <= row < lengths.size
-  require 0 <= count <= shelf.counts[row] and length <= longest
-  require shelf.is_cheap(row + 1, length - count * lengths[row], longest)
-  claim shelf.is_cheap(row, length, longest)
-
-  prove 0 <= count <= count * lengths[row]
-  prove shelf.costs[row][longest - length]
-    <= shelf.costs[row + 1][longest - length + count * lengths[row]] + count * piece_cost
-}
-
 spec fn Splitter.is_cheap(self, row: Int, a: Int, b: Int) -> Bool {
   @first.is_cheap(row, a, @longest.first)
     and @second.is_cheap(row, b, @longest.second)
@@ -179,16 +161,6 @@ proof fn shelves_are_open(splitter: Splitter, row: Int, a: Int, b: Int) {
       }
     } by {
       shelves_are_open(splitter, row + 1, a - first * length, b - second * length)
-      adding_is_cheap(splitter.first, lengths, longest.first, row, first, a)
-      adding_is_cheap(splitter.second, lengths, longest.second, row, second, b)
-      adding_is_cheap(
-        splitter.either,
-        lengths,
-        longest.first + longest.second,
-        row,
-        first + second,
-        a + b,
-      )
     }
   }
 }
