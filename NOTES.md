@@ -20,7 +20,7 @@ None.
 14. Every leg goes to a spot on its beam, to the nearest millimeter.
 15. A beam's section lists exactly its legs on the sheet, and its total is their sum.
 16. A leg to a named spot goes to that spot, wherever the apex is.
-17. A comment never drops part of a word, so a weight in pounds is never read as kilograms.
+17. A comment never drops part of a word, so `2000#` is never read as 2000 kg.
 18. No bridle is hung from spots that are within the limit of one spot or one line.
 19. No leg has a piece while its bridle leaves a weaker one of that length that would do.
 20. If free pieces would hang a soundly drawn bridle, any refusal says that the search gave up, or
@@ -68,8 +68,8 @@ None.
   as built.
 - If the best pieces fail as built, stronger ones are tried, then ones that leave no leg short, then
   ones that make every leg long, and then closer and closer ones.
-- If those retries fail, or the search for the best pieces gives up, a bridle of one or two legs gets
-  every choice tried. That takes any that passes, and prefers fewer pieces and then closer lengths.
+- If those retries fail, or the search for the best pieces gives up, one or two legs get every
+  choice tried. That takes any that passes, and prefers fewer pieces and then closer lengths.
 - A refusal as built names the fault of the closest pieces that the retries found, even if one of
   them gave up. With three legs, it always says that other pieces might pass.
 - If the search for the best pieces gave up and no other choice was found, the refusal says that it
