@@ -1,4 +1,4 @@
-import ./fixtures { bridle_to, point, stock_of }
+import ./fixtures { bridle_to, even_bridle, point, stock_of }
 
 fn legs_of(lengths: [Int], rating: Int = 9000) -> List<Leg> {
   lengths.map(length => Leg { needed: length, counts: [1], length, rating })
@@ -19,7 +19,7 @@ test "the apex and the tensions are those of the pieces, and not of the drawing"
 }
 
 test "a leg may carry its rating, and no more" {
-  bridle = bridle_to([(-3000, 0, 4000), (3000, 0, 4000)])
+  bridle = even_bridle()
   expect hang_anywhere(bridle, legs_of([5000, 5000], rating: 625)).forces[0].tension == 625
   expect hang_anywhere(bridle, legs_of([5000, 5000], rating: 624)) fails Fault.over_rating(0, 625)
 }

@@ -28,10 +28,16 @@ pub fn stock_of(kinds: [(Int, Int, Int)]) -> List<Kind> {
   kinds.map(((length, count, rating)) => Kind { name: "s{length}", length, count, rating })
 }
 
+// Returns how many of each kind are free before any is used.
+pub fn all_of(stock: [Kind]) -> List<Int> { stock.map(kind => Int(kind.count)) }
+
 // Returns a bridle whose apex is wanted at the origin.
 pub fn bridle_to(points: [(Int, Int, Int)], load: Int = 1000) -> Bridle {
   Bridle { name: "M", apex: point(0, 0, 0), load, spots: spots_at(points) }
 }
+
+// Its legs are 5000 mm long, and carry 625 kg.
+pub fn even_bridle() -> Bridle { bridle_to([(-3000, 0, 4000), (3000, 0, 4000)]) }
 
 // Returns the bridle with these ratings on its first beams, which have to be points.
 pub fn with_ratings(bridle: Bridle, ratings: [Weight]) -> Bridle {

@@ -1,6 +1,6 @@
 import random
 import ./drawing
-import ./fixtures { bridle_to, stock_of }
+import ./fixtures { all_of, bridle_to, even_bridle, stock_of }
 import ./loads { Loads }
 
 fn find_with(
@@ -10,13 +10,10 @@ fn find_with(
   max_steps: Int = default_max_steps,
 ) -> Counts? {
   (stock, loads) = (stock_of(kinds), Loads {})
-  left = stock.map(kind => Int(kind.count))
+  left = all_of(stock)
   supply = Supply { stock, left, loads, tolerance: 50, apex_limit }
   find(bridle, supply, drawing.needs(bridle, 50, loads), max_steps)
 }
-
-// Its legs are 5000 mm long, and carry 625 kg.
-fn even_bridle() -> Bridle { bridle_to([(-3000, 0, 4000), (3000, 0, 4000)]) }
 
 test "of the choices that pass, it takes the fewest pieces" {
   kinds: List<(Int, Int, Int)> = [(5040, 2, 900), (2505, 4, 900), (1000, 10, 900)]

@@ -1,9 +1,9 @@
-import ./fixtures { stock_of }
+import ./fixtures { all_of, stock_of }
 
 // Follows the best choice each time, and returns how many of each kind that takes.
 fn best(kinds: [(Int, Int, Int)], length: Int, tolerance: Int, tension: Int = 1) -> List<Int>? {
   stock = stock_of(kinds)
-  left = stock.map(kind => Int(kind.count))
+  left = all_of(stock)
   need = Need { length, shortest: length - tolerance, longest: length + tolerance, tension }
   table = Table(stock, left, need)
   _ = try table.least_cost()

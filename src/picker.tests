@@ -1,7 +1,5 @@
 import random
-import ./fixtures { stock_of }
-
-fn all_of(stock: [Kind]) -> List<Int> { stock.map(kind => Int(kind.count)) }
+import ./fixtures { all_of, stock_of }
 
 fn exactly(lengths: [Int]) -> List<Need> {
   lengths.map(length => Need { length, shortest: length, longest: length, tension: 1 })

@@ -1,9 +1,6 @@
 import random
-import ./fixtures { bridle_to, point, random_bridle, stock_of, with_ratings }
+import ./fixtures { all_of, bridle_to, even_bridle, point, random_bridle, stock_of, with_ratings }
 import ./refusal { Overload }
-
-// Its legs are 5000 mm long, and carry 625 kg.
-fn even_bridle() -> Bridle { bridle_to([(-3000, 0, 4000), (3000, 0, 4000)]) }
 
 // The apex may hang anywhere, unless a test gives a limit.
 fn plan_with(
@@ -13,7 +10,7 @@ fn plan_with(
   apex_limit: Int = rig.max_amount,
 ) -> Built {
   stock = stock_of(kinds)
-  left = stock.map(kind => Int(kind.count))
+  left = all_of(stock)
   loads = Loads {}
   plan_bridle(bridle, Supply { stock, left, loads, tolerance, apex_limit })
 }
@@ -292,7 +289,7 @@ test "one or two legs are hung just if some choice of the free pieces passes" {
       (lengths[if at < 4 { at } else { rng.below(4) }], rng.below(4), rating)
     }))
 
-    left = stock.map(kind => Int(kind.count))
+    left = all_of(stock)
     supply = Supply { stock, left, loads, tolerance, apex_limit: rng.below(2 * tolerance + 2) }
     sizes = passing_sizes(bridle, supply, needs)
     _ = plan_bridle(bridle, supply) catch refusal {

@@ -37,10 +37,10 @@ test "the apex tolerance is optional, and may be on any line" {
   expect rig == Rig { ..parse(sample), apex_tolerance: millimeters }
 }
 
-// Returns what's wrong with the sample once `line` is added to it.
-fn complaint(line: Str) -> Text {
-  _ = parse("{sample}\n{line}") catch e {
-    expect e.line == 8
+// Returns what's wrong with `line`, when it comes after the sample or some other lines.
+fn complaint(line: Str, after: Str = sample) -> Text {
+  _ = parse("{after}\n{line}") catch e {
+    expect e.line == after.lines().size + 1
     return e.message
   }
 
@@ -123,15 +123,7 @@ test "a bridle needs one, two or three different beams" {
 // It's 9000 mm long, or 7211 mm as seen from above.
 const rafter = "beam R from 0 0 20000 to 6000 -4000 25385"
 
-// Returns what's wrong with the sample once the rafter, a spot on it and `line` are added to it.
-fn spot_complaint(line: Str) -> Text {
-  _ = parse("{sample}\n{rafter}\nbeam P on R at 10\n{line}") catch e {
-    expect e.line == 10
-    return e.message
-  }
-
-  "nothing"
-}
+const with_spot = "{sample}\n{rafter}\nbeam P on R at 10"
 
 test "a named spot is its distance along the slope, and isn't one of the rig's beams" {
   (along, at) = each(
@@ -147,38 +139,39 @@ test "a named spot is its distance along the slope, and isn't one of the rig's b
 
 test "a named spot has to be between its beam's ends, with nothing after its distance" {
   for word in ["-1", "9001", "1.5", "99999999999999999999"] {
-    expect spot_complaint("beam Q on R at {word}")
+    expect complaint("beam Q on R at {word}", after: with_spot)
       == "a distance along beam R is a whole number from 0 to 9000, not {word}"
   }
 
   for ending in ["", "at", "5", "at 5 6", "at 5 rating 100"] {
-    expect spot_complaint("beam Q on R {ending}") == "expected: {Statement.beam.form}"
+    expect complaint("beam Q on R {ending}", after: with_spot) == "expected: {Statement.beam.form}"
   }
 }
 
 test "a named spot has to be on a straight beam that's defined above" {
   for name in ["A", "P"] {
-    expect spot_complaint("beam Q on {name} at 0")
+    expect complaint("beam Q on {name} at 0", after: with_spot)
       == "a spot has to be on a straight beam, and {name} isn't one"
   }
 
-  expect spot_complaint("beam Q on Q at 0") == "no line above defines beam Q"
+  expect complaint("beam Q on Q at 0", after: with_spot) == "no line above defines beam Q"
 }
 
 test "a named spot's name is a beam's name" {
   for name in ["A", "R", "P"] {
     line = each("on R at 5", "at 1 2 3", "from 1 2 3 to 4 5 6")
-    expect spot_complaint("beam {name} {line}") == "beam {name} is defined twice"
+    expect complaint("beam {name} {line}", after: with_spot) == "beam {name} is defined twice"
   }
 
-  expect spot_complaint("beam Q\u{1b} on R at 5") == "a name can't have a control character"
+  expect complaint("beam Q\u{1b} on R at 5", after: with_spot)
+    == "a name can't have a control character"
 }
 
 test "a bridle may name spots and their beam, but no name twice" {
   bridle = "bridle M2 at 0 0 0 load 1 from"
-  expect parse("{sample}\n{rafter}\nbeam P on R at 10\nbeam Q on R at 10\n{bridle} P R Q") succeeds
-  expect spot_complaint("{bridle} P R P") == "two legs go to beam P"
-  expect spot_complaint("{bridle} R P R") == "two legs go to beam R"
+  expect parse("{with_spot}\nbeam Q on R at 10\n{bridle} P R Q") succeeds
+  expect complaint("{bridle} P R P", after: with_spot) == "two legs go to beam P"
+  expect complaint("{bridle} R P R", after: with_spot) == "two legs go to beam R"
 }
 
 test "the new form's words are still free to be names" {

@@ -1,4 +1,4 @@
-import ./fixtures { bridle_to, stock_of, with_ratings }
+import ./fixtures { bridle_to, even_bridle, stock_of, with_ratings }
 import ./rig { Beam, Bridle }
 
 fn sheet_for(bridles: [Bridle]) -> Text {
@@ -10,7 +10,7 @@ fn sheet_for(bridles: [Bridle]) -> Text {
 }
 
 test "shows each leg, and the stock that's used" {
-  expect sheet_for([bridle_to([(-3000, 0, 4000), (3000, 0, 4000)])]) == """
+  expect sheet_for([even_bridle()]) == """
     Bridle M: 1000 kg, spread 73.6 degrees
     Apex wanted at 0 0 0, hangs at 0 0 -12, 12 mm away
     Beam  Needed mm  Built mm  Tension kg  Upward kg  Rating kg  Pieces
@@ -49,7 +49,7 @@ test "a dead hang has no spread" {
 
 test "a bridle over 120 degrees leaves no trace on the sheet" {
   wide = bridle_to([(-1740, 0, 1000), (1740, 0, 1000)])
-  sound = bridle_to([(-3000, 0, 4000), (3000, 0, 4000)])
+  sound = even_bridle()
   expect sheet_for([wide]) == ""
   expect sheet_for([wide, sound, wide]) == sheet_for([sound])
 }

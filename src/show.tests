@@ -1,10 +1,10 @@
 import random
-import ./fixtures { bridle_to, random_bridle, stock_of, with_ratings }
+import ./fixtures { all_of, bridle_to, even_bridle, random_bridle, stock_of, with_ratings }
 import ./refusal { Overload }
 import ./rig { Bridle, Kind, Point }
 
 test "bridles are served in order, and one that's refused takes nothing" {
-  even = bridle_to([(-3000, 0, 4000), (3000, 0, 4000)])
+  even = even_bridle()
   half_stocked = bridle_to([(-3000, 0, 4000), (5000, 0, 12_000)])
   show = plan_show(Rig {
     tolerance: 0,
@@ -19,7 +19,7 @@ test "bridles are served in order, and one that's refused takes nothing" {
 }
 
 test "a beam's load adds up over the show, and a bridle that's refused adds nothing" {
-  even = with_ratings(bridle_to([(-3000, 0, 4000), (3000, 0, 4000)]), [900, 800])
+  even = with_ratings(even_bridle(), [900, 800])
   loads: List<Int> = [1000, 602, 600, 2]
   too_long = Bridle { ..even, apex: Point { x: 0, y: 0, z: -2000 } }
   show = plan_show(Rig {
@@ -83,7 +83,7 @@ test "every bridle of a random show is in balance, within its ratings and made f
     stock = stock_of(lengths.map(length => (length, rng.below(25), 1000 + rng.below(2000))))
     bridles = List.filled_by(10, _ => random_bridle(edit rng))
     show = plan_show(Rig { tolerance, stock, bridles })
-    var left = stock.map(kind => Int(kind.count))
+    var left = all_of(stock)
     for at, outcome in show.outcomes {
       :hung(built) = outcome else continue
       expect_to_hang(bridles[at], built, stock, tolerance)

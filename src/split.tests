@@ -1,5 +1,5 @@
 import random
-import ./fixtures { stock_of }
+import ./fixtures { all_of, stock_of }
 import ./steps { OutOfSteps }
 
 fn pair(first: Int, second: Int) -> Pair { Pair { first, second } }
@@ -12,7 +12,7 @@ fn split_with(
   max_steps: Int = 1_000_000,
 ) -> Split? {
   stock = stock_of(kinds)
-  left = stock.map(kind => Int(kind.count))
+  left = all_of(stock)
   var steps = Steps { left: max_steps }
   longest = pair(legs.first + 3, legs.second + 5)
   Splitter(stock, left, ratings, longest, order, edit steps).split(stock, left, legs, edit steps)
@@ -70,7 +70,8 @@ test "agrees with the picker on whether two legs can be made" {
       ((length, tension)) => Need { length, shortest: length, longest: length, tension }
     )
     split = split_with(kinds, ratings, legs, Order.all[rng.below(2)])
-    _ = picker.pick(stock_of(kinds), kinds.map(kind => kind.1), needs) catch shortage {
+    stock = stock_of(kinds)
+    _ = picker.pick(stock, all_of(stock), needs) catch shortage {
       expect shortage != :gave_up and split is none
       continue
     }

@@ -1,10 +1,10 @@
-import ./fixtures { stock_of }
+import ./fixtures { all_of, stock_of }
 
 // Every piece is 1000 mm long. Takes each kind's count and rating, and each leg's tension.
 fn traded(counts: Counts, kinds: [(Int, Int)], tensions: [Int]) -> Counts {
   stock = stock_of(kinds.map(((count, rating)) => (1000, count, rating)))
   needs = tensions.map(tension => Need { length: 1000, shortest: 1, longest: 9000, tension })
-  trade_down(counts, stock, stock.map(kind => Int(kind.count)), needs)
+  trade_down(counts, stock, all_of(stock), needs)
 }
 
 test "a leg takes the weakest pieces that will do, as far as they go" {
