@@ -1,6 +1,7 @@
 #!/bin/sh
 # Runs the built program on the longest beams that it accepts, and on a great many legs and beams.
 set -eu
+. "$(dirname "$0")/helpers.sh"
 
 "$PROGRAM" > out <<'END'
 tolerance 0
@@ -15,7 +16,6 @@ grep -qx 'M  *742463  *632743  *156597  25000 25001 500000' out
 grep -qx 'M  *50250  *367257  *156597  -449999 500000 495000' out
 
 # Every bridle has one leg on the spine, which is full after 50,000, and one on a rib of its own.
-code=0
 awk 'BEGIN {
   print "tolerance 0"
   print "stock s length 5 count 1000000 rating 1000"
@@ -24,8 +24,7 @@ awk 'BEGIN {
     print "beam rib" i, "from 3", 9 * i - 4, "4 to 3", 9 * i + 4, "4 rating 20"
     print "bridle m" i, "at 0", 9 * i, "0 load 40 from spine rib" i
   }
-}' | "$PROGRAM" > out 2> err || code=$?
-[ "$code" = 1 ]
+}' | expect_exit 1 "$PROGRAM"
 diff - err <<'END'
 bridle: m50000 is refused: it would overload beam spine with 1000020 kg in all, past its rating of 1000000 kg
 END
@@ -35,7 +34,7 @@ grep -q '^Beam spine: 1000000 kg down, rated 1000000 kg$' out
 
 # A named spot can be as far along as the longest beam is long, and no farther.
 far_spot() {
-  "$PROGRAM" > out 2> err <<END
+  cat <<END
 tolerance 0
 stock long length 1000000 count 1 rating 1000000
 beam A from -500000 -500000 -500000 to 500000 500000 500000
@@ -43,15 +42,12 @@ beam end on A at $1
 bridle M at 500000 500000 -500000 load 1000000 from end
 END
 }
-far_spot 1732051
+far_spot 1732051 | expect_exit 0 "$PROGRAM"
 grep -qx 'M  *1732051  *1000000  *0  500000 500000 500000' out
-code=0
-far_spot 1732052 || code=$?
-[ "$code" = 2 ]
+far_spot 1732052 | expect_exit 2 "$PROGRAM"
 grep -q 'line 4: .* from 0 to 1732051, not 1732052' err
 
 # Every bridle hangs between two named spots on the spine, which is full after 50,000.
-code=0
 awk 'BEGIN {
   print "tolerance 0"
   print "stock s length 5 count 1000000 rating 1000"
@@ -61,8 +57,7 @@ awk 'BEGIN {
     print "beam s" (i + 1), "on spine at", 6 * i + 6
     print "bridle m" i, "at 0", 6 * i + 3, "0 load 20 from s" i, "s" (i + 1)
   }
-}' | "$PROGRAM" > out 2> err || code=$?
-[ "$code" = 1 ]
+}' | expect_exit 1 "$PROGRAM"
 diff - err <<'END'
 bridle: m50000 is refused: it would overload beam spine with 1000020 kg in all, past its rating of 1000000 kg
 END

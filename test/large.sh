@@ -1,14 +1,11 @@
 #!/bin/sh
 # Runs the built program on the longest legs that it accepts, and on a show far larger than any.
 set -eu
-
-stock() {
-  for length in "$@"; do echo "stock s$length length $length count 1000000 rating 1000000"; done
-}
+. "$(dirname "$0")/helpers.sh"
 
 {
   echo 'tolerance 0'
-  stock 1000000 15240 6096 1524 610 95 1
+  ample_stock 1000000 15240 6096 1524 610 95 1
   echo 'beam A at 500000 500000 500000'
   echo 'beam B at -500000 -500000 500000'
   echo 'beam C at -500000 500000 500000'
@@ -20,7 +17,7 @@ grep -q '^B  *1000000  *1000000  *1000000  *1000000 ' out
 
 {
   echo 'tolerance 25'
-  stock 15240 9144 6096 3048 1524 914 762 610 305 95
+  ample_stock 15240 9144 6096 3048 1524 914 762 610 305 95
   echo 'beam A at 0 0 30000'
   echo 'beam B at 20000 0 31000'
   echo 'beam C at 10000 20000 32000'

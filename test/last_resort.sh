@@ -2,19 +2,18 @@
 # Runs the built program on two-leg bridles that make it try every choice of pieces. Each is drawn a
 # little to one side of its beams, where no pieces can hang it.
 set -eu
+. "$(dirname "$0")/helpers.sh"
 
 # Takes the tolerance, and then each length of steel.
 header() {
   echo "tolerance $1"
   echo 'apex-tolerance 0'
   shift
-  for length in "$@"; do echo "stock s$length length $length count 1000000 rating 1000000"; done
+  ample_stock "$@"
 }
 
 expect_refusals() {
-  code=0
-  "$PROGRAM" > out 2> err || code=$?
-  [ "$code" = 1 ]
+  expect_exit 1 "$PROGRAM"
   [ ! -s out ]
   [ "$(grep -c "^bridle: m[0-9]* is refused: built from .* past the limit of 0 mm$2\$" err)" = "$1" ]
 }

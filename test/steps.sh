@@ -1,6 +1,7 @@
 #!/bin/sh
 # Runs the built program on bridles that use up all 20 million of the search's steps.
 set -eu
+. "$(dirname "$0")/helpers.sh"
 
 # Takes the height of the beams, and then the count of each kind of stock.
 rig() {
@@ -8,7 +9,7 @@ rig() {
   shift
   echo 'tolerance 0'
   for length in 610 305 200 100 50 10 1; do
-    echo "stock s$length length $length count $1 rating 2000"
+    stock "s$length" "$length" "$1" 2000
     shift
   done
   echo "beam A at -3000 0 $height"
@@ -38,9 +39,7 @@ s10           10     2    57
 END
 
 # It has found nothing.
-code=0
-rig 5307 27 59 31 42 38 24 3 | "$PROGRAM" > out 2> err || code=$?
-[ "$code" = 1 ]
+rig 5307 27 59 31 42 38 24 3 | expect_exit 1 "$PROGRAM"
 [ ! -s out ]
 diff - err <<'END'
 bridle: M is refused: its legs compete for the stock that's left, and the search for pieces gave up
@@ -49,7 +48,7 @@ END
 # There are millions of ways to begin each leg, but the legs don't compete, so it doesn't give up.
 {
   echo 'tolerance 0'
-  for kind in $(seq 11); do echo "stock s$kind length 1 count 1000000 rating 2000"; done
+  for kind in $(seq 11); do stock "s$kind" 1 1000000 2000; done
   echo 'beam A at -300000 0 400000'
   echo 'beam B at 300000 0 400000'
   echo 'beam C at 0 300000 400000'
