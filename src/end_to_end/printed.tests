@@ -1,7 +1,7 @@
 // Reads a cut sheet back from its text, as a rigger would, and judges what it says.
-import ./placement_model
-import ./rig { Beam, Bridle, Kind, Point, Rig, Spot }
-import ./show
+import ../placement_model
+import ../rig { Beam, Bridle, Kind, Point, Rig, Spot }
+import ../show
 
 data Pieces { count: Int, name: Text }
 
