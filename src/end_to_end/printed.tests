@@ -2,6 +2,7 @@
 import ../placement_model
 import ../rig { Beam, Bridle, Kind, Point, Rig, Spot }
 import ../show
+import ./written { RigFile }
 
 data Pieces { count: Int, name: Text }
 
@@ -103,8 +104,9 @@ fn number(word: Str) -> Int {
   word.trim_suffix(",").to_int() else panic("not a number: {word}")
 }
 
-// This uses only the page and the rig, and none of the program's own code.
-pub fn expect_to_keep_rules(page: Page, rig: Rig) {
+// This uses only the page and the rig file, and none of the program's own code.
+pub fn expect_to_keep_rules(page: Page, file: RigFile) {
+  rig = file.rig
   var used = Map<Text, Int>()
   for section in page.sections {
     bridle = rig.bridles.first_where(it => it.name == section.name) else panic("no such bridle")
@@ -125,7 +127,7 @@ pub fn expect_to_keep_rules(page: Page, rig: Rig) {
     }
   }
 
-  expect_beams_to_match_legs(page, rig)
+  expect_beams_to_match_legs(page, file)
   expect page.pulls.all(pull => pull.left >= 0)
   expect page.pulls == rig.stock.filter_map(kind => {
     count = try used.get(kind.name)
@@ -134,14 +136,14 @@ pub fn expect_to_keep_rules(page: Page, rig: Rig) {
 }
 
 // Works out each beam's section from the bridles on the page.
-fn expect_beams_to_match_legs(page: Page, rig: Rig) {
+fn expect_beams_to_match_legs(page: Page, file: RigFile) {
   var listed = page.beams[..]
-  for beam in rig.beams {
+  for beam in file.rig.beams {
     var legs = List<(Section, LegLine, Point)>()
     for section in page.sections {
       for at, leg in section.legs {
-        if leg.beam.cut('@').0 != beam.name { continue }
-        beams = section.legs.map(it => beam_or_point(it.beam, rig))
+        if file.beam_for(leg.beam) != beam { continue }
+        beams = section.legs.map(it => beam_or_point(it.beam, file))
         legs.push((section, leg, placement_model.spots(section.wanted, beams)[at]))
       }
     }
@@ -172,11 +174,10 @@ fn expect_beams_to_match_legs(page: Page, rig: Rig) {
   expect listed.is_empty()
 }
 
-// Tests call the spot that's 500 mm along beam B2 "B2@500". A bridle uses it as it would a point.
-fn beam_or_point(name: Str, rig: Rig) -> Beam {
-  (beam_name, along) = name.cut('@')
-  beam = rig.beams.first_where(it => it.name == beam_name) else panic("no such beam")
-  at = placement_model.named_spot(beam, number(along else return beam))
+// A bridle uses a named spot as it would a point there.
+fn beam_or_point(name: Str, file: RigFile) -> Beam {
+  spot = file.named_spot(name) else return file.beam_for(name)
+  at = placement_model.named_spot(spot.beam, spot.along)
   Beam { name, from: at, to: at }
 }
 

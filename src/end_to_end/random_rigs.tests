@@ -1,8 +1,9 @@
-// Makes random shows, and writes their rig files.
+// Makes random shows.
 import random
 import ../fixtures { point, random_bridle, spot_at }
 import ../placement { Target }
 import ../rig { Beam, Bridle, Kind, Point, Rig, Tolerance, Weight }
+import ./written { NamedSpot, RigFile }
 
 // Every name is different, and the stock is in no order, with two kinds of one length.
 pub fn random_rig(edit rng: random.Rng) -> Rig {
@@ -29,34 +30,41 @@ pub fn random_rig(edit rng: random.Rng) -> Rig {
   Rig { tolerance: [10, 50, 400][rng.below(3)], apex_tolerance, stock, beams, bridles }
 }
 
-// Returns a named spot near `y` on a beam of `random_arena`. B2@500 is 500 mm along B2.
-fn target_near(beam: Beam, y: Int) -> Target {
+// Returns a named spot near `y` on a beam of `random_arena`, and adds it to `spots` if it's new.
+fn target_near(beam: Beam, y: Int, edit spots: List<NamedSpot>) -> Target {
   if not beam.is_straight() { return :beam(beam) }
 
   along = min((y - beam.from.y).abs(), placement.length_of(beam))
-  :spot(placement.named_spot("{beam.name}@{along}", beam, along))
+  at = spots.find_where(spot => spot.beam == beam and spot.along == along) else spots.size
+  if at == spots.size { spots.push(NamedSpot { name: "S{at}", beam, along }) }
+  :spot(placement.named_spot(spots[at].name, beam, along))
 }
 
 // Names a spot in place of some of the beams, or spots on either side of the apex on the first.
-fn name_spots(beams: [Beam], apex: Point, edit rng: random.Rng) -> List<Target> {
+fn name_spots(
+  beams: [Beam],
+  apex: Point,
+  edit spots: List<NamedSpot>,
+  edit rng: random.Rng,
+) -> List<Target> {
   var targets = beams.map(beam => match rng.below(2) {
     0 => Target.beam(beam)
-    else => target_near(beam, apex.y)
+    else => target_near(beam, apex.y, edit spots)
   })
 
   if targets.size < 3 and rng.below(2) == 0 {
     if rng.below(4) > 0 {
-      targets[0] = target_near(beams[0], apex.y - 1000 - rng.below(2000))
+      targets[0] = target_near(beams[0], apex.y - 1000 - rng.below(2000), edit spots)
     }
 
-    targets.push_unique(target_near(beams[0], apex.y + 1000 + rng.below(2000)))
+    targets.push_unique(target_near(beams[0], apex.y + 1000 + rng.below(2000), edit spots))
   }
 
   targets
 }
 
 // The bridles share a few beams, which are listed in no order. Some slope, and some are points.
-pub fn random_arena(edit rng: random.Rng, has_named_spots: Bool = false) -> Rig {
+pub fn random_arena(edit rng: random.Rng, has_named_spots: Bool = false) -> RigFile {
   var beams = List.filled_by(6, at => {
     from = point(5000 * at - 12_000, -9000, 9000)
     to = point(from.x + 1000 * rng.below(2), 9000, 9000 + 1500 * rng.below(2))
@@ -65,6 +73,7 @@ pub fn random_arena(edit rng: random.Rng, has_named_spots: Bool = false) -> Rig 
     Beam { name: "B{at}", from: ends.0, to: ends.1, rating }
   })
 
+  var named_spots = List<NamedSpot>()
   bridles = List.filled_by(25, at => {
     first = rng.below(4)
     var named = copy beams[first..first + 1 + rng.below(3)]
@@ -72,7 +81,7 @@ pub fn random_arena(edit rng: random.Rng, has_named_spots: Bool = false) -> Rig 
     apex = point(x, 3000 * rng.below(7) - 9000, rng.below(3000))
     rng.shuffle(edit named)
     targets = if has_named_spots {
-      name_spots(named, apex, edit rng)
+      name_spots(named, apex, edit named_spots, edit rng)
     } else {
       named.map(beam => Target.beam(beam))
     }
@@ -86,33 +95,5 @@ pub fn random_arena(edit rng: random.Rng, has_named_spots: Bool = false) -> Rig 
   })
 
   rng.shuffle(edit beams)
-  Rig { ..random_rig(edit rng), beams, bridles }
-}
-
-pub fn rig_text(rig: Rig) -> Text {
-  var text = "tolerance {rig.tolerance}\n"
-  for kind in rig.stock {
-    text.add("stock {kind.name} length {kind.length} count {kind.count} rating {kind.rating}\n")
-  }
-
-  for beam in rig.beams {
-    place = if beam.from == beam.to { "at {beam.from}" } else { "from {beam.from} to {beam.to}" }
-    rated = if beam.rating is some(rating) { " rating {rating}" } else { "" }
-    text.add("beam {beam.name} {place}{rated}\n")
-  }
-
-  for name in Set.of(
-    rig.bridles.flat_map(bridle => bridle.spots.filter_map(spot => spot.own_name))
-  ) {
-    (beam, some(along)) = name.cut('@') else never
-    text.add("beam {name} on {beam} at {along}\n")
-  }
-
-  for bridle in rig.bridles {
-    from = bridle.spots.map(spot => spot.name()).join(" ")
-    text.add("bridle {bridle.name} at {bridle.apex} load {bridle.load} from {from}\n")
-  }
-
-  if rig.apex_tolerance is some(limit) { text.add("apex-tolerance {limit}\n") }
-  text
+  RigFile { rig: Rig { ..random_rig(edit rng), beams, bridles }, named_spots }
 }
