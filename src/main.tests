@@ -1,6 +1,6 @@
 // These tests run the real main on a simulated machine. This file has its input, its output and the
 // words of its refusals. end_to_end/ has a file for each other subject, and uses these helpers.
-import server/scenarios { CommandResult, run_command, start_command }
+import server/scenarios { CommandResult, run_command, start_command, write_file }
 
 pub const roof = """
   tolerance 25
@@ -58,6 +58,37 @@ test "a bridle over 120 degrees is refused, and the others are printed" with sce
         stdout: three_leg_sheet,
         stderr: "bridle: W is refused: its legs spread 143.1 degrees, past the limit of 120\n",
       }
+  })
+}
+
+test "a file may have tabs and CR LF, and a bridle that's too wide takes no stock" with scenarios {
+  input = """
+    tolerance 50
+    stock steel-20ft\tlength 6096\tcount 2\trating 2000
+    stock steel-5ft\tlength 1524\tcount 1\trating 2000
+    beam A at 0 0 24000
+    beam B at 9000 0 24000
+    bridle high at 4500 0 21500 load 500 from A B
+    bridle truss at 3350 0 18900 load 900 from A B
+
+    """
+  stdout = """
+    Bridle truss: 900 kg, spread 81.2 degrees
+    Apex wanted at 3350 0 18900, hangs at 3339 0 18900, 11 mm away
+    Beam  Needed mm  Built mm  Tension kg  Upward kg  Rating kg  Pieces
+    A          6102      6096         677        566       2000  1 x steel-20ft
+    B          7611      7620         499        334       2000  1 x steel-20ft + 1 x steel-5ft
+
+    Pull from stock
+    Piece       Length mm  Used  Left
+    steel-20ft       6096     2     0
+    steel-5ft        1524     1     0
+
+    """
+  stderr = "bridle: high is refused: its legs spread 121.9 degrees, past the limit of 120\n"
+  with_tool(() => {
+    write_file("show.rig", input.replace("\n", "\r\n"))
+    expect run_command("show.rig") == CommandResult { exit_code: 1, stdout, stderr }
   })
 }
 

@@ -156,3 +156,42 @@ test "a beam may carry a pull of exactly its rating, between two that end in a h
     """
   expect_run(input, CommandResult { stdout })
 }
+
+test "a dead hang and legs to named spots may fill a beam's rating between them" with scenarios {
+  input = """
+    tolerance 0
+    stock steel length 5000 count 4 rating 2000
+    beam west from 0 0 20000 to 0 20000 20000 rating 1200
+    beam w3 on west at 3000
+    beam w9 on west at 9000
+    bridle cable at 0 15000 15000 load 400 from west
+    bridle heavy at 0 6000 16000 load 802 from w3 w9
+    bridle truss at 0 6000 16000 load 800 from w9 w3
+
+    """
+  stdout = """
+    Bridle cable: 400 kg, spread 0.0 degrees
+    Apex wanted at 0 15000 15000, hangs at 0 15000 15000, 0 mm away
+    Beam  Needed mm  Built mm  Tension kg  Upward kg  Rating kg  Pieces
+    west       5000      5000         400        400       2000  1 x steel
+
+    Bridle truss: 800 kg, spread 73.7 degrees
+    Apex wanted at 0 6000 16000, hangs at 0 6000 16000, 0 mm away
+    Beam  Needed mm  Built mm  Tension kg  Upward kg  Rating kg  Pieces
+    w9         5000      5000         500        400       2000  1 x steel
+    w3         5000      5000         500        400       2000  1 x steel
+
+    Beam west: 1200 kg down, rated 1200 kg
+    Bridle  Along mm  Down kg  Sideways kg  At
+    truss       3000      400          300  0 3000 20000
+    truss       9000      400          300  0 9000 20000
+    cable      15000      400            0  0 15000 20000
+
+    Pull from stock
+    Piece  Length mm  Used  Left
+    steel       5000     3     1
+
+    """
+  stderr = "bridle: heavy is refused: it would overload beam west with 1202 kg in all, past its rating of 1200 kg\n"
+  expect_run(input, CommandResult { exit_code: 1, stdout, stderr })
+}

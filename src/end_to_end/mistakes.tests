@@ -80,3 +80,17 @@ test "a weight in pounds is a mistake" with scenarios {
   stderr = "bridle: line 2: a # can't touch the word before it: weights are in kilograms, and a comment needs a space before it\n"
   expect_run(input, CommandResult { exit_code: 2, stderr })
 }
+
+test "a spot that's past the end of a sloping beam is a mistake" with scenarios {
+  input = """
+    tolerance 50
+    stock steel length 3048 count 1 rating 2000
+    beam rafter from 0 0 20000 to 12000 0 25000
+    beam top on rafter at 13001
+    bridle cable at 12000 0 21950 load 250 from top
+
+    """
+  stderr =
+    "bridle: line 4: a distance along beam rafter is a whole number from 0 to 13000, not 13001\n"
+  expect_run(input, CommandResult { exit_code: 2, stderr })
+}

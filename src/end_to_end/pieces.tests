@@ -165,3 +165,78 @@ test "two legs are hung though the closest pieces hang too far away" with scenar
     """
   expect_run(input, CommandResult { stdout })
 }
+
+test "a bridle with too few pieces leaves them for a later one" with scenarios {
+  input = """
+    tolerance 0
+    stock steel length 5000 count 1 rating 2000
+    beam A at 0 0 20000
+    beam B at 6000 0 20000
+    bridle truss at 3000 0 16000 load 1000 from A B
+    bridle cable at 0 0 15000 load 250 from A
+
+    """
+  stdout = """
+    Bridle cable: 250 kg, spread 0.0 degrees
+    Apex wanted at 0 0 15000, hangs at 0 0 15000, 0 mm away
+    Beam  Needed mm  Built mm  Tension kg  Upward kg  Rating kg  Pieces
+    A          5000      5000         250        250       2000  1 x steel
+
+    Pull from stock
+    Piece  Length mm  Used  Left
+    steel       5000     1     0
+
+    """
+  stderr = "bridle: truss is refused: too few pieces of the right length and rating are left for all its legs\n"
+  expect_run(input, CommandResult { exit_code: 1, stdout, stderr })
+}
+
+test "legs that are overloaded only as built get stronger pieces" with scenarios {
+  input = """
+    tolerance 50
+    stock whole length 4950 count 2 rating 625
+    stock half length 2475 count 4 rating 700
+    beam A at 0 0 20000
+    beam B at 6000 0 20000
+    bridle truss at 3000 0 16000 load 1000 from A B
+
+    """
+  stdout = """
+    Bridle truss: 1000 kg, spread 74.6 degrees
+    Apex wanted at 3000 0 16000, hangs at 3000 0 16063, 63 mm away
+    Beam  Needed mm  Built mm  Tension kg  Upward kg  Rating kg  Pieces
+    A          5000      4950         629        500        700  2 x half
+    B          5000      4950         629        500        700  2 x half
+
+    Pull from stock
+    Piece  Length mm  Used  Left
+    half        2475     4     0
+
+    """
+  expect_run(input, CommandResult { stdout })
+}
+
+test "a dead hang is hung on pieces that aren't the closest, if those hang too far away"
+    with scenarios {
+  input = """
+    tolerance 50
+    apex-tolerance 48
+    stock sling length 310 count 1 rating 2000
+    stock link length 148 count 2 rating 2000
+    beam A at 0 0 20000
+    bridle cable at 48 0 19700 load 250 from A
+
+    """
+  stdout = """
+    Bridle cable: 250 kg, spread 0.0 degrees
+    Apex wanted at 48 0 19700, hangs at 0 0 19704, 48 mm away
+    Beam  Needed mm  Built mm  Tension kg  Upward kg  Rating kg  Pieces
+    A           304       296         250        250       2000  2 x link
+
+    Pull from stock
+    Piece  Length mm  Used  Left
+    link         148     2     0
+
+    """
+  expect_run(input, CommandResult { stdout })
+}

@@ -119,3 +119,32 @@ test "spots may be just over a twentieth of the longest leg from a line, and no 
     """
   expect_run(input, CommandResult { exit_code: 1, stdout, stderr })
 }
+
+test "legs at exactly 120 degrees are refused if rounding the apex takes them past it"
+    with scenarios {
+  input = """
+    tolerance 5
+    stock short length 1500 count 1 rating 2000
+    stock long length 2500 count 1 rating 2000
+    beam A at 0 0 10000
+    beam B at 3500 0 10000
+    bridle m at 1179 0 9069 load 500 from A B
+
+    """
+  stderr = "bridle: m is refused: built from the stock that's left, its legs spread just past 120 degrees\n"
+  expect_run(input, CommandResult { exit_code: 1, stderr })
+}
+
+test "three legs that are too flat only as built might pass on other pieces" with scenarios {
+  input = """
+    tolerance 25
+    stock steel length 2995 count 3 rating 2000
+    beam A at 2828 0 11002
+    beam B at -1414 2449 11002
+    beam C at -1414 -2449 11002
+    bridle m at 0 0 10000 load 1000 from A B C
+
+    """
+  stderr = "bridle: m is refused: built from the stock that's left, it's too flat: its leg to A would carry 1013 kg, more than the whole load, but other pieces might pass\n"
+  expect_run(input, CommandResult { exit_code: 1, stderr })
+}
