@@ -117,7 +117,7 @@ fn as_built(bridle: Bridle, lengths: [Int]) -> Balance {
 
 // Hangs the load on these legs, and fails with a Fault if that isn't safe. `loads` is what the
 // beams already carry.
-pub fn hang_up(bridle: Bridle, legs: [Leg], apex_limit: Int, loads: Loads = Loads {}) -> Built {
+pub fn hang_up(bridle: Bridle, legs: [Leg], apex_limit: Int, loads: Loads) -> Built {
   require legs.size == bridle.spots.size
   claim if succeeds { is_safe(result, bridle, apex_limit) and result.legs == legs }
   claim if succeeds { loads.has_room_for(bridle.spots, result.forces) }

@@ -4,7 +4,9 @@ fn legs_of(lengths: [Int], rating: Int = 9000) -> List<Leg> {
   lengths.map(length => Leg { needed: length, counts: [1], length, rating })
 }
 
-fn hang_anywhere(bridle: Bridle, legs: [Leg]) -> Built { hang_up(bridle, legs, rig.max_amount) }
+fn hang_anywhere(bridle: Bridle, legs: [Leg]) -> Built {
+  hang_up(bridle, legs, rig.max_amount, Loads {})
+}
 
 test "a leg is as long as all its pieces, and as strong as the weakest" {
   stock = stock_of([(3000, 9, 2000), (500, 9, 100), (700, 9, 1500)])
@@ -60,8 +62,8 @@ test "short pieces may not meet, or not below the beams" {
 // It hangs at -200 0 600, which is 632.46 mm away.
 test "the apex may hang as far away as the limit, to the nearest millimeter, and no farther" {
   (bridle, legs) = (bridle_to([(-2000, 0, 3000), (3000, 0, 3000)]), legs_of([3000, 4000]))
-  expect hang_up(bridle, legs, apex_limit: 632) succeeds
-  expect hang_up(bridle, legs, apex_limit: 631) fails Fault.too_far(632, 631)
+  expect hang_up(bridle, legs, 632, Loads {}) succeeds
+  expect hang_up(bridle, legs, 631, Loads {}) fails Fault.too_far(632, 631)
 }
 
 test "lengths can be tried without pieces, for every fault but a leg's rating" {

@@ -58,7 +58,7 @@ fn as_drawn(bridle: Bridle) -> Balance {
 }
 
 // `loads` is what the beams already carry.
-pub fn needs(bridle: Bridle, tolerance: Tolerance, loads: Loads = Loads {}) -> List<Need> {
+pub fn needs(bridle: Bridle, tolerance: Tolerance, loads: Loads) -> List<Need> {
   claim if is_over_120(bridle.apex, bridle.spots) { fails }
   claim if succeeds {
     result.size == bridle.spots.size

@@ -174,7 +174,7 @@ test "a bridle may name spots and their beam, but no name twice" {
   expect complaint("{bridle} R P R", after: with_spot) == "two legs go to beam R"
 }
 
-test "the new form's words are still free to be names" {
+test "the words of a beam's line are free to be names" {
   beams = "beam on from 0 0 9 to 8 0 9\nbeam at on on at 3\nbeam from at 1 2 3"
   rig = parse("{sample}\n{beams}\nbridle M2 at 5 0 0 load 1 from on at from")
   expect rig.bridles[1].spots.map(spot => spot.at.x) == [5, 3, 1]
