@@ -11,19 +11,19 @@ pub const millimeter = 1_000_000_000
 // The solver's answer may be off by this much.
 pub const micron = millimeter / 1000
 
-// A leg that carries the whole load has about this share.
-pub const whole_share = 1 << 48
+// A leg that carries the whole load has about this pull factor.
+pub const whole_factor = 1 << 48
 
 const max_span = 9 * rig.max_reach * millimeter
 
 pub type Span = Int where -max_span <= it <= max_span
-pub type Share = Int where 0 <= it <= 2 * whole_share
+pub type PullFactor = Int where 0 <= it <= 2 * whole_factor
 
 pub data Offset { x: Span, y: Span, z: Span }
 
-// A leg as it hangs. It pulls on the apex with a force that's in proportion to `share` times
-// `to_beam`, so a slack leg's share is 0.
-pub data Strand { to_beam: Offset, length: Span, share: Share }
+// A leg as it hangs. It pulls on the apex with a force that's in proportion to `pull_factor` times
+// `to_beam`, so a slack leg's factor is 0.
+pub data Strand { to_beam: Offset, length: Span, pull_factor: PullFactor }
 
 // `apex` is measured from the origin, and `spread` is the widest angle between two legs, in
 // degrees.
@@ -48,17 +48,17 @@ spec fn is_strung(strand: Strand, apex: Offset, spot: Point, squared_length: Int
       == (spot.x * millimeter, spot.y * millimeter, spot.z * millimeter)
     and is_root(strand.length, squared_length * millimeter * millimeter)
     and reaches(strand.length, x * x + y * y + z * z)
-    and (strand.share == 0 or is_root(strand.length, x * x + y * y + z * z))
+    and (strand.pull_factor == 0 or is_root(strand.length, x * x + y * y + z * z))
 }
 
 // Whether some leg pulls, the sideways pulls cancel, and what's left isn't downward, all to within
 // a micron of the apex.
 spec fn pulls_cancel(strands: [Strand]) -> Bool {
-  shares = strands.sum(strand => strand.share)
-  shares > 0
-    and strands.sum(strand => strand.share * strand.to_beam.x).abs() <= shares * micron
-    and strands.sum(strand => strand.share * strand.to_beam.y).abs() <= shares * micron
-    and strands.sum(strand => strand.share * strand.to_beam.z) >= -shares * micron
+  factors = strands.sum(strand => strand.pull_factor)
+  factors > 0
+    and strands.sum(strand => strand.pull_factor * strand.to_beam.x).abs() <= factors * micron
+    and strands.sum(strand => strand.pull_factor * strand.to_beam.y).abs() <= factors * micron
+    and strands.sum(strand => strand.pull_factor * strand.to_beam.z) >= -factors * micron
 }
 
 // Whether this is how a load hangs from `spots`. `squares` has the square of each leg's length in
@@ -70,7 +70,7 @@ pub spec fn Balance.is_at_rest(self, spots: [Spot], squares: [Int]) -> Bool {
     and pulls_cancel(@strands)
 }
 
-// The beam points mustn't be in line, seen from above.
+// The spots mustn't be in line, seen from above.
 pub fn find(spots: Spots, squares: [Int]) -> Balance fails Failure {
   require squares.size == spots.size
   claim if succeeds { result.is_at_rest(spots, squares) }
@@ -91,7 +91,7 @@ pub fn find(spots: Spots, squares: [Int]) -> Balance fails Failure {
     strands.push(Strand {
       to_beam,
       length: if is_plumb { to_beam.z } else { span(legs[at].length) },
-      share: (rest.weights[at] * F64(whole_share)).round().to_int(0, 2 * whole_share)
+      pull_factor: (rest.weights[at] * F64(whole_factor)).round().to_int(0, 2 * whole_factor)
         else fail Failure.unsolved,
     })
   }
@@ -101,7 +101,7 @@ pub fn find(spots: Spots, squares: [Int]) -> Balance fails Failure {
   balance
 }
 
-// It leaves room to measure from there to any beam point, however wrong the solver is.
+// It leaves room to measure from there to any spot, however wrong the solver is.
 fn span(millimeters: F64) -> Span {
   limit = max_span - rig.max_reach * millimeter
   (millimeters * F64(millimeter)).round().to_int(-limit, limit) else fail Failure.unsolved
@@ -136,7 +136,7 @@ fn Balance.passes_check(self, spots: Spots, squares: [Int]) -> Bool {
   require @strands.size == spots.size and squares.size == spots.size
   claim result == @is_at_rest(spots, squares)
 
-  var shares: i128 = 0, x: i128 = 0, y: i128 = 0, z: i128 = 0
+  var factors: i128 = 0, x: i128 = 0, y: i128 = 0, z: i128 = 0
   for at, strand in @strands {
     (longest, shortest) = (i128(strand.length) + micron, i128(strand.length) - micron)
     (most, least) = (longest * longest, shortest * shortest)
@@ -144,13 +144,16 @@ fn Balance.passes_check(self, spots: Spots, squares: [Int]) -> Bool {
     reach = strand.to_beam.squared()
     if strand.to_beam != @apex.to(spots[at].at) or strand.length < 0 { return false }
     if not (least <= wanted <= most) { return false }
-    if reach > most or (strand.share > 0 and reach < least) { return false }
+    if reach > most or (strand.pull_factor > 0 and reach < least) { return false }
 
-    shares += strand.share
-    x += i128(strand.share) * strand.to_beam.x
-    y += i128(strand.share) * strand.to_beam.y
-    z += i128(strand.share) * strand.to_beam.z
+    factors += strand.pull_factor
+    x += i128(strand.pull_factor) * strand.to_beam.x
+    y += i128(strand.pull_factor) * strand.to_beam.y
+    z += i128(strand.pull_factor) * strand.to_beam.z
   }
 
-  shares > 0 and x.abs() <= shares * micron and y.abs() <= shares * micron and z >= -shares * micron
+  factors > 0
+    and x.abs() <= factors * micron
+    and y.abs() <= factors * micron
+    and z >= -factors * micron
 }

@@ -8,13 +8,14 @@ fn roof() -> Spots {
   spots_at([(-3000, 0, 4000), (3000, 0, 4000), (0, 3000, 4000)])
 }
 
-// Returns a balance on the legs in `squares` that has this apex, in millimeters, and these shares.
-fn guess(apex: (F64, F64, F64), shares: [Int]) -> Balance {
+// Returns a balance on the legs in `squares` that has this apex, in millimeters, and these pull
+// factors.
+fn guess(apex: (F64, F64, F64), factors: [Int]) -> Balance {
   at = Offset { x: span(apex.0), y: span(apex.1), z: span(apex.2) }
   strands = List.filled_by(3, leg => Strand {
     to_beam: at.to(roof()[leg].at),
     length: squares[leg].isqrt() * millimeter,
-    share: shares[leg],
+    pull_factor: factors[leg],
   })
 
   Balance { apex: at, spread: 0.0, strands }
@@ -23,10 +24,11 @@ fn guess(apex: (F64, F64, F64), shares: [Int]) -> Balance {
 test "finds where the legs hang, and which is slack" {
   balance = find(roof(), squares)
   expect balance.apex.nearest_point() == point(0, 0, 0)
-  expect balance.strands.map(strand => strand.share) == [whole_share / 2, whole_share / 2, 0]
+  expect balance.strands.map(strand => strand.pull_factor)
+    == [whole_factor / 2, whole_factor / 2, 0]
 }
 
-test "the check turns down a wrong apex, and wrong shares" {
+test "the check turns down a wrong apex, and wrong pull factors" {
   expect guess((0.0, 0.0, 0.0), [1, 1, 0]).passes_check(roof(), squares)
   wrong = each(
     guess((0.0, 0.0, 0.002), [1, 1, 0]),   // Legs that pull aren't taut.
@@ -34,7 +36,7 @@ test "the check turns down a wrong apex, and wrong shares" {
     guess((0.0, 0.002, 0.0), [1, 1, 0]),   // It would swing back.
     guess((0.0, 0.0, 8000.0), [1, 1, 0]),  // It's upside down, so the legs hold nothing up.
     guess((0.0, 0.0, 0.0), [99_999, 100_000, 0]),
-    guess((0.0, 0.0, 0.0), [whole_share, whole_share, 1]),  // The slack leg pulls.
+    guess((0.0, 0.0, 0.0), [whole_factor, whole_factor, 1]),  // The slack leg pulls.
     guess((0.0, 0.0, 0.0), [0, 0, 0]),
   )
   expect not wrong.passes_check(roof(), squares)

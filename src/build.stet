@@ -77,17 +77,17 @@ pub spec fn is_fault_of(
   lengths = legs.map(leg => leg.length)
   match fault {
     :too_short | :too_wide(_) | :unsolved => is_fault_of_shape(fault, bridle, lengths)
-    :too_flat(at, tension) => as_built(bridle, lengths) returns rest
+    :too_flat(at, tension) => balance_on(bridle, lengths) returns rest
       and forces.is_too_flat(rest.strands, at, tension, bridle.load)
     :over_rating(at, tension) => legs.get(at) is some(leg)
       and tension > leg.rating
-      and as_built(bridle, lengths) returns rest
+      and balance_on(bridle, lengths) returns rest
       and forces.carries(rest.strands, at, tension, bridle.load)
     :too_far(away, limit) => limit == apex_limit
       and away > limit
-      and as_built(bridle, lengths) returns rest
+      and balance_on(bridle, lengths) returns rest
       and is_distance(away, bridle.apex, rest.apex.nearest_point())
-    :overloads(overload) => as_built(bridle, lengths) returns rest and any pulls: List<Force> {
+    :overloads(overload) => balance_on(bridle, lengths) returns rest and any pulls: List<Force> {
       are_forces_in(pulls, rest.strands, bridle.load) and loads.would_have(overload, spots, pulls)
     }
   }
@@ -96,18 +96,19 @@ pub spec fn is_fault_of(
 spec fn is_fault_of_shape(fault: Fault, bridle: Bridle, lengths: [Int]) -> Bool {
   spots = bridle.spots
   match fault {
-    :too_short => as_built(bridle, lengths) fails :too_short
-      or (as_built(bridle, lengths) returns rest
+    :too_short => balance_on(bridle, lengths) fails :too_short
+      or (balance_on(bridle, lengths) returns rest
         and any spot in spots { spot.at.z <= rest.apex.nearest_point().z })
     :too_wide(_) => lengths_are_over_120(lengths, spots)
-      or (as_built(bridle, lengths) returns rest
+      or (balance_on(bridle, lengths) returns rest
         and (rest.spread > 120.0 or is_over_120(rest.apex.nearest_point(), spots)))
-    :unsolved => as_built(bridle, lengths) fails :unsolved
+    :unsolved => balance_on(bridle, lengths) fails :unsolved
     else => false
   }
 }
 
-fn as_built(bridle: Bridle, lengths: [Int]) -> Balance {
+// Returns how the load hangs on legs of these lengths, whether or not that's safe.
+fn balance_on(bridle: Bridle, lengths: [Int]) -> Balance {
   claim if succeeds {
     result.is_at_rest(bridle.spots, lengths.map(length => length * length))
   }
@@ -152,7 +153,7 @@ pub fn forces_on(bridle: Bridle, lengths: [Int], apex_limit: Int, loads: Loads) 
 // Returns how legs of these lengths hang, if they meet below the beams and aren't too wide.
 fn settle(bridle: Bridle, lengths: [Int]) -> Balance {
   claim if succeeds {
-    as_built(bridle, lengths) returns rest and identical(rest, result)
+    balance_on(bridle, lengths) returns rest and identical(rest, result)
   }
 
   claim if succeeds {
@@ -164,7 +165,7 @@ fn settle(bridle: Bridle, lengths: [Int]) -> Balance {
   claim if fails fault { is_fault_of_shape(fault, bridle, lengths) }
 
   spots = bridle.spots
-  rest = as_built(bridle, lengths) catch failure {
+  rest = balance_on(bridle, lengths) catch failure {
     fail match failure {
       :too_short => Fault.too_short
       :unsolved => Fault.unsolved

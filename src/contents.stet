@@ -9,12 +9,14 @@ import ./show { Show, carried_by, used_by }
 
 // `kind` is a position in the stock.
 pub data Pieces { kind: Int, count: Int }
-pub data Pull { kind: Int, used: Int, left: Int }
+
+// One line of the pull list.
+pub data StockRow { kind: Int, used: Int, left: Int }
 
 // `at` is the bridle's position in the show. `pieces` has a list for each leg.
 pub data Section { at: Int, bridle: read Bridle, built: read Built, pieces: List<List<Pieces>> }
 
-pub data Contents { sections: List<Section>, beams: List<BeamSection>, pulls: List<Pull> }
+pub data Contents { sections: List<Section>, beams: List<BeamSection>, stock_rows: List<StockRow> }
 
 spec fn count_in(list: [Pieces], kind: Int) -> Int {
   list.sum(pieces => if pieces.kind == kind { pieces.count } else { 0 })
@@ -105,13 +107,13 @@ pub fn Contents.new(rig: Rig, show: Show) -> Contents {
   claim every listed in result.beams { listed.is_right(result.sections) }
 
   // The pull list has each kind that the sections use, and no more of it than there is.
-  claim result.pulls.map(pull => pull.kind)
+  claim result.stock_rows.map(row => row.kind)
     == range_list(0, rig.stock.size).filter(kind => used_in(result.sections, kind) > 0)
-  claim every pull in result.pulls {
-    pull.used == used_in(result.sections, pull.kind)
-      and pull.left >= 0
-      and rig.stock.get(pull.kind) is some(kind)
-      and pull.used + pull.left == kind.count
+  claim every row in result.stock_rows {
+    row.used == used_in(result.sections, row.kind)
+      and row.left >= 0
+      and rig.stock.get(row.kind) is some(kind)
+      and row.used + row.left == kind.count
   }
 
   var sections = List<Section>()
@@ -132,17 +134,17 @@ pub fn Contents.new(rig: Rig, show: Show) -> Contents {
     sections.push(Section { at, bridle: rig.bridles[at], built, pieces })
   }
 
-  var pulls = List<Pull>()
+  var stock_rows = List<StockRow>()
   for kind, left in show.left {
-    invariant pulls.map(pull => pull.kind)
+    invariant stock_rows.map(row => row.kind)
       == range_list(0, kind).filter(done => used_in(sections, done) > 0)
 
     used = rig.stock[kind].count - left
-    if used > 0 { pulls.push(Pull { kind, used, left }) }
+    if used > 0 { stock_rows.push(StockRow { kind, used, left }) }
   }
 
   beams = beam_sections.for_beams(rig.beams, sections)
-  Contents { sections, beams, pulls }
+  Contents { sections, beams, stock_rows }
 }
 
 // Lists a leg's pieces, longest first.

@@ -7,7 +7,7 @@ import ./makeup { Need }
 import ./refusal { Refusal }
 import ./rig { Bridle, Point, Spot, Tolerance }
 
-// Whether `need` is for the leg to this beam, and allows just the lengths within the tolerance.
+// Whether `need` is for the leg to this spot, and allows just the lengths within the tolerance.
 pub spec fn is_need_of(need: Need, apex: Point, spot: Spot, tolerance: Int) -> Bool {
   is_distance(need.length, apex, spot.at)
     and need.shortest == max(need.length - tolerance, 1)
@@ -104,7 +104,7 @@ pub fn needs(bridle: Bridle, tolerance: Tolerance, loads: Loads) -> List<Need> {
 
   rest = as_drawn(bridle) catch _ { fail Refusal.unsolved }
 
-  // An apex that isn't between its beam points swings until it is. A millimeter is always allowed,
+  // An apex that isn't between its spots swings until it is. A millimeter is always allowed,
   // since the line between two of them may pass through no whole-millimeter point.
   too_far = i128(max(tolerance, 1)) * millimeter + millimeter / 2
   if rest.apex.to(apex).squared() >= too_far * too_far {

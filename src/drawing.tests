@@ -22,7 +22,7 @@ test "refuses a spread past 120 degrees" {
   expect needs_alone(bridle_to([(-1733, 0, 1000), (1732, 0, 1000)]), 0) fails Refusal.too_wide(_)
 }
 
-test "refuses an apex that isn't below every beam point" {
+test "refuses an apex that isn't below every spot" {
   expect needs_alone(
     bridle_to([(-100, 0, 4000), (3000, 0, each(0, -1))]),
     25,
@@ -46,7 +46,7 @@ test "refuses an apex that a leg would have to push" {
   ) fails Refusal.swings(point(0, 3000, -1000))
 }
 
-test "a two-leg apex may be beside its beam points by the tolerance, or by a millimeter" {
+test "a two-leg apex may be beside its spots by the tolerance, or by a millimeter" {
   expect needs_alone(bridle_to([(-3000, 25, 4000), (3000, 25, 4000)]), 25).size == 2
   expect needs_alone(bridle_to([(-3000, 26, 4000), (3000, 26, 4000)]), 25) fails Refusal.swings(
     point(0, 26, 0)
@@ -60,7 +60,7 @@ test "a dead hang's tension and share are the whole load" {
     == [Need { length: drop, shortest: drop, longest: drop, tension: load, share: load }]
 }
 
-test "a dead hang may be beside its beam point by the tolerance, or by a millimeter" {
+test "a dead hang may be beside its spot by the tolerance, or by a millimeter" {
   expect needs_alone(bridle_to([(0, 25, 4000)]), 25)[0].tension == 1000
   expect needs_alone(bridle_to([(0, 26, 4000)]), 25) fails Refusal.swings(point(0, 26, 0))
   expect needs_alone(bridle_to([(1, 0, 4000)]), 0)[0].tension == 1000
@@ -117,7 +117,7 @@ test "the most lopsided drawings are solved or refused, with no panic" {
   expect solved > 3000
 }
 
-// The spots are from a millimeter to a few meters from one spot or one line.
+// The spots are from a millimeter to a few meters from one place or one line.
 test "in a drawing that passes, a leg that's 1 mm short moves under a quarter of the load" {
   var rng = random.new(21), passed = 0
   for _ in 0..3000 {

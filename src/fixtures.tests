@@ -15,7 +15,7 @@ pub fn spot_at(name: Str, at: Point) -> Spot {
   Spot(point_beam(name, at), Fraction { part: 0, whole: 1 })
 }
 
-// Returns beam points named A, B and C.
+// Returns spots named A, B and C.
 pub fn spots_at(points: [(Int, Int, Int)]) -> List<Spot> {
   List.filled_by(points.size, index => {
     (x, y, z) = points[index]

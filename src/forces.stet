@@ -16,19 +16,21 @@ pub spec fn hold_up(forces: [Force], load: Int) -> Bool {
     and every force in forces { 0 <= force.upward <= force.tension }
 }
 
-spec fn lift_of(strands: [Strand]) -> Int { strands.sum(strand => strand.share * strand.to_beam.z) }
+spec fn lift_of(strands: [Strand]) -> Int {
+  strands.sum(strand => strand.pull_factor * strand.to_beam.z)
+}
 
-// To hold up the load, a strand has to pull with `load * share / lift` for each unit of its length.
-// Its tension is never more than a milligram below that, or a kilogram above.
+// To hold up the load, a strand has to pull with `load * pull_factor / lift` for each unit of its
+// length. Its tension is never more than a milligram below that, or a kilogram above.
 spec fn is_tension_in(tension: Int, strand: Strand, lift: Int, load: Int) -> Bool {
-  pull = load * strand.share
+  pull = load * strand.pull_factor
   (tension * milligrams_per_kg + 1) * lift >= pull * strand.length * milligrams_per_kg
     and (tension - 1) * lift < pull * max(strand.length, strand.to_beam.z)
 }
 
 spec fn is_force_in(force: Force, strand: Strand, lift: Int, load: Int) -> Bool {
   is_tension_in(force.tension, strand, lift, load)
-    and keeps_whole(force.upward, load * strand.share * strand.to_beam.z, lift)
+    and keeps_whole(force.upward, load * strand.pull_factor * strand.to_beam.z, lift)
 }
 
 // Whether `upward` is `pull / lift` rounded up or down, but never a whole number that's been taken
@@ -63,14 +65,14 @@ pub fn Force.is_too_flat_for(self, bridle: Bridle) -> Bool {
 // Returns the force in each leg.
 pub fn in_legs(strands: [Strand], load: Weight) -> List<Force> {
   require every strand in strands { strand.to_beam.z > 0 and strand.length >= 0 }
-  require strands.size <= 3 and any strand in strands { strand.share > 0 }
+  require strands.size <= 3 and any strand in strands { strand.pull_factor > 0 }
   claim are_forces_in(result, strands, load)
 
   var lift: i128 = 0
   for at, strand in strands {
     invariant lift == lift_of(strands[..at]) and lift >= 0
 
-    lift += i128(strand.share) * strand.to_beam.z
+    lift += i128(strand.pull_factor) * strand.to_beam.z
   }
 
   var forces = List<Force>(), lifted: i128 = 0, held = 0
@@ -81,7 +83,7 @@ pub fn in_legs(strands: [Strand], load: Weight) -> List<Force> {
     invariant lifted == lift_of(strands[..at]) and is_near(held, load * lifted, lift, at)
     invariant if at == strands.size { held == load }
 
-    own = i128(strand.share) * strand.to_beam.z
+    own = i128(strand.pull_factor) * strand.to_beam.z
     upward = upward_pull(own * load, lifted * load, held, lift)
     forces.push(force_in(strand, upward, lift, load))
     lifted += own
@@ -136,10 +138,10 @@ spec fn is_near(held: Int, pull: Int, lift: Int, legs: Int) -> Bool {
 
 fn force_in(strand: Strand, upward: Int, lift: i128, load: Weight) -> Force {
   proved require lift > 0 and strand.length >= 0
-  proved require keeps_whole(upward, load * strand.share * strand.to_beam.z, lift)
+  proved require keeps_whole(upward, load * strand.pull_factor * strand.to_beam.z, lift)
   claim is_force_in(result, strand, lift, load) and upward == result.upward <= result.tension
 
-  tension = rounded_up(i128(load) * strand.share * strand.length, lift)
+  tension = rounded_up(i128(load) * strand.pull_factor * strand.length, lift)
 
   // On a leg that's straight up, the upward pull may be rounded up when the tension isn't.
   Force { tension: max(tension, upward), upward }
@@ -154,7 +156,7 @@ fn rounded_up(pull: i128, lift: i128) -> Int {
 pub spec fn pulls_sideways(strands: [Strand], leg: Int, force: Int, load: Int) -> Bool {
   lift = lift_of(strands)
   strands.get(leg) is some(strand) and any reach: Int {
-    pull = load * strand.share * reach
+    pull = load * strand.pull_factor * reach
     is_root_of(reach, strand.to_beam.x * strand.to_beam.x + strand.to_beam.y * strand.to_beam.y)
       and (force * milligrams_per_kg + 1) * lift >= pull * milligrams_per_kg
       and ((force - 1) * milligrams_per_kg + 1) * lift < pull * milligrams_per_kg
@@ -170,8 +172,8 @@ pub fn sideways(strands: [Strand], leg: Int, load: Weight) -> Int {
   proved require 0 <= leg < strands.size and lift_of(strands) > 0
   claim pulls_sideways(strands, leg, result, load)
 
-  lift = strands.sum(strand => i128(strand.share) * strand.to_beam.z)
-  rounded_up(i128(load) * strands[leg].share * length_from_above(strands[leg].to_beam), lift)
+  lift = strands.sum(strand => i128(strand.pull_factor) * strand.to_beam.z)
+  rounded_up(i128(load) * strands[leg].pull_factor * length_from_above(strands[leg].to_beam), lift)
 }
 
 // The square is too large for `isqrt`, so this searches for its root.

@@ -1,5 +1,5 @@
 import vectors { vec3 }
-import ./balance { millimeter, whole_share }
+import ./balance { millimeter, whole_factor }
 import ./hang
 
 fn scaled(number: F64, scale: Int) -> Int {
@@ -20,7 +20,7 @@ fn strands_to(anchors: [(F64, F64, F64)]) -> List<Strand> {
         z: scaled(z, millimeter),
       },
       length: scaled(legs[at].length, millimeter),
-      share: scaled(rest.weights[at], whole_share),
+      pull_factor: scaled(rest.weights[at], whole_factor),
     }
   })
 }

@@ -4,7 +4,7 @@ import vectors { Vec3, vec3 }
 import extra/space
 import ./rig { Point, Spot }
 
-// Beam points that are this close to a line, in millimeters, may be on it but for their rounding.
+// Spots that are this close to a line, in millimeters, may be on it but for their rounding.
 const rounding_width = 2
 
 pub fn vector(point: Point) -> Vec3<F64> { vec3(F64(point.x), F64(point.y), F64(point.z)) }
@@ -43,7 +43,7 @@ pub spec fn is_farther_than(limit: Int, a: Point, b: Point) -> Bool {
 }
 
 // Whether two legs spread past 120 degrees, given the squares of their lengths p and q and of the
-// span r between their beam points. By the law of cosines, that's when r² - p² - q² > pq.
+// span r between their spots. By the law of cosines, that's when r² - p² - q² > pq.
 pub spec fn opens_past_120(p_squared: Int, q_squared: Int, r_squared: Int) -> Bool {
   excess = r_squared - p_squared - q_squared
   excess > 0 and excess * excess > p_squared * q_squared
@@ -141,7 +141,7 @@ spec fn squared_in_plan(a: Point, b: Point) -> Int {
   (a.x - b.x) * (a.x - b.x) + (a.y - b.y) * (a.y - b.y)
 }
 
-// Whether the spots are too near one spot or one line for a bridle with a leg that's `leg` long.
+// Whether the spots are too near one place or one line for a bridle with a leg that's `leg` long.
 pub spec fn are_in_line(spots: [Spot], leg: Int) -> Bool {
   match spots {
     [a, b] => is_narrow(squared_in_plan(a.at, b.at), 1, leg)
@@ -152,7 +152,7 @@ pub spec fn are_in_line(spots: [Spot], leg: Int) -> Bool {
   }
 }
 
-// Whether, seen from above, two beam points are nearly in one spot or three are nearly in one line.
+// Whether, seen from above, two spots are nearly in one place or three are nearly in one line.
 // The steel's stretch, or a piece that's slightly off, then decides how the legs share the load.
 pub fn is_in_line(spots: rig.Spots, leg: Int) -> Bool {
   claim result == are_in_line(spots, leg)

@@ -40,7 +40,7 @@ test "the exact test agrees with the measured angle" (apex: Point, a: rig.Site, 
   }
 }
 
-test "finds beam points that are in line, seen from above" {
+test "finds spots that are in line, seen from above" {
   expect is_in_line(spots_at([(5, 5, 9000), (5, 5, 7000)]), 59)
   expect not is_in_line(spots_at([(5, 5, 9000), (8, 5, 9000)]), 59)
   expect is_in_line(spots_at([(0, 0, 9000), (1000, 333, 8000), (3000, 1000, 9000)]), 59)

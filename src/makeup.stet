@@ -17,7 +17,7 @@ pub data Need { length: Int, shortest: Int, longest: Int, tension: Int, share: I
 pub fn Need.least_rating(self) -> Int { max(@tension, @share) }
 
 // Returns what the leg needs in order to be built just this long, where it carries `tension`.
-pub fn Need.as_built(self, length: Int, tension: Int) -> Need {
+pub fn Need.fixed_at(self, length: Int, tension: Int) -> Need {
   Need { ..self, shortest: length, longest: length, tension: max(@tension, tension) }
 }
 

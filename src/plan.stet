@@ -231,7 +231,7 @@ fn with_weakest_pieces(take built: Built, bridle: Bridle, supply: Supply, drawn:
   claim passes(result, bridle, supply, drawn) and has_weakest_pieces(result, supply, drawn)
 
   needs = List.filled_by(drawn.size, at => {
-    drawn[at].as_built(built.legs[at].length, built.forces[at].tension)
+    drawn[at].fixed_at(built.legs[at].length, built.forces[at].tension)
   })
 
   counts = trades.trade_down(built.legs.map(leg => leg.counts), supply.stock, supply.left, needs)

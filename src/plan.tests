@@ -173,7 +173,7 @@ test "a dead hang gets pieces that are rated for its load, and hang it close eno
     == point(0, 0, 0)
 }
 
-// The beam points surround the apex, and no leg leans more than 45 degrees.
+// The spots surround the apex, and no leg leans more than 45 degrees.
 test "a sound bridle is hung if the stock has a piece for each leg" {
   var rng = random.new(9)
   reach = each(2000, 20_000)

@@ -30,8 +30,7 @@ pub fn Beam.is_straight(self) -> Bool { @from != @to }
 // How much of the way from a beam's first end to its second.
 pub data Fraction { part: i128, whole: i128 } where 0 <= part <= whole and whole > 0
 
-// Where a leg meets its beam, which is also called its beam point. Only a named spot has
-// `own_name`.
+// Where a leg meets its beam. Only a named spot has `own_name`.
 pub type Spot { pub readonly beam: Beam, pub readonly at: Site, pub readonly own_name: Text? }
   // No leg can go anywhere but to its beam, to the nearest millimeter.
   claim any way: Fraction { is_along(@at, @beam, way) }

@@ -2,7 +2,7 @@
 // pull from the stock.
 import unicode
 import ./beam_sections { BeamSection }
-import ./contents { Contents, Pull, Section }
+import ./contents { Contents, Section, StockRow }
 import ./geometry
 import ./rig { Kind, Rig }
 import ./show { Show }
@@ -23,7 +23,7 @@ fn lay_out(contents: Contents, stock: [Kind]) -> Text {
 
   var blocks = contents.sections.map(section => bridle_section(section, stock))
   for listed in contents.beams { blocks.push(beam_section(listed, contents.sections)) }
-  blocks.push(pull_list(contents.pulls, stock))
+  blocks.push(pull_list(contents.stock_rows, stock))
   blocks.join("\n")
 }
 
@@ -63,11 +63,11 @@ fn beam_section(listed: BeamSection, sections: [Section]) -> Text {
     + unicode.format_table(rows, [:left, :right, :right, :right])
 }
 
-fn pull_list(pulls: [Pull], stock: [Kind]) -> Text {
+fn pull_list(stock_rows: [StockRow], stock: [Kind]) -> Text {
   var rows: List<List<Text>> = [["Piece", "Length mm", "Used", "Left"]]
-  for pull in pulls {
-    kind = stock[pull.kind]
-    rows.push([kind.name, "{kind.length}", "{pull.used}", "{pull.left}"])
+  for row in stock_rows {
+    kind = stock[row.kind]
+    rows.push([kind.name, "{kind.length}", "{row.used}", "{row.left}"])
   }
 
   "Pull from stock\n" + unicode.format_table(rows, [:left, :right, :right, :right])

@@ -26,17 +26,17 @@ pub data Section {
   legs: List<LegLine>,
 }
 
-data PullLine { name: Text, length: Int, used: Int, left: Int }
+data StockLine { name: Text, length: Int, used: Int, left: Int }
 
 data BeamLine { bridle: Text, along: Int, down: Int, sideways: Int, at: Point }
 
 pub data BeamSection { heading: Text, lines: List<BeamLine> }
 
-pub data Page { sections: List<Section>, beams: List<BeamSection>, pulls: List<PullLine> }
+pub data Page { sections: List<Section>, beams: List<BeamSection>, stock: List<StockLine> }
 
 // Panics if the text has anything that doesn't belong on a sheet.
 pub fn read(text: Str) -> Page {
-  if text.is_empty() { return Page { sections: [], beams: [], pulls: [] } }
+  if text.is_empty() { return Page { sections: [], beams: [], stock: [] } }
 
   blocks = text.split_text("\n\n").list()
   pull_list = blocks[blocks.size - 1].lines()
@@ -45,7 +45,7 @@ pub fn read(text: Str) -> Page {
   Page {
     sections: blocks[..bridles].map(block => read_section(block.lines())),
     beams: blocks[bridles..blocks.size - 1].map(block => read_beam(block.lines())),
-    pulls: pull_list[2..].map(line => read_pull(line)),
+    stock: pull_list[2..].map(line => read_stock_line(line)),
   }
 }
 
@@ -95,9 +95,9 @@ fn read_beam_line(line: Str) -> BeamLine {
   BeamLine { bridle, along: number(along), down: number(down), sideways: number(sideways), at }
 }
 
-fn read_pull(line: Str) -> PullLine {
+fn read_stock_line(line: Str) -> StockLine {
   [name, length, used, left] = line.words().list() else panic("not a kind of stock: {line}")
-  PullLine { name, length: number(length), used: number(used), left: number(left) }
+  StockLine { name, length: number(length), used: number(used), left: number(left) }
 }
 
 fn number(word: Str) -> Int {
@@ -128,10 +128,10 @@ pub fn expect_to_keep_rules(page: Page, file: RigFile) {
   }
 
   expect_beams_to_match_legs(page, file)
-  expect page.pulls.all(pull => pull.left >= 0)
-  expect page.pulls == rig.stock.filter_map(kind => {
+  expect page.stock.all(line => line.left >= 0)
+  expect page.stock == rig.stock.filter_map(kind => {
     count = try used.get(kind.name)
-    PullLine { name: kind.name, length: kind.length, used: count, left: kind.count - count }
+    StockLine { name: kind.name, length: kind.length, used: count, left: kind.count - count }
   })
 }
 
