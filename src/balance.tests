@@ -67,7 +67,7 @@ test "the solver's answer passes the check, at any size and anywhere in the aren
       )
     }))
 
-    if geometry.is_in_line(spots, leg: 0) { continue }
+    if geometry.is_in_line(spots, leg_length: 0) { continue }
 
     drawn = spots.map(spot => Int(geometry.square(point(x, y, z), spot.at)))
     built = drawn.map(square => (square.isqrt() + 1 + rng.below(spare)).pow(2))

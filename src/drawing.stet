@@ -98,9 +98,7 @@ pub fn needs(bridle: Bridle, tolerance: Tolerance, loads: Loads) -> List<Need> {
     fail Refusal.too_wide(geometry.spread(vector(apex), spots))
   }
 
-  if spots.any(spot => geometry.is_in_line(spots, geometry.distance(apex, spot.at))) {
-    fail Refusal.in_line
-  }
+  if has_spots_in_line(bridle) { fail Refusal.in_line }
 
   rest = as_drawn(bridle) catch _ { fail Refusal.unsolved }
 
@@ -119,6 +117,23 @@ pub fn needs(bridle: Bridle, tolerance: Tolerance, loads: Loads) -> List<Need> {
   if loads.find_overload(spots, pulls) is some(overload) { fail Refusal.overloads(overload) }
 
   List.filled_by(spots.size, leg => need_of(bridle, spots[leg], tolerance, pulls[leg].tension))
+}
+
+// The limit grows with a leg's length, so the longest leg decides for them all.
+fn has_spots_in_line(bridle: Bridle) -> Bool {
+  claim result == any spot in bridle.spots {
+    are_in_line(bridle.spots, geometry.distance(bridle.apex, spot.at))
+  }
+
+  lengths = bridle.spots.map(spot => geometry.distance(bridle.apex, spot.at))
+  longest = lengths.max() else never
+  prove every length in lengths {
+    if are_in_line(bridle.spots, length) { are_in_line(bridle.spots, longest) }
+  } by {
+    geometry.limit_grows(bridle.spots, length, longest)
+  }
+
+  geometry.is_in_line(bridle.spots, longest)
 }
 
 fn need_of(bridle: Bridle, spot: Spot, tolerance: Tolerance, tension: Int) -> Need {

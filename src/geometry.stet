@@ -7,6 +7,9 @@ import ./rig { Point, Spot }
 // Spots that are this close to a line, in millimeters, may be on it but for their rounding.
 const rounding_width = 2
 
+// Spots are also too near a line if they're within one part in this many of a leg's length.
+const parts_of_leg = 20
+
 pub fn vector(point: Point) -> Vec3<F64> { vec3(F64(point.x), F64(point.y), F64(point.z)) }
 
 pub spec fn squared_distance(a: Point, b: Point) -> Int {
@@ -126,51 +129,68 @@ pub fn spread(apex: Vec3<F64>, spots: [Spot]) -> F64 {
   widest.to_degrees()
 }
 
-// Whether a gap is no more than 2 mm, or than a twentieth of `leg`. Its square is `over / under`.
-spec fn is_narrow(over: Int, under: Int, leg: Int) -> Bool {
-  over <= 2 * 2 * under or 20 * 20 * over <= leg * leg * under
+// Whether a gap is no more than 2 mm, or than a twentieth of `leg_length`. Its square is
+// `over / under`. The numbers are spelled out, so that a slip in the code's constants is caught.
+spec fn is_narrow(over: Int, under: Int, leg_length: Int) -> Bool {
+  (least_width, parts) = (2, 20)
+  over <= least_width * least_width * under
+    or parts * parts * over <= leg_length * leg_length * under
 }
 
 // Whether, seen from above, the gap from `point` to the line through `a` and `b` is narrow.
-spec fn is_near_line(point: Point, a: Point, b: Point, leg: Int) -> Bool {
+spec fn is_near_line(point: Point, a: Point, b: Point, leg_length: Int) -> Bool {
   twice_area = (b.x - a.x) * (point.y - a.y) - (b.y - a.y) * (point.x - a.x)
-  is_narrow(twice_area * twice_area, squared_in_plan(a, b), leg)
+  is_narrow(twice_area * twice_area, squared_in_plan(a, b), leg_length)
 }
 
 spec fn squared_in_plan(a: Point, b: Point) -> Int {
   (a.x - b.x) * (a.x - b.x) + (a.y - b.y) * (a.y - b.y)
 }
 
-// Whether the spots are too near one place or one line for a bridle with a leg that's `leg` long.
-pub spec fn are_in_line(spots: [Spot], leg: Int) -> Bool {
+// Whether the spots are too near one place or one line for a bridle with a leg of this length.
+pub spec fn are_in_line(spots: [Spot], leg_length: Int) -> Bool {
   match spots {
-    [a, b] => is_narrow(squared_in_plan(a.at, b.at), 1, leg)
-    [a, b, c] => is_near_line(c.at, a.at, b.at, leg)
-      or is_near_line(a.at, b.at, c.at, leg)
-      or is_near_line(b.at, c.at, a.at, leg)
+    [a, b] => is_narrow(squared_in_plan(a.at, b.at), 1, leg_length)
+    [a, b, c] => is_near_line(c.at, a.at, b.at, leg_length)
+      or is_near_line(a.at, b.at, c.at, leg_length)
+      or is_near_line(b.at, c.at, a.at, leg_length)
     else => false
   }
 }
 
+pub proof fn limit_grows(spots: [Spot], shorter: Int, longer: Int) {
+  require 0 <= shorter <= longer
+  claim if are_in_line(spots, shorter) { are_in_line(spots, longer) }
+
+  prove shorter * shorter <= longer * longer
+  prove every a in spots {
+    every b in spots {
+      shorter * shorter * squared_in_plan(a.at, b.at)
+        <= longer * longer * squared_in_plan(a.at, b.at)
+    }
+  }
+}
+
 // Whether, seen from above, two spots are nearly in one place or three are nearly in one line.
-// The steel's stretch, or a piece that's slightly off, then decides how the legs share the load.
-pub fn is_in_line(spots: rig.Spots, leg: Int) -> Bool {
-  claim result == are_in_line(spots, leg)
+// The steel's stretch, or a piece that's slightly off, then decides what each leg carries.
+pub fn is_in_line(spots: rig.Spots, leg_length: Int) -> Bool {
+  claim result == are_in_line(spots, leg_length)
 
   if spots.size == 1 { return false }
 
   corners = spots.map(spot => Point { ..spot.at, z: 0 })
   (a, b) = (corners[0], corners[1])
-  c = corners.get(2) else return is_within_limit(square(a, b), 1, leg)
+  c = corners.get(2) else return is_within_limit(square(a, b), 1, leg_length)
 
   twice_area = i128((b.x - a.x) * (c.y - a.y) - (b.y - a.y) * (c.x - a.x))
-  is_within_limit(twice_area * twice_area, square(a, b), leg)
-    or is_within_limit(twice_area * twice_area, square(b, c), leg)
-    or is_within_limit(twice_area * twice_area, square(c, a), leg)
+  is_within_limit(twice_area * twice_area, square(a, b), leg_length)
+    or is_within_limit(twice_area * twice_area, square(b, c), leg_length)
+    or is_within_limit(twice_area * twice_area, square(c, a), leg_length)
 }
 
-fn is_within_limit(over: i128, under: i128, leg: Int) -> Bool {
-  claim result == is_narrow(over, under, leg)
+fn is_within_limit(over: i128, under: i128, leg_length: Int) -> Bool {
+  claim result == is_narrow(over, under, leg_length)
 
-  over <= rounding_width * rounding_width * under or 20 * 20 * over <= under * leg * leg
+  over <= rounding_width * rounding_width * under
+    or parts_of_leg * parts_of_leg * over <= under * leg_length * leg_length
 }
