@@ -3,6 +3,7 @@
 part proofs/makeup
 
 import ./rig { Kind }
+import ./steps { Steps }
 
 // A makeup's cost is this for each piece, and 1 for each millimeter that it's off. It's more than
 // three legs can be off together, so fewer pieces always win.
@@ -168,14 +169,14 @@ pub spec fn Table.offers(self, move: Move, from: Partial, left: [Int]) -> Bool {
   }
 }
 
-// Returns the moves after which the leg can be finished, best first, and counts those that it looks
-// at in `steps`. If other legs have taken pieces from `left` since the table was made, a choice may
-// cost more than it says, or lead nowhere.
-pub fn Table.choices(self, partial: Partial, left: [Int], edit steps: Int) -> List<Choice> {
+// Returns the moves after which the leg can be finished, best first, and charges a step for each
+// that it looks at. If other legs have taken pieces from `left` since the table was made, a choice
+// may cost more than it says, or lead nowhere.
+pub fn Table.choices(self, partial: Partial, left: [Int], edit steps: Steps) -> List<Choice> {
   proved require every free in left { free >= 0 }
   proved require partial.row >= 0 and partial.length >= 0 and @has_lengths()
   claim every choice in result { @offers(choice.move, partial, left) }
-  claim @lists_all(result, partial, left) and steps >= old steps
+  claim @lists_all(result, partial, left) and steps.left <= old steps.left
 
   var choices = List<Choice>()
   finished = @costs[@rows.size]
@@ -191,7 +192,7 @@ pub fn Table.choices(self, partial: Partial, left: [Int], edit steps: Int) -> Li
 
     row = @rows[at]
     most = min(left[row.kind], (finished.size - 1 - partial.length) / row.length)
-    steps += 1 + most
+    steps.charge(1 + most)
     for count in reverse 1..most + 1 {
       next = Partial { row: at + 1, length: partial.length + count * row.length }
       rest = @costs[next.row][next.length]

@@ -7,7 +7,7 @@ fn best(kinds: [(Int, Int, Int)], length: Int, tolerance: Int, tension: Int = 1)
   need = Need { length, shortest: length - tolerance, longest: length + tolerance, tension }
   table = Table(stock, left, need)
   _ = try table.least_cost()
-  var counts = List.filled(stock.size, 0), partial = Partial {}, steps = 0
+  var counts = List.filled(stock.size, 0), partial = Partial {}, steps = Steps { left: 0 }
   while table.choices(partial, left, edit steps)[0].move is :add(kind, count, next) {
     counts[kind] = count
     partial = next

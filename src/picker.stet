@@ -5,6 +5,7 @@ part proofs/picker
 
 import ./makeup { Choice, Move, Need, Partial, Table, can_make, is_makeup, is_rated, length_of }
 import ./rig { Kind }
+import ./steps { OutOfSteps, Steps }
 
 // Sharing out scarce pieces can take exponential time. This many steps take under a second.
 const default_max_steps = 20_000_000
@@ -42,13 +43,7 @@ data Job { stock: [Kind], left: [Int], needs: [Need], tables: [Table], least_cos
 
 data Answer { counts: Counts, cost: Int }
 
-type Search {
-  left: List<Int>,
-  counts: Counts,
-  max_steps: Int,
-  steps: Int = 0,
-  best: Answer? = none,
-}
+type Search { left: List<Int>, counts: Counts, best: Answer? = none }
 
 // Returns the fewest pieces that meet the needs, and of those the closest in length. If it runs out
 // of steps, it also tries making the legs one at a time, and returns the best that it has found.
@@ -78,17 +73,18 @@ pub fn pick(
   if free_length(stock, left, needs) < needs.sum(need => need.shortest) { fail Shortage.too_few }
 
   counts = List.filled(needs.size, List.filled(stock.size, 0))
-  var search = Search { left: copy left, counts, max_steps }
+  var search = Search { left: copy left, counts }, steps = Steps { left: max_steps }
   job = Job { stock, left, needs, tables, least_costs }
-  search.extend(job, 0, Partial {}, 0)
-  if search.steps <= max_steps { return (search.best else fail Shortage.too_few).counts }
+  search.extend(job, 0, Partial {}, 0, edit steps) catch OutOfSteps(_) {
+    if leg_by_leg(stock, left, needs) is some(answer)
+        and answer.cost < (search.best?.cost else Int.max_value()) {
+      return answer.counts
+    }
 
-  if leg_by_leg(stock, left, needs) is some(answer)
-      and answer.cost < (search.best?.cost else Int.max_value()) {
-    return answer.counts
+    return (search.best else fail Shortage.gave_up).counts
   }
 
-  (search.best else fail Shortage.gave_up).counts
+  (search.best else fail Shortage.too_few).counts
 }
 
 // Gives each leg in turn the best of the pieces that are left, in the first order of legs that
@@ -112,15 +108,18 @@ fn leg_by_leg(stock: [Kind], left: [Int], needs: [Need]) -> Answer? {
   none
 }
 
-// A lone leg has nothing to compete with, so the search never has to go back.
+// A lone leg has nothing to compete with, so its first answer is the best. With no steps to spend,
+// the search stops there.
 fn best_alone(stock: [Kind], left: [Int], need: Need) -> Answer? {
   proved require is_part_of(left, stock) and need.is_in_range()
   claim if result is some(answer) { is_pick(answer.counts, stock, left, [need]) }
 
   (needs, tables) = ([need], [Table(stock, left, need)])
   least_costs = [try tables[0].least_cost()]
-  var search = Search { left: copy left, counts: [List.filled(stock.size, 0)], max_steps: 0 }
-  search.extend(Job { stock, left, needs, tables, least_costs }, 0, Partial {}, 0)
+  var search = Search { left: copy left, counts: [List.filled(stock.size, 0)] }
+  var steps = Steps { left: 0 }
+  job = Job { stock, left, needs, tables, least_costs }
+  search.extend(job, 0, Partial {}, 0, edit steps) catch OutOfSteps(_) {}
   search.best
 }
 
@@ -136,17 +135,18 @@ fn free_length(stock: [Kind], left: [Int], needs: [Need]) -> i128 {
   total
 }
 
-// Tries each way to finish `leg` and the legs after it that could beat the best answer so far.
-fn Search.extend(edit self, job: Job, leg: Int, partial: Partial, spent: Int) {
+// Tries each way to finish `leg` and the legs after it that could beat the best answer so far. If
+// it runs out of steps, it fails, and only `best` is of any further use.
+fn Search.extend(edit self, job: Job, leg: Int, partial: Partial, spent: Int, edit steps: Steps) {
   proved require job.is_ready() and 0 <= leg <= job.needs.size
   proved require @has_every_piece(job) and is_up_to(@counts, job, leg, partial.length)
   proved require is_good(@best, job) and partial.row >= 0 and partial.length >= 0
   claim is_good(@best, job)
-  claim @counts == old @counts and @left == old @left and @max_steps == old @max_steps
+  claim if succeeds { @counts == old @counts and @left == old @left }
   claim if old @best is not none { @best is not none }
 
-  // It only comes back with nothing if there's nothing to find, or it's out of steps.
-  claim if can_finish(job, @left, leg, partial) { @best is not none or @steps > @max_steps }
+  // It only comes back with nothing if there's nothing to find.
+  claim if succeeds and can_finish(job, @left, leg, partial) { @best is not none }
 
   if leg == job.tables.size {
     @best = Answer { counts: @counts, cost: spent }
@@ -154,7 +154,7 @@ fn Search.extend(edit self, job: Job, leg: Int, partial: Partial, spent: Int) {
   }
 
   later_legs = job.least_costs[leg + 1..].sum()
-  choices = job.tables[leg].choices(partial, @left, edit @steps)
+  choices = job.tables[leg].choices(partial, @left, edit steps)
   proof one_choice_can_finish(job, @left, leg, partial, choices)
   for tried, choice in choices {
     invariant @counts == old @counts and @left == old @left and is_good(@best, job)
@@ -167,19 +167,19 @@ fn Search.extend(edit self, job: Job, leg: Int, partial: Partial, spent: Int) {
     if @best is some(best) and spent + choice.least_cost + later_legs >= best.cost { return }
 
     match choice.move {
-      :finish => @extend(job, leg + 1, Partial {}, spent + choice.cost)
+      :finish => @extend(job, leg + 1, Partial {}, spent + choice.cost, edit steps)
       :add(kind, count, next) => {
         spec before = @counts[leg]
         @counts[leg][kind] += count
         @left[kind] -= count
         proof makeup.adding_pieces(before, @counts[leg], job.stock, kind, count)
-        @extend(job, leg, next, spent + choice.cost)
+        @extend(job, leg, next, spent + choice.cost, edit steps)
         @left[kind] += count
         @counts[leg][kind] -= count
       }
     }
 
     // The best choice is always tried, so only legs that compete can be cut short.
-    if @steps > @max_steps { return }
+    steps.check()
   }
 }

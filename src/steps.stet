@@ -4,7 +4,15 @@ pub data OutOfSteps {}
 
 pub data Steps { left: Int }
 
+// For work that mustn't begin unless there are steps enough for it.
 pub fn Steps.spend(edit self, count: Int) {
-  if count > @left { fail OutOfSteps {} }
-  @left -= count
+  @charge(count)
+  @check()
+}
+
+// For work that has to be finished anyway. It may overdraw the steps, which `check` then finds.
+pub fn Steps.charge(edit self, count: Int) { @left -= count }
+
+pub fn Steps.check(self) {
+  if @left < 0 { fail OutOfSteps {} }
 }
