@@ -8,7 +8,7 @@ import ./makeup { Need, piece_cost }
 import ./picker { Counts, is_part_of, is_pick }
 import ./plan { Supply, can_hang, meet }
 import ./rig { Bridle, Kind }
-import ./split { Option, Order, Pair, Split, Splitter, can_split, is_split }
+import ./split { LegLengths, Option, Order, Ratings, Split, Splitter, can_split, is_split }
 import ./steps { OutOfSteps, Steps }
 
 // This many steps take about a second at most.
@@ -23,7 +23,7 @@ data Job { bridle: read Bridle, supply: read Supply, first: Need, second: Need, 
 data Answer { split: Split, cost: Int }
 
 // There's a Splitter for each pair of ratings that the legs have needed.
-type Splitters = Map<Pair, Splitter>
+type Splitters = Map<Ratings, Splitter>
 
 // Returns pieces that pass, and few of them, or none if every choice is ruled out. Fails if it runs
 // out of steps before it can tell.
@@ -45,7 +45,7 @@ pub fn find(
 
   second = needs.get(1) else Need { ..needs[0], length: 0, shortest: 0, longest: 0 }
 
-  // A few stocks are very slow to share out in one order, but quick in the other.
+  // A few stocks are very slow to divide in one order, but quick in the other.
   for order in Order.all {
     job = Job { bridle, supply, first: needs[0], second, order }
     var best: Answer? = none, steps = Steps { left: max_steps }
@@ -83,9 +83,9 @@ fn Job.try_all(self, edit best: Answer?, edit steps: Steps) {
 
       if best is some(answer) and first.cost + second.cost >= answer.cost { break }
 
-      legs = Pair { first: first.length, second: second.length }
-      split = @try_lengths(legs, edit splitters, edit steps) else continue
-      off = (legs.first - @first.length).abs() + (legs.second - @second.length).abs()
+      leg_lengths = LegLengths { first: first.length, second: second.length }
+      split = @try_lengths(leg_lengths, edit splitters, edit steps) else continue
+      off = (leg_lengths.first - @first.length).abs() + (leg_lengths.second - @second.length).abs()
       cost = (split.first.sum() + split.second.sum()) * piece_cost + off
       if best is some(answer) and answer.cost <= cost { continue }
       best = Answer { split, cost }
@@ -94,45 +94,54 @@ fn Job.try_all(self, edit best: Answer?, edit steps: Steps) {
 }
 
 // Returns pieces that pass and have just these lengths, or none if there are none.
-fn Job.try_lengths(self, legs: Pair, edit splitters: Splitters, edit steps: Steps) -> Split? {
-  proved require @is_ready() and @allows(legs) and @has_own(splitters)
+fn Job.try_lengths(
+  self,
+  leg_lengths: LegLengths,
+  edit splitters: Splitters,
+  edit steps: Steps,
+) -> Split? {
+  proved require @is_ready() and @allows(leg_lengths) and @has_own(splitters)
   claim @has_own(splitters)
   claim if succeeds {
     if result is some(split) {
-      is_split(split, @supply.stock, @supply.left, @drawn_ratings(), legs)
+      is_split(split, @supply.stock, @supply.left, @drawn_ratings(), leg_lengths)
     } else {
-      not @can_have(legs)
+      not @can_have(leg_lengths)
     }
   }
 
   steps.spend(steps_per_hang)
-  pulls = try build.forces_on(@bridle, @lengths_of(legs), @supply.apex_limit, @supply.loads)
+  pulls = try build.forces_on(@bridle, @lengths_of(leg_lengths), @supply.apex_limit, @supply.loads)
   needed = @ratings_for(pulls)
   ratings = @rounded_up(needed)
-  proof same_pieces_will_do(@supply.stock, @supply.left, needed, ratings, legs)
+  proof same_pieces_will_do(@supply.stock, @supply.left, needed, ratings, leg_lengths)
   if not splitters.has(ratings) { splitters[ratings] = @splitter_for(ratings, edit steps) }
-  splitters[ratings].split(@supply.stock, @supply.left, legs, edit steps)
+  splitters[ratings].split(@supply.stock, @supply.left, leg_lengths, edit steps)
 }
 
-fn Job.drawn_ratings(self) -> Pair {
-  Pair { first: @first.least_rating(), second: @second.least_rating() }
+fn Job.drawn_ratings(self) -> Ratings {
+  Ratings { first: @first.least_rating(), second: @second.least_rating() }
 }
 
 // Returns what the legs have to be rated for, if they carry `pulls` as built.
-fn Job.ratings_for(self, pulls: [Force]) -> Pair {
-  Pair {
+fn Job.ratings_for(self, pulls: [Force]) -> Ratings {
+  Ratings {
     first: max(@first.least_rating(), pulls[0].tension),
     second: max(@second.least_rating(), pulls[pulls.size - 1].tension),
   }
 }
 
-fn Job.lengths_of(self, legs: Pair) -> List<Int> {
-  if @bridle.spots.size == 1 { [legs.first] } else { [legs.first, legs.second] }
+fn Job.lengths_of(self, leg_lengths: LegLengths) -> List<Int> {
+  if @bridle.spots.size == 1 {
+    [leg_lengths.first]
+  } else {
+    [leg_lengths.first, leg_lengths.second]
+  }
 }
 
 // Rounding up to ratings in the stock lets most pairs of lengths share a Splitter.
-fn Job.rounded_up(self, ratings: Pair) -> Pair {
-  Pair {
+fn Job.rounded_up(self, ratings: Ratings) -> Ratings {
+  Ratings {
     first: weakest_for(@supply.stock, ratings.first),
     second: weakest_for(@supply.stock, ratings.second),
   }
@@ -150,10 +159,10 @@ fn weakest_for(stock: [Kind], weight: Int) -> Int {
   weakest
 }
 
-fn Job.splitter_for(self, ratings: Pair, edit steps: Steps) -> Splitter {
+fn Job.splitter_for(self, ratings: Ratings, edit steps: Steps) -> Splitter {
   proved require @is_ready()
   claim if succeeds { @is_own(result, ratings) }
 
-  longest = Pair { first: @first.longest, second: @second.longest }
+  longest = LegLengths { first: @first.longest, second: @second.longest }
   Splitter(@supply.stock, @supply.left, ratings, longest, @order, edit steps)
 }

@@ -56,7 +56,7 @@ test "wherever the steps run out, it never says that every choice was ruled out"
 }
 
 // Each leg needs some of the few short pieces to make up what the long ones leave.
-test "a stock that's slow to share out in one order is settled in the other" {
+test "a stock that's slow to divide in one order is settled in the other" {
   set_time_limit(120s)
   kinds: List<(Int, Int, Int)> = [
     (11, 20, 2000),

@@ -8,8 +8,13 @@ import ./picker { is_part_of }
 import ./rig { Kind }
 import ./steps { Steps }
 
-// A number for each of the two legs.
-pub data Pair { first: Int, second: Int }
+pub data LegLengths { first: Int, second: Int }
+
+// What each leg's pieces have to be rated for.
+pub data Ratings { first: Int, second: Int }
+
+// How many pieces of one length each leg takes.
+data Portion { piece_length: Int, first: Int, second: Int }
 
 // How many pieces of each kind each leg takes.
 pub data Split { first: List<Int>, second: List<Int> }
@@ -18,20 +23,31 @@ pub data Split { first: List<Int>, second: List<Int> }
 pub data Option { length: Int, cost: Int }
 
 // Whether each leg's pieces have its rating and add up to its length, and no piece is used twice.
-pub spec fn is_split(split: Split, stock: [Kind], left: [Int], ratings: Pair, legs: Pair) -> Bool {
+pub spec fn is_split(
+  split: Split,
+  stock: [Kind],
+  left: [Int],
+  ratings: Ratings,
+  leg_lengths: LegLengths,
+) -> Bool {
   is_rated(split.first, stock, ratings.first)
     and is_rated(split.second, stock, ratings.second)
-    and length_of(split.first, stock) == legs.first
-    and length_of(split.second, stock) == legs.second
+    and length_of(split.first, stock) == leg_lengths.first
+    and length_of(split.second, stock) == leg_lengths.second
     and left.size == stock.size
     and every kind, free in left { split.first[kind] + split.second[kind] <= free }
 }
 
-pub spec fn can_split(stock: [Kind], left: [Int], ratings: Pair, legs: Pair) -> Bool {
-  any split: Split { is_split(split, stock, left, ratings, legs) }
+pub spec fn can_split(
+  stock: [Kind],
+  left: [Int],
+  ratings: Ratings,
+  leg_lengths: LegLengths,
+) -> Bool {
+  any split: Split { is_split(split, stock, left, ratings, leg_lengths) }
 }
 
-// Which length of piece is shared out first: the one with the fewest millimeters in stock, or the
+// Which length of piece is divided first: the one with the fewest millimeters in stock, or the
 // longest. A search finds pieces in either order, but not always as soon.
 pub type Order = scarcest_first | longest_first
 
@@ -40,10 +56,11 @@ pub type Order = scarcest_first | longest_first
 // from the longest down to 0.
 type Shelf { counts: List<Int>, costs: List<List<Int>> }
 
-// `either` has the pieces that either leg is rated for, and reaches the two legs' total length.
+// `lengths` has each length of piece, in the order that they're divided. `either` has the pieces
+// that either leg is rated for, and reaches the two legs' total length.
 pub type Splitter {
-  pub readonly ratings: Pair,
-  pub readonly longest: Pair,
+  pub readonly ratings: Ratings,
+  pub readonly longest: LegLengths,
   lengths: List<Int>,
   first: Shelf,
   second: Shelf,
@@ -55,8 +72,8 @@ pub type Splitter {
 pub fn Splitter.new(
   stock: [Kind],
   left: [Int],
-  ratings: Pair,
-  longest: Pair,
+  ratings: Ratings,
+  longest: LegLengths,
   order: Order,
   edit steps: Steps,
 ) -> Splitter {
@@ -167,68 +184,87 @@ fn Shelf.options(self, need: Need) -> List<Option> {
 
 // Returns pieces for legs of exactly these lengths, or none if there are none. It tries the choices
 // that lead to fewer pieces first.
-pub fn Splitter.split(self, stock: [Kind], left: [Int], legs: Pair, edit steps: Steps) -> Split? {
-  proved require @is_for(stock, left, @ratings, @longest) and legs.is_within(@longest)
+pub fn Splitter.split(
+  self,
+  stock: [Kind],
+  left: [Int],
+  leg_lengths: LegLengths,
+  edit steps: Steps,
+) -> Split? {
+  proved require @is_for(stock, left, @ratings, @longest) and leg_lengths.is_within(@longest)
   claim if succeeds {
     if result is some(split) {
-      is_split(split, stock, left, @ratings, legs)
+      is_split(split, stock, left, @ratings, leg_lengths)
     } else {
-      not can_split(stock, left, @ratings, legs)
+      not can_split(stock, left, @ratings, leg_lengths)
     }
   }
 
-  proof misses_no_split(self, stock, left, @ratings, legs)
-  shares = try @share_from(0, legs, edit steps)
-  first_wants = Map.of(shares, ((length, counts)) => (length, counts.first))
-  second_wants = Map.of(shares, ((length, counts)) => (length, counts.second))
+  proof misses_no_split(self, stock, left, @ratings, leg_lengths)
+  portions = try @divide_from(0, leg_lengths, edit steps)
+  first_wants = Map.of(portions, portion => (portion.piece_length, portion.first))
+  second_wants = Map.of(portions, portion => (portion.piece_length, portion.second))
 
   // The leg that needs stronger pieces goes first, since the other can use any that it leaves.
   var free = copy left
   if @ratings.first >= @ratings.second {
-    first = take_pieces(stock, edit free, first_wants, @ratings.first, legs.first)
+    first = take_pieces(stock, edit free, first_wants, @ratings.first, leg_lengths.first)
     Split {
       first,
-      second: take_pieces(stock, edit free, second_wants, @ratings.second, legs.second),
+      second: take_pieces(stock, edit free, second_wants, @ratings.second, leg_lengths.second),
     }
   } else {
-    second = take_pieces(stock, edit free, second_wants, @ratings.second, legs.second)
-    Split { first: take_pieces(stock, edit free, first_wants, @ratings.first, legs.first), second }
+    second = take_pieces(stock, edit free, second_wants, @ratings.second, leg_lengths.second)
+    Split {
+      first: take_pieces(stock, edit free, first_wants, @ratings.first, leg_lengths.first),
+      second,
+    }
   }
 }
 
-// Returns each length from `row` on, and how many of it the legs take, or none if they can't both
-// be made.
-fn Splitter.share_from(self, row: Int, legs: Pair, edit steps: Steps) -> List<(Int, Pair)>? {
-  proved require @is_complete() and 0 <= row <= @lengths.size and legs.is_within(@longest)
-  claim if succeeds and result is none { not @can_share(row, legs.first, legs.second) }
+// Returns a portion for each length of piece from `row` on, or none if the legs can't both be made.
+fn Splitter.divide_from(
+  self,
+  row: Int,
+  leg_lengths: LegLengths,
+  edit steps: Steps,
+) -> List<Portion>? {
+  proved require @is_complete() and 0 <= row <= @lengths.size and leg_lengths.is_within(@longest)
+  claim if succeeds and result is none {
+    not @can_divide(row, leg_lengths.first, leg_lengths.second)
+  }
 
-  proof shelves_are_open(self, row, legs.first, legs.second)
-  if @either.cost(row, legs.first + legs.second) is none { return none }
+  proof shelves_are_open(self, row, leg_lengths.first, leg_lengths.second)
+  if @either.cost(row, leg_lengths.first + leg_lengths.second) is none { return none }
   length = @lengths.get(row) else return []
 
-  firsts = @first.openings(row, length, legs.first, edit steps)
-  seconds = @second.openings(row, length, legs.second, edit steps)
+  firsts = @first.openings(row, length, leg_lengths.first, edit steps)
+  seconds = @second.openings(row, length, leg_lengths.second, edit steps)
   for tried, first in firsts {
     invariant every earlier in firsts[..tried] {
       every second in seconds {
-        not @can_share_after(row, legs.first, legs.second, earlier, second)
+        not @can_divide_after(row, leg_lengths.first, leg_lengths.second, earlier, second)
       }
     }
 
     steps.spend(seconds.size)
     for done, second in seconds {
       invariant every earlier in seconds[..done] {
-        not @can_share_after(row, legs.first, legs.second, first, earlier)
+        not @can_divide_after(row, leg_lengths.first, leg_lengths.second, first, earlier)
       }
 
       if first + second > @either.counts[row] { continue }
-      rest = Pair { first: legs.first - first * length, second: legs.second - second * length }
-      later = @share_from(row + 1, rest, edit steps) else continue
-      return later + [(length, Pair { first, second })]
+      rest = LegLengths {
+        first: leg_lengths.first - first * length,
+        second: leg_lengths.second - second * length,
+      }
+
+      later = @divide_from(row + 1, rest, edit steps) else continue
+      return later + [Portion { piece_length: length, first, second }]
     }
   }
 
-  proof openings_miss_nothing(self, row, legs.first, legs.second, firsts, seconds)
+  proof openings_miss_nothing(self, row, leg_lengths.first, leg_lengths.second, firsts, seconds)
   none
 }
 

@@ -5,7 +5,7 @@ spec fn Job.is_ready(self) -> Bool {
   is_part_of(@supply.left, @supply.stock)
     and 0 <= @first.shortest
     and 0 <= @second.shortest
-    and split.is_in_range(Pair { first: @first.longest, second: @second.longest })
+    and split.is_in_range(LegLengths { first: @first.longest, second: @second.longest })
 }
 
 spec fn Job.is_for(self, needs: [Need]) -> Bool {
@@ -16,13 +16,13 @@ spec fn Job.is_for(self, needs: [Need]) -> Bool {
     and @second == (needs.get(1) else Need { ..needs[0], length: 0, shortest: 0, longest: 0 })
 }
 
-spec fn Job.allows(self, legs: Pair) -> Bool {
-  @first.shortest <= legs.first <= @first.longest
-    and @second.shortest <= legs.second <= @second.longest
+spec fn Job.allows(self, leg_lengths: LegLengths) -> Bool {
+  @first.shortest <= leg_lengths.first <= @first.longest
+    and @second.shortest <= leg_lengths.second <= @second.longest
 }
 
-spec fn Job.is_own(self, splitter: Splitter, ratings: Pair) -> Bool {
-  longest = Pair { first: @first.longest, second: @second.longest }
+spec fn Job.is_own(self, splitter: Splitter, ratings: Ratings) -> Bool {
+  longest = LegLengths { first: @first.longest, second: @second.longest }
   splitter.is_for(@supply.stock, @supply.left, ratings, longest)
 }
 
@@ -32,28 +32,30 @@ spec fn Job.has_own(self, splitters: Splitters) -> Bool {
 
 spec fn Job.is_good(self, best: Answer?) -> Bool {
   answer = best else return true
-  any legs: Pair {
-    @allows(legs) and is_split(answer.split, @supply.stock, @supply.left, @drawn_ratings(), legs)
+  any leg_lengths: LegLengths {
+    @allows(leg_lengths)
+      and is_split(answer.split, @supply.stock, @supply.left, @drawn_ratings(), leg_lengths)
   }
 }
 
 // Whether some free pieces of these lengths would pass.
-spec fn Job.can_have(self, legs: Pair) -> Bool {
-  build.forces_on(@bridle, @lengths_of(legs), @supply.apex_limit, @supply.loads) is some(pulls)
+spec fn Job.can_have(self, leg_lengths: LegLengths) -> Bool {
+  build.forces_on(@bridle, @lengths_of(leg_lengths), @supply.apex_limit, @supply.loads)
+      is some(pulls)
     and pulls.size > 0
-    and can_split(@supply.stock, @supply.left, @ratings_for(pulls), legs)
+    and can_split(@supply.stock, @supply.left, @ratings_for(pulls), leg_lengths)
 }
 
 spec fn Job.rules_out(self, firsts: [Option], seconds: [Option]) -> Bool {
   every first in firsts {
     every second in seconds {
-      not @can_have(Pair { first: first.length, second: second.length })
+      not @can_have(LegLengths { first: first.length, second: second.length })
     }
   }
 }
 
 spec fn Job.is_hopeless(self) -> Bool {
-  every legs: Pair { not (@allows(legs) and @can_have(legs)) }
+  every leg_lengths: LegLengths { not (@allows(leg_lengths) and @can_have(leg_lengths)) }
 }
 
 // Whether the same pieces are rated for `rating` as for `weight`.
@@ -61,10 +63,18 @@ spec fn is_rounded_up(rating: Int, weight: Int, stock: [Kind]) -> Bool {
   rating >= weight and every kind in stock { kind.rating < weight or kind.rating >= rating }
 }
 
-proof fn same_pieces_will_do(stock: [Kind], left: [Int], needed: Pair, ratings: Pair, legs: Pair) {
+proof fn same_pieces_will_do(
+  stock: [Kind],
+  left: [Int],
+  needed: Ratings,
+  ratings: Ratings,
+  leg_lengths: LegLengths,
+) {
   require every kind in stock { kind.rating < needed.first or kind.rating >= ratings.first }
   require every kind in stock { kind.rating < needed.second or kind.rating >= ratings.second }
-  claim if can_split(stock, left, needed, legs) { can_split(stock, left, ratings, legs) }
+  claim if can_split(stock, left, needed, leg_lengths) {
+    can_split(stock, left, ratings, leg_lengths)
+  }
 }
 
 proof fn options_are_enough(
@@ -80,14 +90,26 @@ proof fn options_are_enough(
   claim if job.rules_out(firsts, seconds) { job.is_hopeless() }
 
   Supply { stock, left, .. } = job.supply
-  prove every legs: Pair {
-    if job.allows(legs) and job.can_have(legs) {
-      split.has_length(firsts, legs.first) and split.has_length(seconds, legs.second)
+  prove every leg_lengths: LegLengths {
+    if job.allows(leg_lengths) and job.can_have(leg_lengths) {
+      split.has_length(firsts, leg_lengths.first) and split.has_length(seconds, leg_lengths.second)
     }
   } by {
-    if build.forces_on(job.bridle, job.lengths_of(legs), job.supply.apex_limit, job.supply.loads)
-        is some(pulls) {
-      split.misses_no_option(drawn, stock, left, (firsts, seconds), job.first, job.second, legs)
+    if build.forces_on(
+      job.bridle,
+      job.lengths_of(leg_lengths),
+      job.supply.apex_limit,
+      job.supply.loads,
+    ) is some(pulls) {
+      split.misses_no_option(
+        drawn,
+        stock,
+        left,
+        (firsts, seconds),
+        job.first,
+        job.second,
+        leg_lengths,
+      )
     }
   }
 }
@@ -122,7 +144,7 @@ proof fn passing_legs_are_a_split(job: Job, needs: [Need], legs: [Leg], pulls: L
   claim not job.is_hopeless()
 
   Supply { stock, left, .. } = job.supply
-  lengths = Pair { first: legs[0].length, second: legs.get(1)?.length else 0 }
+  lengths = LegLengths { first: legs[0].length, second: legs.get(1)?.length else 0 }
   ratings = job.ratings_for(pulls)
   pieces = Split {
     first: legs[0].counts,

@@ -2,11 +2,11 @@
 part of split
 
 // No two points are this far apart, even with the tolerance, so no real cost is `impossible`.
-pub spec fn is_in_range(longest: Pair) -> Bool {
+pub spec fn is_in_range(longest: LegLengths) -> Bool {
   0 <= longest.first <= 100 * rig.max_reach and 0 <= longest.second <= 100 * rig.max_reach
 }
 
-pub spec fn Pair.is_within(self, longest: Pair) -> Bool {
+pub spec fn LegLengths.is_within(self, longest: LegLengths) -> Bool {
   0 <= @first <= longest.first and 0 <= @second <= longest.second
 }
 
@@ -71,8 +71,8 @@ pub spec fn Splitter.is_for(
   self,
   stock: [Kind],
   left: [Int],
-  ratings: Pair,
-  longest: Pair,
+  ratings: Ratings,
+  longest: LegLengths,
 ) -> Bool {
   weaker = min(ratings.first, ratings.second)
   @ratings == ratings
@@ -115,7 +115,7 @@ spec fn Shelf.lists_openings(
 }
 
 // Whether the rows from `row` on have enough pieces to make legs of lengths `a` and `b`.
-spec fn Splitter.can_share(self, row: Int, a: Int, b: Int) -> Bool {
+spec fn Splitter.can_divide(self, row: Int, a: Int, b: Int) -> Bool {
   decreases @lengths.size - row
 
   length = @lengths.get(row) else return a == 0 and b == 0
@@ -124,20 +124,20 @@ spec fn Splitter.can_share(self, row: Int, a: Int, b: Int) -> Bool {
       first + second <= (@either.counts.get(row) else 0)
         and first * length <= a
         and second * length <= b
-        and @can_share(row + 1, a - first * length, b - second * length)
+        and @can_divide(row + 1, a - first * length, b - second * length)
     }
   }
 }
 
 // Whether they do once the legs have taken `first` and `second` from `row`.
-spec fn Splitter.can_share_after(self, row: Int, a: Int, b: Int, first: Int, second: Int) -> Bool {
+spec fn Splitter.can_divide_after(self, row: Int, a: Int, b: Int, first: Int, second: Int) -> Bool {
   @lengths.get(row) is some(length)
     and 0 <= first <= (@first.counts.get(row) else 0)
     and 0 <= second <= (@second.counts.get(row) else 0)
     and first + second <= (@either.counts.get(row) else 0)
     and first * length <= a
     and second * length <= b
-    and @can_share(row + 1, a - first * length, b - second * length)
+    and @can_divide(row + 1, a - first * length, b - second * length)
 }
 
 spec fn Splitter.is_cheap(self, row: Int, a: Int, b: Int) -> Bool {
@@ -146,18 +146,18 @@ spec fn Splitter.is_cheap(self, row: Int, a: Int, b: Int) -> Bool {
     and @either.is_cheap(row, a + b, @longest.first + @longest.second)
 }
 
-// If the legs can share the rows, then no shelf's costs rule them out.
+// If the legs can divide the rows, then no shelf's costs rule them out.
 proof fn shelves_are_open(splitter: Splitter, row: Int, a: Int, b: Int) {
   require splitter.is_complete() and 0 <= row <= splitter.lengths.size
   require a <= splitter.longest.first and b <= splitter.longest.second
   decreases splitter.lengths.size - row
-  claim if splitter.can_share(row, a, b) { splitter.is_cheap(row, a, b) }
+  claim if splitter.can_divide(row, a, b) { splitter.is_cheap(row, a, b) }
 
   Splitter { lengths, longest, .. } = splitter
   if lengths.get(row) is some(length) {
     prove every first in 0..splitter.first.counts[row] + 1 {
       every second in 0..splitter.second.counts[row] + 1 {
-        if splitter.can_share_after(row, a, b, first, second) { splitter.is_cheap(row, a, b) }
+        if splitter.can_divide_after(row, a, b, first, second) { splitter.is_cheap(row, a, b) }
       }
     } by {
       shelves_are_open(splitter, row + 1, a - first * length, b - second * length)
@@ -178,15 +178,15 @@ proof fn openings_miss_nothing(
   require splitter.first.lists_openings(firsts, row, splitter.lengths[row], a)
   require splitter.second.lists_openings(seconds, row, splitter.lengths[row], b)
   require every first in firsts {
-    every second in seconds { not splitter.can_share_after(row, a, b, first, second) }
+    every second in seconds { not splitter.can_divide_after(row, a, b, first, second) }
   }
 
-  claim not splitter.can_share(row, a, b)
+  claim not splitter.can_divide(row, a, b)
 
   length = splitter.lengths[row]
   prove every first in 0..splitter.first.counts[row] + 1 {
     every second in 0..splitter.second.counts[row] + 1 {
-      if splitter.can_share_after(row, a, b, first, second) {
+      if splitter.can_divide_after(row, a, b, first, second) {
         firsts.has(first) and seconds.has(second)
       }
     }
@@ -226,31 +226,32 @@ proof fn row_adds_its_pieces(counts: [Int], stock: [Kind], lengths: [Int], row: 
   )
 }
 
-// Counting a split's pieces length by length gives a way to share the rows.
-proof fn split_shares_rows(
+// Counting a split's pieces length by length gives a way to divide the rows.
+proof fn split_divides_rows(
   splitter: Splitter,
   stock: [Kind],
   left: [Int],
   split: Split,
-  legs: Pair,
+  leg_lengths: LegLengths,
   row: Int,
 ) {
   require splitter.is_for(stock, left, splitter.ratings, splitter.longest)
-  require is_split(split, stock, left, splitter.ratings, legs) and 0 <= row <= splitter.lengths.size
+  require is_split(split, stock, left, splitter.ratings, leg_lengths)
+    and 0 <= row <= splitter.lengths.size
   decreases splitter.lengths.size - row
 
   spec a = length_in(split.first, stock, splitter.lengths[row..])
   spec b = length_in(split.second, stock, splitter.lengths[row..])
-  claim splitter.can_share(row, a, b)
+  claim splitter.can_divide(row, a, b)
 
   if splitter.lengths.get(row) is some(length) {
-    split_shares_rows(splitter, stock, left, split, legs, row + 1)
+    split_divides_rows(splitter, stock, left, split, leg_lengths, row + 1)
     row_adds_its_pieces(split.first, stock, splitter.lengths, row)
     row_adds_its_pieces(split.second, stock, splitter.lengths, row)
     first = pieces_in(split.first, stock, length, 0)
     second = pieces_in(split.second, stock, length, 0)
-    pieces_are_free(split, stock, left, splitter.ratings, legs, length)
-    prove splitter.can_share_after(row, a, b, first, second)
+    pieces_are_free(split, stock, left, splitter.ratings, leg_lengths, length)
+    prove splitter.can_divide_after(row, a, b, first, second)
   }
 }
 
@@ -258,11 +259,11 @@ proof fn pieces_are_free(
   split: Split,
   stock: [Kind],
   left: [Int],
-  ratings: Pair,
-  legs: Pair,
+  ratings: Ratings,
+  leg_lengths: LegLengths,
   length: Int,
 ) {
-  require is_split(split, stock, left, ratings, legs)
+  require is_split(split, stock, left, ratings, leg_lengths)
 
   spec first = pieces_in(split.first, stock, length, 0)
   spec second = pieces_in(split.second, stock, length, 0)
@@ -290,21 +291,23 @@ proof fn misses_no_split(
   splitter: Splitter,
   stock: [Kind],
   left: [Int],
-  ratings: Pair,
-  legs: Pair,
+  ratings: Ratings,
+  leg_lengths: LegLengths,
 ) {
   require splitter.is_for(stock, left, ratings, splitter.longest)
-    and legs.is_within(splitter.longest)
-  claim if can_split(stock, left, ratings, legs) { splitter.can_share(0, legs.first, legs.second) }
+    and leg_lengths.is_within(splitter.longest)
+  claim if can_split(stock, left, ratings, leg_lengths) {
+    splitter.can_divide(0, leg_lengths.first, leg_lengths.second)
+  }
 
   weaker = min(ratings.first, ratings.second)
   total = splitter.longest.first + splitter.longest.second
   prove every split: Split {
-    if is_split(split, stock, left, ratings, legs) {
-      splitter.can_share(0, legs.first, legs.second)
+    if is_split(split, stock, left, ratings, leg_lengths) {
+      splitter.can_divide(0, leg_lengths.first, leg_lengths.second)
     }
   } by {
-    split_shares_rows(splitter, stock, left, split, legs, 0)
+    split_divides_rows(splitter, stock, left, split, leg_lengths, 0)
     lengths_have_every_piece(split.first, stock, left, splitter.lengths, weaker, total)
     lengths_have_every_piece(split.second, stock, left, splitter.lengths, weaker, total)
   }
@@ -338,15 +341,16 @@ pub proof fn misses_no_option(
   options: (List<Option>, List<Option>),
   first: Need,
   second: Need,
-  legs: Pair,
+  leg_lengths: LegLengths,
 ) {
   require splitter.is_for(stock, left, splitter.ratings, splitter.longest)
   require splitter.lists_options(options.0, options.1, first, second)
-  require legs.is_within(splitter.longest) and can_split(stock, left, splitter.ratings, legs)
-  require first.shortest <= legs.first <= first.longest
-  require second.shortest <= legs.second <= second.longest
-  claim has_length(options.0, legs.first) and has_length(options.1, legs.second)
+  require leg_lengths.is_within(splitter.longest)
+    and can_split(stock, left, splitter.ratings, leg_lengths)
+  require first.shortest <= leg_lengths.first <= first.longest
+  require second.shortest <= leg_lengths.second <= second.longest
+  claim has_length(options.0, leg_lengths.first) and has_length(options.1, leg_lengths.second)
 
-  misses_no_split(splitter, stock, left, splitter.ratings, legs)
-  shelves_are_open(splitter, 0, legs.first, legs.second)
+  misses_no_split(splitter, stock, left, splitter.ratings, leg_lengths)
+  shelves_are_open(splitter, 0, leg_lengths.first, leg_lengths.second)
 }
