@@ -2,7 +2,6 @@
 // pieces of one length together, and its tables serve every length, so it's cheap to ask often.
 part proofs/split
 
-import ./build
 import ./makeup { Need, covers, impossible, is_rated, length_of, piece_cost }
 import ./picker { is_part_of }
 import ./rig { Kind }
@@ -52,8 +51,11 @@ pub spec fn can_split(
 pub type Order = scarcest_first | longest_first
 
 // The free pieces that are rated for some weight. There are `counts[row]` of each of a Splitter's
-// lengths. `costs[row]` has the least cost of making each length from that row and the later ones,
-// from the longest down to 0.
+// lengths. `costs[row]` has the least cost of making each length from that row and the later ones.
+//
+// It runs backward, from the longest length down to 0, so that `makeup.with_pieces` can fill it in.
+// That takes an index for the length that's built so far, and here every leg is taken to end at the
+// last index. So a leg with `length` still to go is that far from the end.
 type Shelf { counts: List<Int>, costs: List<List<Int>> }
 
 // `lengths` has each length of piece, in the order that they're divided. `either` has the pieces
@@ -302,15 +304,18 @@ fn take_pieces(
   claim is_rated(result, stock, rating) and length_of(result, stock) == length
   claim is_part_of(free, stock) and every at, count in result { count == (old free)[at] - free[at] }
 
-  var counts = List<Int>()
+  var counts = List<Int>(), total = 0
   for at, kind in stock {
+    invariant total == range_list(0, at).sum(done => (counts.get(done) else 0) * stock[done].length)
+
     edit owed = wanted.get_or_insert(kind.length, 0)
     count = if kind.rating >= rating and owed > 0 { min(owed, free[at]) } else { 0 }
     counts.push(count)
     free[at] -= count
     owed -= count
+    total += count * kind.length
   }
 
-  if build.Leg(stock, counts, length).length != length { panic("the wanted pieces are free") }
+  if total != length { panic("the wanted pieces are free") }
   counts
 }
