@@ -5,6 +5,7 @@ part proofs/last_resort
 import ./build { Leg }
 import ./forces { Force }
 import ./makeup { Need, piece_cost }
+import ./need_pair { NeedPair }
 import ./picker { Counts, is_part_of, is_pick }
 import ./plan { Supply, can_hang, meet }
 import ./rig { Bridle, Kind }
@@ -17,8 +18,8 @@ const default_max_steps = 100_000_000
 // Working out how a pair of lengths would hang takes about as long as this many steps.
 const steps_per_hang = 250
 
-// What stays the same throughout a search. A dead hang gets a second leg of no length.
-data Job { bridle: read Bridle, supply: read Supply, first: Need, second: Need, order: Order }
+// What stays the same throughout a search.
+data Job { bridle: read Bridle, supply: read Supply, needs: NeedPair, order: Order }
 
 data Answer { split: Split, cost: Int }
 
@@ -43,11 +44,9 @@ pub fn find(
     }
   }
 
-  second = needs.get(1) else Need { ..needs[0], length: 0, shortest: 0, longest: 0 }
-
   // A few stocks are very slow to divide in one order, but quick in the other.
   for order in Order.all {
-    job = Job { bridle, supply, first: needs[0], second, order }
+    job = Job { bridle, supply, needs: NeedPair(needs), order }
     var best: Answer? = none, steps = Steps { left: max_steps }
     job.try_all(edit best, edit steps) catch _ {
       if best is none { continue }
@@ -55,7 +54,7 @@ pub fn find(
 
     proof misses_no_choice(job, needs)
     split = (try best).split
-    return if needs.size == 1 { [split.first] } else { [split.first, split.second] }
+    return job.needs.for_real_legs(split.first, split.second)
   }
 
   fail OutOfSteps {}
@@ -67,9 +66,9 @@ fn Job.try_all(self, edit best: Answer?, edit steps: Steps) {
   claim @is_good(best)
   claim if succeeds and best is none { @is_hopeless() }
 
-  ratings = @rounded_up(@drawn_ratings())
+  ratings = @rounded_up(@needs.drawn_ratings())
   drawn = @splitter_for(ratings, edit steps)
-  (firsts, seconds) = drawn.options(@first, @second)
+  (firsts, seconds) = drawn.options(@needs.first, @needs.second)
   proof options_are_enough(self, drawn, firsts, seconds)
   var splitters = Map.of_pairs([(ratings, drawn)])
   for tried, first in firsts {
@@ -85,7 +84,8 @@ fn Job.try_all(self, edit best: Answer?, edit steps: Steps) {
 
       leg_lengths = LegLengths { first: first.length, second: second.length }
       split = @try_lengths(leg_lengths, edit splitters, edit steps) else continue
-      off = (leg_lengths.first - @first.length).abs() + (leg_lengths.second - @second.length).abs()
+      off = (leg_lengths.first - @needs.first.length).abs()
+        + (leg_lengths.second - @needs.second.length).abs()
       cost = (split.first.sum() + split.second.sum()) * piece_cost + off
       if best is some(answer) and answer.cost <= cost { continue }
       best = Answer { split, cost }
@@ -104,39 +104,24 @@ fn Job.try_lengths(
   claim @has_own(splitters)
   claim if succeeds {
     if result is some(split) {
-      is_split(split, @supply.stock, @supply.left, @drawn_ratings(), leg_lengths)
+      is_split(split, @supply.stock, @supply.left, @needs.drawn_ratings(), leg_lengths)
     } else {
       not @can_have(leg_lengths)
     }
   }
 
   steps.spend(steps_per_hang)
-  pulls = try build.forces_on(@bridle, @lengths_of(leg_lengths), @supply.apex_limit, @supply.loads)
-  needed = @ratings_for(pulls)
+  pulls = try @forces_on(leg_lengths)
+  needed = @needs.built_ratings(pulls)
   ratings = @rounded_up(needed)
   proof same_pieces_will_do(@supply.stock, @supply.left, needed, ratings, leg_lengths)
   if not splitters.has(ratings) { splitters[ratings] = @splitter_for(ratings, edit steps) }
   splitters[ratings].split(@supply.stock, @supply.left, leg_lengths, edit steps)
 }
 
-fn Job.drawn_ratings(self) -> Ratings {
-  Ratings { first: @first.least_rating(), second: @second.least_rating() }
-}
-
-// Returns what the legs have to be rated for, if they carry `pulls` as built.
-fn Job.ratings_for(self, pulls: [Force]) -> Ratings {
-  Ratings {
-    first: max(@first.least_rating(), pulls[0].tension),
-    second: max(@second.least_rating(), pulls[pulls.size - 1].tension),
-  }
-}
-
-fn Job.lengths_of(self, leg_lengths: LegLengths) -> List<Int> {
-  if @bridle.spots.size == 1 {
-    [leg_lengths.first]
-  } else {
-    [leg_lengths.first, leg_lengths.second]
-  }
+fn Job.forces_on(self, leg_lengths: LegLengths) -> List<Force>? {
+  lengths = @needs.for_real_legs(leg_lengths.first, leg_lengths.second)
+  build.forces_on(@bridle, lengths, @supply.apex_limit, @supply.loads)
 }
 
 // Rounding up to ratings in the stock lets most pairs of lengths share a Splitter.
@@ -163,6 +148,5 @@ fn Job.splitter_for(self, ratings: Ratings, edit steps: Steps) -> Splitter {
   proved require @is_ready()
   claim if succeeds { @is_own(result, ratings) }
 
-  longest = LegLengths { first: @first.longest, second: @second.longest }
-  Splitter(@supply.stock, @supply.left, ratings, longest, @order, edit steps)
+  Splitter(@supply.stock, @supply.left, ratings, @needs.longest(), @order, edit steps)
 }

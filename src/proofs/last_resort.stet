@@ -3,27 +3,25 @@ part of last_resort
 
 spec fn Job.is_ready(self) -> Bool {
   is_part_of(@supply.left, @supply.stock)
-    and 0 <= @first.shortest
-    and 0 <= @second.shortest
-    and split.is_in_range(LegLengths { first: @first.longest, second: @second.longest })
+    and 0 <= @needs.first.shortest
+    and 0 <= @needs.second.shortest
+    and split.is_in_range(@needs.longest())
 }
 
 spec fn Job.is_for(self, needs: [Need]) -> Bool {
   @is_ready()
     and needs.size == @bridle.spots.size <= 2
     and (every need in needs { need.is_in_range() })
-    and @first == needs[0]
-    and @second == (needs.get(1) else Need { ..needs[0], length: 0, shortest: 0, longest: 0 })
+    and @needs.is_for(needs)
 }
 
 spec fn Job.allows(self, leg_lengths: LegLengths) -> Bool {
-  @first.shortest <= leg_lengths.first <= @first.longest
-    and @second.shortest <= leg_lengths.second <= @second.longest
+  @needs.first.shortest <= leg_lengths.first <= @needs.first.longest
+    and @needs.second.shortest <= leg_lengths.second <= @needs.second.longest
 }
 
 spec fn Job.is_own(self, splitter: Splitter, ratings: Ratings) -> Bool {
-  longest = LegLengths { first: @first.longest, second: @second.longest }
-  splitter.is_for(@supply.stock, @supply.left, ratings, longest)
+  splitter.is_for(@supply.stock, @supply.left, ratings, @needs.longest())
 }
 
 spec fn Job.has_own(self, splitters: Splitters) -> Bool {
@@ -34,16 +32,15 @@ spec fn Job.is_good(self, best: Answer?) -> Bool {
   answer = best else return true
   any leg_lengths: LegLengths {
     @allows(leg_lengths)
-      and is_split(answer.split, @supply.stock, @supply.left, @drawn_ratings(), leg_lengths)
+      and is_split(answer.split, @supply.stock, @supply.left, @needs.drawn_ratings(), leg_lengths)
   }
 }
 
 // Whether some free pieces of these lengths would pass.
 spec fn Job.can_have(self, leg_lengths: LegLengths) -> Bool {
-  build.forces_on(@bridle, @lengths_of(leg_lengths), @supply.apex_limit, @supply.loads)
-      is some(pulls)
+  @forces_on(leg_lengths) is some(pulls)
     and pulls.size > 0
-    and can_split(@supply.stock, @supply.left, @ratings_for(pulls), leg_lengths)
+    and can_split(@supply.stock, @supply.left, @needs.built_ratings(pulls), leg_lengths)
 }
 
 spec fn Job.rules_out(self, firsts: [Option], seconds: [Option]) -> Bool {
@@ -84,9 +81,9 @@ proof fn options_are_enough(
   seconds: List<Option>,
 ) {
   require job.is_ready() and job.is_own(drawn, drawn.ratings)
-  require is_rounded_up(drawn.ratings.first, job.first.least_rating(), job.supply.stock)
-  require is_rounded_up(drawn.ratings.second, job.second.least_rating(), job.supply.stock)
-  require drawn.lists_options(firsts, seconds, job.first, job.second)
+  require is_rounded_up(drawn.ratings.first, job.needs.first.least_rating(), job.supply.stock)
+  require is_rounded_up(drawn.ratings.second, job.needs.second.least_rating(), job.supply.stock)
+  require drawn.lists_options(firsts, seconds, job.needs.first, job.needs.second)
   claim if job.rules_out(firsts, seconds) { job.is_hopeless() }
 
   Supply { stock, left, .. } = job.supply
@@ -95,19 +92,14 @@ proof fn options_are_enough(
       split.has_length(firsts, leg_lengths.first) and split.has_length(seconds, leg_lengths.second)
     }
   } by {
-    if build.forces_on(
-      job.bridle,
-      job.lengths_of(leg_lengths),
-      job.supply.apex_limit,
-      job.supply.loads,
-    ) is some(pulls) {
+    if job.forces_on(leg_lengths) is some(pulls) {
       split.misses_no_option(
         drawn,
         stock,
         left,
         (firsts, seconds),
-        job.first,
-        job.second,
+        job.needs.first,
+        job.needs.second,
         leg_lengths,
       )
     }
@@ -145,7 +137,7 @@ proof fn passing_legs_are_a_split(job: Job, needs: [Need], legs: [Leg], pulls: L
 
   Supply { stock, left, .. } = job.supply
   lengths = LegLengths { first: legs[0].length, second: legs.get(1)?.length else 0 }
-  ratings = job.ratings_for(pulls)
+  ratings = job.needs.built_ratings(pulls)
   pieces = Split {
     first: legs[0].counts,
     second: legs.get(1)?.counts else legs[0].counts.map(_ => 0),
