@@ -7,10 +7,10 @@ import ./forces { Force }
 import ./makeup { Need, piece_cost }
 import ./need_pair { NeedPair }
 import ./picker { Counts, is_part_of, is_pick }
-import ./plan { Supply, can_hang, meet }
 import ./rig { Bridle, Kind }
 import ./split { LegLengths, Option, Order, Ratings, Split, Splitter, can_split, is_split }
 import ./steps { OutOfSteps, Steps }
+import ./supply { Supply, can_hang, meet }
 
 // This many steps take about a second at most.
 const default_max_steps = 100_000_000

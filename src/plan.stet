@@ -9,17 +9,10 @@ import ./makeup { Need, Table, can_make, has_none_stronger, is_rated }
 import ./picker { Counts, Shortage, can_pick, is_part_of, is_pick }
 import ./refusal { Fault, Refusal }
 import ./rig { Bridle, Kind, Tolerance }
-import ./trades
-
-// The stock, how many of each kind are still free, what the beams already carry, and how far off a
-// leg and the apex may be.
-pub data Supply {
-  stock: [Kind],
-  left: [Int],
-  loads: read Loads,
-  tolerance: Tolerance,
-  apex_limit: Int,
+import ./supply {
+  Supply, are_free, can_hang, hanging_needs_a_pick, legs_of, meet, passes, used_by_legs,
 }
+import ./trades
 
 // Every rule about a single bridle.
 pub spec fn is_sound(
@@ -38,15 +31,6 @@ pub spec fn is_sound(
         and (leg.length - leg.needed).abs() <= tolerance
         and leg.rating * bridle.spots.size >= bridle.load
     }
-}
-
-pub spec fn used_by_legs(legs: [Leg], kind: Int) -> Int {
-  legs.sum(leg => leg.counts.get(kind) else 0)
-}
-
-// Whether all the pieces of these legs are free, and none is in two of them.
-pub spec fn are_free(legs: [Leg], left: [Int]) -> Bool {
-  every kind, free in left { used_by_legs(legs, kind) <= free }
 }
 
 // Whether no leg has a piece while a weaker one of that length that would do is left over.
@@ -146,13 +130,6 @@ spec fn can_happen(fault: Fault, bridle: Bridle, supply: Supply, needs: [Need]) 
   }
 }
 
-// Whether any choice of the free pieces would hang the bridle.
-pub spec fn can_hang(bridle: Bridle, supply: Supply, needs: [Need]) -> Bool {
-  any legs: List<Leg> {
-    meet(legs, needs, supply) and would_pass(bridle, legs, supply.apex_limit, supply.loads)
-  }
-}
-
 // If free pieces would hang a soundly drawn bridle, its refusal has to say that they might. With
 // one or two legs, it may only be refused at all if the last search runs out of steps.
 pub spec fn hides_no_pieces(refusal: Refusal, bridle: Bridle, supply: Supply) -> Bool {
@@ -240,13 +217,6 @@ fn with_weakest_pieces(take built: Built, bridle: Bridle, supply: Supply, drawn:
   prove legs.map(leg => leg.length * leg.length) == built.legs.map(leg => leg.length * leg.length)
   built.legs = legs
   built
-}
-
-// Whether a bridle is safe as it's built, on free pieces that meet these needs.
-spec fn passes(built: Built, bridle: Bridle, supply: Supply, needs: [Need]) -> Bool {
-  is_safe(built, bridle, supply.apex_limit)
-    and meet(built.legs, needs, supply)
-    and supply.loads.has_room_for(bridle.spots, built.forces)
 }
 
 fn fit_with_retries(bridle: Bridle, supply: Supply, needs: [Need]) -> Built {
@@ -353,40 +323,6 @@ fn fit(bridle: Bridle, supply: Supply, drawn: [Need]) -> Built {
       continue
     }
   }
-}
-
-// Whether these legs are made of free pieces, and have the lengths and ratings that are needed.
-pub spec fn meet(legs: [Leg], needs: [Need], supply: Supply) -> Bool {
-  legs.size == needs.size and are_free(legs, supply.left) and every at, leg in legs {
-    leg.needed == needs[at].length
-      and is_made_of(leg, supply.stock)
-      and needs[at].shortest <= leg.length <= needs[at].longest
-      and is_rated(leg.counts, supply.stock, needs[at].least_rating())
-  }
-}
-
-// Legs that meet the needs are a way to pick the pieces.
-proof fn hanging_needs_a_pick(bridle: Bridle, supply: Supply, needs: [Need]) {
-  require needs.size == bridle.spots.size
-  claim if can_hang(bridle, supply, needs) { can_pick(supply.stock, supply.left, needs) }
-
-  prove every legs: List<Leg> {
-    if meet(legs, needs, supply) { can_pick(supply.stock, supply.left, needs) }
-  } by {
-    prove is_pick(legs.map(leg => leg.counts), supply.stock, supply.left, needs)
-  }
-}
-
-fn legs_of(counts: Counts, needs: [Need], supply: Supply) -> List<Leg> {
-  proved require is_pick(counts, supply.stock, supply.left, needs)
-  claim meet(result, needs, supply) and every at, leg in result { leg.counts == counts[at] }
-  claim every kind in 0..supply.left.size {
-    used_by_legs(result, kind) == picker.taken(counts, kind)
-  }
-
-  var legs = List<Leg>()
-  for at, need in needs { legs.push(Leg(supply.stock, counts[at], need.length)) }
-  legs
 }
 
 fn explain(shortage: Shortage, supply: Supply, needs: [Need]) -> Refusal {

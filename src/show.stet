@@ -2,9 +2,10 @@
 import ./build { Built, Leg }
 import ./geometry { is_over_120 }
 import ./loads { Loads, can_carry, pull_on }
-import ./plan { Supply, hides_no_pieces, is_sound, is_true_of, spares_strong_pieces, used_by_legs }
+import ./plan { hides_no_pieces, is_sound, is_true_of, spares_strong_pieces }
 import ./refusal { Refusal }
 import ./rig { Beam, Bridle, Rig }
+import ./supply { Supply, used_by_legs }
 
 pub type Outcome = hung(Built) | refused(Refusal)
 
