@@ -48,10 +48,14 @@ spec fn is_fair(refusal: Refusal, bridle: Bridle, rig: Rig, earlier: [Outcome]) 
   opaque
 
   any supply: Supply {
-    is_left_by(supply, rig, earlier)
-      and is_true_of(refusal, bridle, supply)
-      and hides_no_pieces(refusal, bridle, supply)
+    is_left_by(supply, rig, earlier) and is_fair_given(refusal, bridle, supply)
   }
+}
+
+spec fn is_fair_given(refusal: Refusal, bridle: Bridle, supply: Supply) -> Bool {
+  opaque
+
+  is_true_of(refusal, bridle, supply) and hides_no_pieces(refusal, bridle, supply)
 }
 
 // Whether a bridle takes no stronger pieces than it has to, of those that the `earlier` ones left.
@@ -140,6 +144,7 @@ pub fn plan_show(rig: Rig) -> Show {
 
     built = plan.plan_bridle(bridle, supply) catch refusal {
       prove is_left_by(supply, rig, outcomes)
+      prove is_fair_given(refusal, bridle, supply)
       prove is_fair(refusal, bridle, rig, outcomes)
       outcomes.push(:refused(refusal))
       continue
