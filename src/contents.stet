@@ -3,7 +3,7 @@ import ./beam_sections { BeamSection, carried_in, needs_section }
 import ./build { Built, Leg }
 import ./forces { are_forces_in }
 import ./geometry { is_farther_than, is_over_120 }
-import ./plan { is_sound }
+import ./plan_rules { is_sound }
 import ./rig { Beam, Bridle, Kind, Rig }
 import ./show { Show, carried_by, used_by }
 import ./supply { used_by_legs }

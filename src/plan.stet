@@ -3,111 +3,22 @@
 // 2. retries.stet hangs it on the fewest pieces, or else on stronger, longer or closer ones.
 // 3. If those fail, last_resort.stet tries every choice of pieces for one or two legs.
 // 4. trades.stet trades the pieces that passed for the weakest that will do.
-import ./build { Built, Leg, is_fault_of, is_made_of, is_safe, would_pass }
+//
+// plan_rules.stet has the rules that its answer is proved to keep.
+import ./build { Built }
 import ./drawing
-import ./forces { Force }
-import ./geometry { are_in_line, is_distance, is_over_120 }
 import ./last_resort
-import ./loads { Loads }
-import ./makeup { Need, Table, can_make, has_none_stronger, is_rated }
-import ./picker { Counts, Shortage, can_pick, is_part_of, is_pick }
+import ./makeup { Need, Table, can_make }
+import ./picker { Shortage, is_part_of }
+import ./plan_rules {
+  has_weakest_pieces, hides_no_pieces, is_sound, is_true_of, is_wrong_with_stock,
+  last_resort_gives_up, spares_strong_pieces,
+}
 import ./refusal { Others, Refusal }
-import ./retries { closest_have, is_short, search_gives_up }
-import ./rig { Bridle, Kind, Tolerance }
-import ./supply {
-  Supply, are_free, can_hang, hanging_needs_a_pick, legs_of, meet, passes, used_by_legs,
-}
+import ./retries { is_short }
+import ./rig { Bridle }
+import ./supply { Supply, are_free, can_hang, hanging_needs_a_pick, legs_of, passes }
 import ./trades
-
-// Every rule about a single bridle.
-pub spec fn is_sound(
-  built: Built,
-  bridle: Bridle,
-  stock: [Kind],
-  tolerance: Int,
-  apex_limit: Int,
-) -> Bool {
-  not is_over_120(bridle.apex, bridle.spots)
-    and is_safe(built, bridle, apex_limit)
-    and every at, leg in built.legs {
-      is_distance(leg.needed, bridle.apex, bridle.spots[at].at)
-        and not are_in_line(bridle.spots, leg.needed)
-        and is_made_of(leg, stock)
-        and (leg.length - leg.needed).abs() <= tolerance
-        and leg.rating * bridle.spots.size >= bridle.load
-    }
-}
-
-// Whether no leg has a piece while a weaker one of that length that would do is left over.
-pub spec fn spares_strong_pieces(built: Built, bridle: Bridle, supply: Supply) -> Bool {
-  drawing.needs(bridle, supply.tolerance, supply.loads) returns needs
-    and has_weakest_pieces(built, supply, needs)
-}
-
-spec fn has_weakest_pieces(built: Built, supply: Supply, needs: [Need]) -> Bool {
-  needs.size == built.legs.size
-    and built.forces.size == built.legs.size
-    and every at, leg in built.legs {
-      every weak, kind in supply.stock {
-        if would_do(kind, needs[at], built.forces[at])
-            and used_by_legs(built.legs, weak) < (supply.left.get(weak) else 0) {
-          has_none_stronger(leg.counts, supply.stock, kind)
-        }
-      }
-    }
-}
-
-// Whether a piece is rated for a leg's share, and for its tension both as drawn and as built.
-spec fn would_do(kind: Kind, drawn: Need, built: Force) -> Bool {
-  kind.rating >= drawn.share and kind.rating >= drawn.tension and kind.rating >= built.tension
-}
-
-// Whether a refusal's reason is true of the bridle, and of the stock that's free.
-pub spec fn is_true_of(refusal: Refusal, bridle: Bridle, supply: Supply) -> Bool {
-  drawing.is_wrong_with(refusal, bridle, supply.tolerance, supply.loads)
-    or (drawing.needs(bridle, supply.tolerance, supply.loads) returns needs
-      and if refusal is :as_built(fault, _) {
-        closest_have(fault, bridle, supply, needs)
-      } else {
-        is_wrong_with_stock(refusal, supply, needs)
-      })
-}
-
-spec fn is_wrong_with_stock(refusal: Refusal, supply: Supply, needs: [Need]) -> Bool {
-  Supply { stock, left, .. } = supply
-  match refusal {
-    :no_makeup(leg, length) => needs.get(leg) is some(need)
-      and length == need.length
-      and not can_make(stock, left, Need { ..need, tension: 0, share: 0 })
-    :over_rating(leg, tension) => needs.get(leg) is some(need)
-      and tension == need.tension
-      and not can_make(stock, left, Need { ..need, share: 0 })
-    :under_share(leg, share) => needs.get(leg) is some(need)
-      and share == need.share
-      and share > need.tension
-      and not can_make(stock, left, need)
-    :too_few_pieces => not can_pick(stock, left, needs)
-    :gave_up => search_gives_up(supply, needs)
-    else => false
-  }
-}
-
-// If free pieces would hang a soundly drawn bridle, its refusal has to say that they might. With
-// one or two legs, it may only be refused at all if the last search runs out of steps.
-pub spec fn hides_no_pieces(refusal: Refusal, bridle: Bridle, supply: Supply) -> Bool {
-  if drawing.needs(bridle, supply.tolerance, supply.loads) returns needs
-      and can_hang(bridle, supply, needs) {
-    refusal is :gave_up | :as_built(_, :might_pass)
-      and (needs.size > 2 or last_search_gives_up(bridle, supply, needs))
-  }
-}
-
-spec fn last_search_gives_up(bridle: Bridle, supply: Supply, needs: [Need]) -> Bool {
-  is_part_of(supply.left, supply.stock)
-    and needs.size == bridle.spots.size <= 2
-    and (every need in needs { need.is_in_range() })
-    and last_resort.find(bridle, supply, needs) fails _
-}
 
 pub fn plan_bridle(bridle: Bridle, supply: Supply) -> Built {
   proved require is_part_of(supply.left, supply.stock)
@@ -145,7 +56,7 @@ fn hang_as_last_resort(bridle: Bridle, supply: Supply, needs: [Need]) -> Built {
   claim if fails others {
     match others {
       :ruled_out => not can_hang(bridle, supply, needs)
-      :might_pass => needs.size > 2 or last_search_gives_up(bridle, supply, needs)
+      :might_pass => needs.size > 2 or last_resort_gives_up(bridle, supply, needs)
     }
   }
 

@@ -1,6 +1,11 @@
 import random
+import ./build { Leg }
 import ./fixtures { all_of, bridle_to, even_bridle, point, random_bridle, stock_of, with_ratings }
+import ./loads { Loads }
+import ./picker { Counts }
 import ./refusal { Overload }
+import ./rig { Kind, Tolerance }
+import ./geometry
 
 // The apex may hang anywhere, unless a test gives a limit.
 fn plan_with(

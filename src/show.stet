@@ -2,7 +2,8 @@
 import ./build { Built, Leg }
 import ./geometry { is_over_120 }
 import ./loads { Loads, can_carry, pull_on }
-import ./plan { hides_no_pieces, is_sound, is_true_of, spares_strong_pieces }
+import ./plan
+import ./plan_rules { hides_no_pieces, is_sound, is_true_of, spares_strong_pieces }
 import ./refusal { Refusal }
 import ./rig { Beam, Bridle, Rig }
 import ./supply { Supply, used_by_legs }
