@@ -69,11 +69,7 @@ pub fn in_legs(strands: [Strand], load: Weight) -> List<Force> {
   claim are_forces_in(result, strands, load)
 
   var lift: i128 = 0
-  for at, strand in strands {
-    invariant lift == lift_of(strands[..at]) and lift >= 0
-
-    lift += i128(strand.pull_factor) * strand.to_beam.z
-  }
+  for strand in strands { lift += i128(strand.pull_factor) * strand.to_beam.z }
 
   var forces = List<Force>(), lifted: i128 = 0, held = 0
   for at, strand in strands {

@@ -163,12 +163,6 @@ pub proof fn limit_grows(spots: [Spot], shorter: Int, longer: Int) {
   claim if are_in_line(spots, shorter) { are_in_line(spots, longer) }
 
   prove shorter * shorter <= longer * longer
-  prove every a in spots {
-    every b in spots {
-      shorter * shorter * squared_in_plan(a.at, b.at)
-        <= longer * longer * squared_in_plan(a.at, b.at)
-    }
-  }
 }
 
 // Whether, seen from above, two spots are nearly in one place or three are nearly in one line.
