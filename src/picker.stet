@@ -43,7 +43,7 @@ data Job { stock: [Kind], left: [Int], needs: [Need], tables: [Table], least_cos
 
 data Answer { counts: Counts, cost: Int }
 
-type Search { left: List<Int>, counts: Counts, best: Answer? = none }
+type Search { left: List<Int>, counts: Counts, steps: Steps, best: Answer? = none }
 
 // Returns the fewest pieces that meet the needs, and of those the closest in length. If it runs out
 // of steps, it also tries making the legs one at a time, and returns the best that it has found.
@@ -73,9 +73,9 @@ pub fn pick(
   if free_length(stock, left, needs) < needs.sum(need => need.shortest) { fail Shortage.too_few }
 
   counts = List.filled(needs.size, List.filled(stock.size, 0))
-  var search = Search { left: copy left, counts }, steps = Steps { left: max_steps }
+  var search = Search { left: copy left, counts, steps: Steps { left: max_steps } }
   job = Job { stock, left, needs, tables, least_costs }
-  search.extend(job, 0, Partial {}, 0, edit steps) catch OutOfSteps(_) {
+  search.extend(job, 0, Partial {}, 0) catch OutOfSteps(_) {
     if leg_by_leg(stock, left, needs) is some(answer)
         and answer.cost < (search.best?.cost else Int.max_value()) {
       return answer.counts
@@ -116,10 +116,10 @@ fn best_alone(stock: [Kind], left: [Int], need: Need) -> Answer? {
 
   (needs, tables) = ([need], [Table(stock, left, need)])
   least_costs = [try tables[0].least_cost()]
-  var search = Search { left: copy left, counts: [List.filled(stock.size, 0)] }
-  var steps = Steps { left: 0 }
+  counts: Counts = [List.filled(stock.size, 0)]
+  var search = Search { left: copy left, counts, steps: Steps { left: 0 } }
   job = Job { stock, left, needs, tables, least_costs }
-  search.extend(job, 0, Partial {}, 0, edit steps) catch OutOfSteps(_) {}
+  search.extend(job, 0, Partial {}, 0) catch OutOfSteps(_) {}
   search.best
 }
 
@@ -137,7 +137,7 @@ fn free_length(stock: [Kind], left: [Int], needs: [Need]) -> i128 {
 
 // Tries each way to finish `leg` and the legs after it that could beat the best answer so far. If
 // it runs out of steps, it fails, and only `best` is of any further use.
-fn Search.extend(edit self, job: Job, leg: Int, partial: Partial, spent: Int, edit steps: Steps) {
+fn Search.extend(edit self, job: Job, leg: Int, partial: Partial, spent: Int) {
   proved require job.is_ready() and 0 <= leg <= job.needs.size
   proved require @has_every_piece(job) and is_up_to(@counts, job, leg, partial.length)
   proved require is_good(@best, job) and partial.row >= 0 and partial.length >= 0
@@ -154,7 +154,7 @@ fn Search.extend(edit self, job: Job, leg: Int, partial: Partial, spent: Int, ed
   }
 
   later_legs = job.least_costs[leg + 1..].sum()
-  choices = job.tables[leg].choices(partial, @left, edit steps)
+  choices = job.tables[leg].choices(partial, @left, edit @steps)
   proof one_choice_can_finish(job, @left, leg, partial, choices)
   for tried, choice in choices {
     invariant @counts == old @counts and @left == old @left and is_good(@best, job)
@@ -167,19 +167,19 @@ fn Search.extend(edit self, job: Job, leg: Int, partial: Partial, spent: Int, ed
     if @best is some(best) and spent + choice.least_cost + later_legs >= best.cost { return }
 
     match choice.move {
-      :finish => @extend(job, leg + 1, Partial {}, spent + choice.cost, edit steps)
+      :finish => @extend(job, leg + 1, Partial {}, spent + choice.cost)
       :add(kind, count, next) => {
         spec before = @counts[leg]
         @counts[leg][kind] += count
         @left[kind] -= count
         proof makeup.adding_pieces(before, @counts[leg], job.stock, kind, count)
-        @extend(job, leg, next, spent + choice.cost, edit steps)
+        @extend(job, leg, next, spent + choice.cost)
         @left[kind] += count
         @counts[leg][kind] -= count
       }
     }
 
     // The best choice is always tried, so only legs that compete can be cut short.
-    steps.check()
+    @steps.check()
   }
 }
